@@ -1,0 +1,42 @@
+import ./people { Newborn }
+import ./samples { by_lot, cohort }
+
+fn on_the_rim(plan: Plan = :stay, roll: Int = 0) -> Citizen {
+  Citizen { birth: Newborn { roll }, home: :rim, plan, pearls: 9 }
+}
+
+test "risk rises with the water and weak lungs, and falls for divers and stilts" {
+  rim = on_the_rim()
+  frail = Citizen { ..rim, birth: Newborn { is_frail: true } }
+  expect risk(by_lot, :founding, rim, :stay) == 3
+  expect risk(by_lot, :founding, rim, :row) == 4
+  expect risk(by_lot, :founding, Citizen { ..rim, home: :lanes }, :stay) == 2
+  expect risk(by_lot, :founding, Citizen { ..frail, home: :terraces }, :stay) == 0
+  expect risk(by_lot, :founding, Citizen { ..rim, home: :crown }, :row) == 1
+  expect risk(by_lot, :plenty, frail, :stay) == 4
+  expect risk(by_lot, :deep, frail, :stay) == 5
+  expect risk(by_lot, :founding, Citizen { ..rim, trade: :diver }, :stay) == 2
+  expect risk(Laws { ..by_lot, housing: :stilts }, :founding, rim, :stay) == 2
+}
+
+test "a risk of 3 in 6 drowns three of the six rolls" {
+  citizens = List.filled_by(24, who => on_the_rim(roll: who % 6))
+  expect fates(by_lot, :founding, citizens).count(fate => fate == :drowned) == 12
+}
+
+test "a rower saves one person, but only by staying afloat" {
+  var citizens = List.filled(24, on_the_rim(plan: :climb))
+  citizens[1] = on_the_rim()
+  citizens[2] = on_the_rim()
+  citizens[3] = on_the_rim(plan: :row, roll: 4)
+  citizens[4] = on_the_rim(plan: :row, roll: 3)
+  expect fates(by_lot, :founding, citizens)[..5]
+    == [:lived, :rescued(3), :drowned, :lived, :drowned]
+}
+
+test "the water takes half the savings of a flooded house" {
+  expect loss(by_lot, :founding, on_the_rim(plan: :climb)) == 4
+  expect loss(by_lot, :founding, on_the_rim(plan: :sail)) == 0
+  expect loss(by_lot, :founding, Citizen { ..on_the_rim(), home: :terraces }) == 0
+  expect loss(Laws { ..by_lot, shell: :guilds }, :founding, on_the_rim()) == 0
+}
