@@ -16,11 +16,11 @@ test "Bloodlines opens only the family's guild, however many have joined it" {
   expect bar(laws, citizen(pearls: 99), :trade(:reader)) == :law(:bloodlines, :other_family)
 }
 
-test "Guild Fees takes the exact fee, and adds a seat" {
+test "Guild Fees takes the exact fee, and adds two seats" {
   laws = Laws { ..usual, work: :fees }
   expect bar(laws, citizen(pearls: 5), :trade(:reader)) == :law(:fees, :price(6))
-  expect bar(laws, citizen(pearls: 6), :trade(:reader), taken: 2) is none
-  expect bar(laws, citizen(pearls: 6), :trade(:reader), taken: 3) == :law(:fees, :full(3))
+  expect bar(laws, citizen(pearls: 6), :trade(:reader), taken: 3) is none
+  expect bar(laws, citizen(pearls: 6), :trade(:reader), taken: 4) == :law(:fees, :full(4))
 }
 
 test "Examinations opens only the guild that suits the gift" {
@@ -44,9 +44,9 @@ test "the Open Market and the Stilt Levy charge the same rents, but only the mar
 }
 
 test "only Paid Places lets someone from a dry street onto the high shell" {
-  dry = citizen(pearls: 5, street: :terraces, trade: :diver)
+  dry = citizen(pearls: 7, street: :terraces, trade: :diver)
   expect bar(usual, dry, :plan(:climb)) == :law(:urn, :stays_dry)
-  expect bar(Laws { ..usual, shell: :tickets }, dry, :plan(:climb), taken: 8) is none
+  expect bar(Laws { ..usual, shell: :tickets }, dry, :plan(:climb), taken: 7) is none
 }
 
 test "Guilds Only shuts out scrapers" {

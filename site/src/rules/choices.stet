@@ -17,7 +17,7 @@ pub table Stage | age: Int | subject: Subject? | next: Stage? | fallback: Choice
   dive          | 55       | :shell            | none         | :plan(:stay)
 }
 
-pub const ticket_price = 5
+pub const ticket_price = 7
 
 pub fn Stage.choices(self) -> List<Choice> {
   match self {
@@ -43,6 +43,16 @@ pub fn Choice.is_taken_by(self, citizen: Citizen) -> Bool {
     :home(street) => citizen.home == street
     :pursuit(pursuit) => citizen.pursuit == pursuit
     :plan(plan) => citizen.plan == plan
+  }
+}
+
+// The citizen once they've taken this option, before any pearls change hands.
+pub fn Choice.made_by(self, citizen: Citizen) -> Citizen {
+  match self {
+    :trade(trade) => Citizen { ..citizen, trade }
+    :home(home) => Citizen { ..citizen, home }
+    :pursuit(pursuit) => Citizen { ..citizen, pursuit }
+    :plan(plan) => Citizen { ..citizen, plan }
   }
 }
 
@@ -82,7 +92,7 @@ pub fn Choice.places(self, laws: Laws, era: Era) -> Int? {
 fn guild_seats(trade: Trade, law: Law) -> Int? {
   match law {
     :bloodlines => none
-    :fees => trade.seats + 1
+    :fees => trade.seats + 2
     else => trade.seats
   }
 }
@@ -97,7 +107,8 @@ fn rooms_on(street: Street, law: Law) -> Int? {
 
 pub fn shell_places(era: Era, law: Law) -> Int {
   match law {
-    :tickets => era.places + 3
+    :tickets => era.places + 2
+    :guilds => era.places + 1
     :need => era.places - 1
     else => era.places
   }

@@ -27,8 +27,8 @@ pub table Trade | title: Str         | wage: Pearls | esteem: Int | fee: Pearls 
 // `boom` is added to every guild wage, and `frail_births` children are born with weak lungs.
 pub table Era | title: Str           | depth: Int | places: Size | boom: Int | frail_births: Size {
   founding    | "The Founding"       | 2          | 6            | 0         | 4
-  plenty      | "The Fat Years"      | 1          | 3            | 3         | 4
-  cough       | "The Coughing Years" | 2          | 6            | 0         | 10
+  plenty      | "The Fat Years"      | 1          | 2            | 3         | 4
+  cough       | "The Coughing Years" | 2          | 5            | 0         | 10
   dearth      | "The Lean Years"     | 2          | 5            | -3        | 4
   deep        | "The Deep Dive"      | 3          | 8            | 0         | 5
 }

@@ -16,7 +16,7 @@ fn risk_at_home(laws: Laws, era: Era, citizen: Citizen) -> Risk {
   var sixths = water + 1
   if citizen.birth.is_frail { sixths += 2 }
   if citizen.trade == :diver { sixths -= 1 }
-  if laws.housing == :stilts { sixths -= 1 }
+  if laws.housing == :stilts { sixths -= 2 }
   sixths.clamp(0, 5)
 }
 

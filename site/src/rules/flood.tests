@@ -16,7 +16,7 @@ test "risk rises with the water and weak lungs, and falls for divers and stilts"
   expect risk(by_lot, :plenty, frail, :stay) == 4
   expect risk(by_lot, :deep, frail, :stay) == 5
   expect risk(by_lot, :founding, Citizen { ..rim, trade: :diver }, :stay) == 2
-  expect risk(Laws { ..by_lot, housing: :stilts }, :founding, rim, :stay) == 2
+  expect risk(Laws { ..by_lot, housing: :stilts }, :founding, rim, :stay) == 1
 }
 
 test "a risk of 3 in 6 drowns three of the six rolls" {

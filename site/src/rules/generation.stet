@@ -83,18 +83,11 @@ pub fn Generation.choose(edit self, choice: Choice) -> Bool {
   true
 }
 
-fn after_choosing(take citizen: Citizen, choice: Choice, laws: Laws, era: Era) -> Citizen {
-  require choice.price(laws, citizen) <= citizen.pearls
+fn after_choosing(citizen: Citizen, choice: Choice, laws: Laws, era: Era) -> Citizen {
+  proved require choice.price(laws, citizen) <= citizen.pearls
 
-  citizen.pearls += wages.earnings(choice, laws, era, citizen) - choice.price(laws, citizen)
-  match choice {
-    :trade(trade) => citizen.trade = trade
-    :home(street) => citizen.home = street
-    :pursuit(pursuit) => citizen.pursuit = pursuit
-    :plan(plan) => citizen.plan = plan
-  }
-
-  citizen
+  left = citizen.pearls - choice.price(laws, citizen)
+  Citizen { ..choice.made_by(citizen), pearls: left + wages.earnings(choice, laws, era, citizen) }
 }
 
 fn Generation.end_stage(edit self) {

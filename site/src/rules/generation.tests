@@ -5,7 +5,7 @@ test "the richest choose first where places are sold, and pay for them" {
   var city = Generation(by_wealth, :founding, cohort((who, birth) => birth.inheritance = who))
   expect city.line[..3] == [23, 22, 21]
   expect city.choose(:trade(:reader))
-  expect city.citizens[23].pearls == 23 - 6 + 13
+  expect city.citizens[23].pearls == 23 - 6 + 13 + 4
 }
 
 test "a guild closes when its last seat is taken" {

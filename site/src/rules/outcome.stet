@@ -7,6 +7,7 @@ import ./people { Citizen }
 
 pub const gift_fortune = 1
 pub const roots_fortune = 1
+pub const upkeep_fortune = 2
 pub const wish_fortune = 4
 pub const rescue_fortune = 2
 pub const old_age_fortune = 8
@@ -14,7 +15,7 @@ pub const pearls_per_fortune = 3
 pub const most_from_savings = 4
 
 // The best that a life could be, which is the top of every scale.
-pub const most_fortune = 28
+pub const most_fortune = 29
 
 // The poorest quarter of a generation stand for its worst off.
 pub const quarter = cohort_size / 4
@@ -80,8 +81,12 @@ pub fn work_fortune(citizen: Citizen) -> Int {
 }
 
 pub fn home_fortune(laws: Laws, citizen: Citizen) -> Int {
-  has_roots = laws.housing == :hearths and citizen.street() == citizen.birth.street
-  citizen.street().level + (if has_roots { roots_fortune } else { 0 })
+  street = citizen.street()
+  match laws.housing {
+    :hearths if street == citizen.birth.street => street.level + roots_fortune
+    :market if street != :rim => street.level + upkeep_fortune
+    else => street.level
+  }
 }
 
 pub fn prime_fortune(citizen: Citizen) -> Int {

@@ -6,6 +6,7 @@ import ./people { Citizen }
 
 pub const gift_bonus = 2
 pub const family_bonus = 2
+pub const training_bonus = 4
 pub const toil_pay = 4
 
 fn wage(trade: Trade, laws: Laws, era: Era, citizen: Citizen) -> Pearls {
@@ -13,6 +14,7 @@ fn wage(trade: Trade, laws: Laws, era: Era, citizen: Citizen) -> Pearls {
   if trade != :scraper { pay += era.boom }
   if trade == citizen.birth.gift.trade { pay += gift_bonus }
   if laws.work == :bloodlines and trade == citizen.birth.family_trade { pay += family_bonus }
+  if laws.work == :fees and trade != :scraper { pay += training_bonus }
   pay
 }
 

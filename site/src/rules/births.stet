@@ -1,0 +1,74 @@
+// Who is born. The founders start out unequal, and each later child starts where the last member of
+// their household ended up.
+import random { Rng }
+
+import ./city { Era, Pearls, Street, Trade, cohort_size }
+import ./generation { Cohort }
+import ./names
+import ./outcome { Outcome }
+import ./people { Gift, Newborn, Wish }
+
+// What a household hands down.
+data Estate { street: Street, trade: Trade, pearls: Pearls }
+
+pub fn founders(seed: Int) -> Cohort {
+  newborns(seed, :founding, List.filled_by(cohort_size, founding_estate))
+}
+
+// A child inherits half of what was left.
+pub fn heirs(seed: Int, era: Era, elders: [Outcome]) -> Cohort {
+  estates = elders.map(elder => Estate {
+    street: elder.citizen.street(),
+    trade: elder.citizen.trade else :scraper,
+    pearls: elder.savings / 2,
+  })
+
+  newborns(seed, era, estates)
+}
+
+table founding_estate(household: Int) -> Estate {
+  0..=1   => Estate { street: :crown, trade: :reader, pearls: 12 }
+  2       => Estate { street: :crown, trade: :wright, pearls: 9 }
+  3..=5   => Estate { street: :terraces, trade: :wright, pearls: 6 }
+  6..=7   => Estate { street: :terraces, trade: :diver, pearls: 4 }
+  8..=11  => Estate { street: :lanes, trade: :diver, pearls: 2 }
+  12..=14 => Estate { street: :lanes, trade: :scraper, pearls: 1 }
+  else    => Estate { street: :rim, trade: :scraper, pearls: 0 }
+}
+
+fn newborns(seed: Int, era: Era, estates: [Estate]) -> Cohort {
+  var rng = random.stream(seed, Int(era))
+  (name_order, frailty_order) = (shuffled(edit rng), shuffled(edit rng))
+  (gift_order, wish_order, roll_order) =
+    (shuffled(edit rng), shuffled(edit rng), shuffled(edit rng))
+
+  var born = List<Newborn>()
+  for who, estate in estates {
+    is_girl = rng.chance(0.5)
+    name = name_order[who]
+    born.push(Newborn {
+      given_name: if is_girl { names.girls[name] } else { names.boys[name] },
+      family_name: names.family_names[who],
+      is_girl,
+      looks: rng.below(1_000_000_000),
+      street: estate.street,
+      family_trade: estate.trade,
+      inheritance: estate.pearls,
+      gift: Gift.all[gift_order[who] % Gift.all.size],
+      wish: Wish.all[wish_order[who] % Wish.all.size],
+      is_frail: frailty_order[who] < era.frail_births,
+      lots: rng.below(1_000_000_000),
+      roll: roll_order[who] % 6,
+    })
+  }
+
+  born
+}
+
+// Traits are dealt like cards, so every generation has the same mix, and no street has a better one
+// except by chance.
+fn shuffled(edit rng: Rng) -> List<Int> {
+  var cards = List.filled_by(cohort_size, card => card)
+  rng.shuffle(edit cards)
+  cards
+}
