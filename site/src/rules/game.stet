@@ -1,0 +1,116 @@
+// A whole game of five generations. In each, the laws are sealed, then a newborn is drawn, and then
+// that life is lived.
+import json { Json }
+
+import ./births
+import ./choices { Choice }
+import ./city { Era, Household }
+import ./generation { Cohort, Generation }
+import ./laws { Laws }
+import ./life { Life }
+import ./outcome
+
+// Until the phase is `living`, there's nowhere to keep who you are.
+pub type Phase = drafting | sealed(Laws) | living(Life) | finished
+
+pub type Move = seal(Laws) | draw(Household) | choose(Choice) | go_on
+pub Move is Json
+
+pub type Game {
+  seed: Int,
+  pub readonly era: Era,
+  pub readonly newborns: Cohort,
+  pub readonly phase: Phase,
+  pub readonly past: List<Life>,
+}
+  // The game ends after five lives, one to each era.
+  claim if @phase is :finished { @past.size == 5 } else { @past.size == Int(@era) }
+
+pub fn Game.new(seed: Int) -> Game {
+  claim result.phase is :drafting and result.past.is_empty()
+
+  Game { seed, era: :founding, newborns: births.founders(seed), phase: :drafting, past: [] }
+}
+
+// The laws that are in force.
+pub fn Game.laws(self) -> Laws? {
+  match @phase {
+    :sealed(laws) => laws
+    :living(life) => life.generation.laws
+    :drafting | :finished => none
+  }
+}
+
+pub fn Game.you(self) -> Household? {
+  if @phase is :living(life) { life.you } else { none }
+}
+
+// Returns false, and changes nothing, if this isn't the time for the move.
+pub fn Game.play(edit self, move: Move) -> Bool {
+  claim if not result { identical(self, old self) }
+
+  // Laws are sealed before the draw, and the draw takes whoever the lot fell on.
+  claim if move is :seal(laws) {
+    result == (old @phase is :drafting) and (not result or @phase == :sealed(laws))
+  }
+
+  claim if move is :draw(who) {
+    result == (old @phase is :sealed(_)) and (not result or @you() == who)
+  }
+
+  claim if old @you() is none and @you() is not none { move is :draw(_) }
+
+  // Until that life is over, no move changes the laws, or who you are.
+  spec is_life_over = old @phase is :living(life) and life.generation.is_over()
+  claim if old @laws() is not none and not is_life_over { @laws() == old @laws() }
+  claim if old @you() is not none and not is_life_over { @you() == old @you() }
+
+  match move {
+    :seal(laws) => {
+      if @phase is not :drafting { return false }
+      @phase = :sealed(laws)
+    }
+    :draw(who) => {
+      :sealed(laws) = @phase else return false
+      @phase = :living(Life(who, Generation(laws, @era, @newborns)))
+    }
+    :choose(choice) => return if edit @phase is :living(life) { life.choose(choice) } else { false }
+    :go_on => return @go_on()
+  }
+
+  true
+}
+
+fn Game.go_on(edit self) -> Bool {
+  :living(life) = @phase else return false
+  if not life.generation.is_over() { return false }
+
+  @past.push(life)
+  if Era.all.get(@past.size) is some(era) {
+    @era = era
+    @newborns = births.heirs(@seed, era, outcome.outcomes(life.generation))
+    @phase = :drafting
+  } else {
+    @phase = :finished
+  }
+
+  true
+}
+
+// All that's saved of a game. It's played again from the start, so a record that was edited by hand
+// still can't break a law.
+pub data Record { seed: Int, moves: List<Move> = [] }
+pub Record is Json
+
+pub fn Record.replay(self) -> Game {
+  var game = Game(@seed)
+  for move in @moves { _ = game.play(move) }
+  game
+}
+
+pub fn Record.add(edit self, move: Move) -> Bool {
+  var game = @replay()
+  if not game.play(move) { return false }
+  @moves.push(move)
+  true
+}

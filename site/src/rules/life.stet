@@ -1,0 +1,44 @@
+// The player's life, as one member of a generation. It waits in the same line as everyone else, and
+// can only change the generation by the same `choose`.
+import ./choices { Choice }
+import ./city { Household }
+import ./generation { Generation }
+import ./instinct
+import ./people { Citizen }
+
+pub type Life { pub readonly you: Household, pub readonly generation: Generation }
+  // The page waits only at your own turn, so you never choose for anybody else.
+  claim @generation.chooser() is none or @generation.chooser() == @you
+
+pub fn Life.new(you: Household, take generation: Generation) -> Life {
+  claim result.you == you and result.generation.laws == old generation.laws
+
+  wait_for_turn(edit generation, you)
+  Life { you, generation }
+}
+
+pub fn Life.citizen(self) -> read Citizen { @generation.citizens[@you] }
+
+// Returns false if the option is barred, or belongs to another stage of life.
+pub fn Life.choose(edit self, choice: Choice) -> Bool {
+  spec before = old @generation
+  claim result
+    == (not before.is_over()
+      and choice.stage() == before.stage
+      and before.bar(@you, choice) is none)
+  claim if not result { identical(self, old self) }
+  claim @you == old @you and @generation.laws == before.laws
+
+  if not @generation.choose(choice) { return false }
+  wait_for_turn(edit @generation, @you)
+  true
+}
+
+fn wait_for_turn(edit generation: Generation, you: Household) {
+  claim generation.chooser() is none or generation.chooser() == you
+  claim generation.laws == old generation.laws
+
+  while generation.chooser() != you and instinct.preferred(generation) is some(choice) {
+    _ = generation.choose(choice)
+  }
+}
