@@ -32,3 +32,114 @@ body { background: var(--paper); color: var(--ink) }
 .stage { position: sticky; top: 0; height: 100dvh; background: #0d1636; color: var(--paper) }
 .stage > canvas { display: block; width: 100%; height: 100% }
 .stage h1 { position: absolute; top: 1rem; left: 1.5rem; font-size: 1.9rem; color: inherit }
+
+main { display: flex; flex-direction: column; gap: 0.8rem; min-width: 0; padding: 1.4rem 1.75rem 0 }
+main :is(p, h2, h3, dl, ol, ul), .stage h1 { margin: 0 }
+h2 { font-size: 1.9rem; line-height: 1.15 }
+h2:focus { outline: none }
+h3 { font-size: 1.15rem }
+hgroup { display: grid; gap: 0.1rem }
+.lead { font-size: 1.08rem; line-height: 1.4 }
+.omen { color: var(--faint-ink); font-style: italic; line-height: 1.35 }
+
+.eyebrow {
+  color: var(--wax);
+  font-size: 0.75rem;
+  font-weight: 600;
+  letter-spacing: 0.09em;
+  text-transform: uppercase;
+}
+
+.figures {
+  display: flex;
+  gap: 0.75rem;
+  padding: 0.45rem 0;
+  border-block: 1px solid var(--rule);
+  text-align: center;
+}
+
+.figures > div { display: flex; flex: 1; flex-direction: column-reverse; justify-content: flex-end }
+.figures dd { margin: 0; font-size: 1.25rem; font-weight: 700; line-height: 1.2 }
+.figures dt { color: var(--faint-ink); font-size: 0.85rem; font-weight: 400; line-height: 1.2 }
+
+/* The button that moves the game on is always within reach. */
+.actions {
+  position: sticky;
+  bottom: 0;
+  display: flex;
+  gap: 1rem;
+  align-items: center;
+  justify-content: space-between;
+  margin: auto -1.75rem 0;
+  padding: 0.7rem 1.75rem;
+  border-top: 1px solid var(--rule);
+  background: var(--paper-dark);
+}
+
+.actions p { color: var(--faint-ink); font-size: 0.9rem; line-height: 1.25 }
+.actions button { flex: none; min-height: 2.7rem; padding-inline: 1.3rem; font-size: 1.05rem }
+html { scroll-padding-bottom: 5rem }
+
+/* Writing the laws */
+
+.ballot { display: grid; grid-template-columns: 1fr 1fr; gap: 0.4rem; margin: 0; padding: 0; border: 0 }
+.ballot legend { margin-bottom: 0.3rem; padding: 0; color: var(--faint-ink); font-size: 1rem; font-weight: 400 }
+.ballot legend strong { margin-right: 0.3rem; color: var(--ink); font-size: 1.1rem }
+
+.ballot label {
+  display: grid;
+  grid-template-columns: auto 1fr;
+  gap: 0 0.5rem;
+  align-content: start;
+  align-items: center;
+  padding: 0.4rem 0.65rem;
+  border: 1px solid var(--rule);
+  border-radius: var(--radius);
+  background: var(--paper-light);
+  font-size: 1rem;
+  line-height: 1.25;
+  cursor: pointer;
+}
+
+.ballot label:hover { border-color: var(--sea) }
+.ballot label:has(:checked) { border-color: var(--sea); background: #e2f0ea; box-shadow: 0 0 0 1px var(--sea) }
+.ballot small { grid-column: 2; color: var(--faint-ink); font-size: 0.85rem }
+.fine-print { grid-column: 1 / -1; padding-left: 0.7rem; border-left: 3px solid var(--sea); font-size: 0.92rem; line-height: 1.35 }
+.fine-print:empty { margin-top: -0.4rem }
+
+.charter {
+  position: relative;
+  margin-bottom: 2.2rem;
+  padding: 1.4rem 1.4rem 2.8rem;
+  border: 4px double var(--rule);
+  background: var(--paper-light);
+}
+
+.charter ol { display: grid; gap: 0.8rem; padding-left: 1.8rem; list-style: upper-roman; line-height: 1.4 }
+
+.wax {
+  position: absolute;
+  right: 1.8rem;
+  bottom: -2.2rem;
+  display: grid;
+  place-items: center;
+  width: 4.8rem;
+  aspect-ratio: 1;
+  border-radius: 48% 52% 47% 53% / 53% 48% 52% 47%;
+  outline: 2px solid #7d211b;
+  outline-offset: -9px;
+  background: var(--wax);
+  box-shadow: 0 2px 5px rgb(0 0 0 / 0.3);
+  color: #f8d9c8;
+  font-size: 0.9rem;
+  font-style: italic;
+  rotate: -12deg;
+}
+
+@media (prefers-reduced-motion: no-preference) {
+  .wax { animation: stamp 0.35s ease-in }
+}
+
+@keyframes stamp {
+  from { opacity: 0; scale: 2.2 }
+}

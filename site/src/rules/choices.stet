@@ -89,7 +89,7 @@ pub fn Choice.places(self, laws: Laws, era: Era) -> Int? {
   }
 }
 
-fn guild_seats(trade: Trade, law: Law) -> Int? {
+pub fn guild_seats(trade: Trade, law: Law) -> Int? {
   match law {
     :bloodlines => none
     :fees => trade.seats + 2
@@ -97,7 +97,7 @@ fn guild_seats(trade: Trade, law: Law) -> Int? {
   }
 }
 
-fn rooms_on(street: Street, law: Law) -> Int? {
+pub fn rooms_on(street: Street, law: Law) -> Int? {
   match law {
     :hearths => none
     :market => street.rooms + 2

@@ -3,6 +3,8 @@ import ./city { Era, Household, Pearls, cohort_size }
 import ./laws { Laws }
 import ./people { Citizen, Plan }
 
+pub const stilt_safety = 2
+
 // A chance of drowning, in sixths.
 pub type Risk = Int where 0 <= it <= 5
 
@@ -16,7 +18,7 @@ fn risk_at_home(laws: Laws, era: Era, citizen: Citizen) -> Risk {
   var sixths = water + 1
   if citizen.birth.is_frail { sixths += 2 }
   if citizen.trade == :diver { sixths -= 1 }
-  if laws.housing == :stilts { sixths -= 2 }
+  if laws.housing == :stilts { sixths -= stilt_safety }
   sixths.clamp(0, 5)
 }
 

@@ -1,0 +1,71 @@
+// The screen on which the laws are picked.
+import ../rules/city { Era }
+import ../rules/laws { Subject }
+import ../rules/people { Newborn }
+import ../session
+import ../words/statutes
+import ./parts { Figure, Heading, Step }
+
+pub view Drafting(era: Era, newborns: [Newborn]) {
+  live unsettled = Subject.all.filter(subject => session.drafted(subject) is none)
+
+  <Heading era={era} title={if era == :founding { "Write the laws" } else { "Amend the laws" }}/>
+  if era == :founding {
+    <p class="lead">
+      "A city rides on a turtle, and once in a generation she dives. Tonight {newborns.size} "
+      "children are born. Settle three laws, and then a lot will decide "
+      <em>"which of them is you."</em>
+    </p>
+  }
+  <p class="omen">{statutes.omen(era)}</p>
+  <Census era={era} newborns={newborns}/>
+  for subject in Subject.all { <Ballot subject={subject} era={era}/> }
+  <footer class="actions">
+    <p role="status">
+      if @unsettled.is_empty() {
+        "Once sealed, they can’t be changed."
+      } else {
+        "Still to settle: {statutes.listed(@unsettled.map(subject => subject.title.lower_ascii()))}."
+      }
+    </p>
+    <Step class="primary" disabled={not @unsettled.is_empty()} on.press={session.seal()}>
+      "Seal the laws"
+    </Step>
+  </footer>
+}
+
+view Census(era: Era, newborns: [Newborn]) {
+  below = newborns.count(birth => era.floods(birth.street))
+  penniless = newborns.count(birth => birth.inheritance == 0)
+  frail = newborns.count(birth => birth.is_frail)
+
+  <dl class="figures" aria-label="Your chances at birth">
+    <Figure label="born below the flood" value="{below} in {newborns.size}"/>
+    <Figure label="inherit nothing" value="{penniless} in {newborns.size}"/>
+    <Figure label="have weak lungs" value="{frail} in {newborns.size}"/>
+  </dl>
+}
+
+view Ballot(subject: Subject, era: Era) {
+  live picked = session.drafted(subject)
+
+  <fieldset class="ballot">
+    <legend><strong>{subject.title}</strong> " {subject.question}"</legend>
+    for law in subject.laws() {
+      <label>
+        <input
+          type="radio"
+          name={subject.name}
+          aria-label={law.title}
+          checked={@picked == law}
+          on.change={session.amend(law)}
+        />
+        <strong>{law.title}</strong>
+        <small>{statutes.motto(law)}</small>
+      </label>
+    }
+    <p class="fine-print" aria-live="polite">
+      if @picked is some(law) { {statutes.fine_print(law, era)} }
+    </p>
+  </fieldset>
+}

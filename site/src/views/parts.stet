@@ -1,0 +1,28 @@
+// Small pieces that several screens share.
+import ../rules/city { Era }
+import ../rules/laws { Laws, Subject }
+
+// Each screen's heading takes the focus as it appears, so that the keyboard starts from there.
+pub view Heading(era: Era, title: Str) {
+  <hgroup>
+    <p class="eyebrow">"Generation {Int(era) + 1} of {Era.all.size} · {era.title}"</p>
+    <h2 id="heading" tabindex="-1">{title}</h2>
+  </hgroup>
+}
+
+pub view Figure(label: Str, value: Str) {
+  <div><dt>{label}</dt><dd>{value}</dd></div>
+}
+
+pub view LawTags(laws: Laws) {
+  <ul class="law-tags" aria-label="Your laws">
+    for subject in Subject.all { <li>{laws.on(subject).title}</li> }
+  </ul>
+}
+
+// The second click of a double click would land on the next screen, so it doesn't count.
+pub view Step(on.press, children: view(), ...button) {
+  <button type="button" on.click={if event.click_count <= 1 { on.press() }} ...>
+    children()
+  </button>
+}

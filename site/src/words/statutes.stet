@@ -1,0 +1,98 @@
+// The laws and the eras in words. Every figure here is read from the rules.
+import ../rules/choices { Choice, shell_places, ticket_price }
+import ../rules/city { Era, Street, Trade }
+import ../rules/flood
+import ../rules/laws { Law }
+import ../rules/outcome
+import ../rules/wages
+
+pub fn pearls(count: Int) -> Text { count.with_noun("pearl", "pearls") }
+
+// Joins words as in "a, b and c".
+pub fn listed(items: [Text], last: Str = "and") -> Text {
+  final = items.last() else return ""
+  if items.size == 1 { final } else { "{items[..items.size - 1].join(", ")} {last} {final}" }
+}
+
+pub fn capitalized(words: Str) -> Text { words[..1].upper_ascii() + words[1..] }
+
+pub table motto(law: Law) -> Str {
+  :bloodlines => "Follow your family’s trade."
+  :fees       => "Anyone who can pay."
+  :exams      => "Anyone with the gift."
+  :purse      => "Anyone, but wages are shared."
+  :hearths    => "Stay where you were born."
+  :market     => "The best streets go for rent."
+  :rooms      => "Free rooms, drawn from an urn."
+  :stilts     => "Rents raise the low houses."
+  :tickets    => "Whoever buys a ticket."
+  :guilds     => "Those who can rebuild."
+  :urn        => "The flooded, by lot."
+  :need       => "The frail, then the lowest."
+}
+
+pub fn fine_print(law: Law, era: Era) -> Text {
+  places = shell_places(era, law).with_noun("place", "places")
+  match law {
+    :bloodlines => "A guild takes all of its own children, and nobody else. A trade learned from "
+      + "the cradle pays {pearls(wages.family_bonus)} more."
+    :fees => "A seat costs {guild_fees()} pearls, and the richest choose first. The fees pay for "
+      + "{seats(law)} seats in all, and for training that adds {wages.training_bonus} to a wage."
+    :exams => "The guilds’ {seats(law)} seats go by lot, each to someone born with the gift for "
+      + "that trade. Birth and money count for nothing."
+    :purse => "The guilds’ {seats(law)} seats go by lot. Two thirds of every wage is pooled and "
+      + "shared out equally, less a tenth for the purse’s keepers."
+    :hearths => "Nobody pays rent, and nobody moves up. Staying among kin adds "
+      + "{outcome.roots_fortune} to a life’s fortune."
+    :market => "Rents are {rents()} pearls, and the richest choose first. Landlords offer "
+      + "{rooms(law)} homes above the Rim, so well kept that each adds {outcome.upkeep_fortune} "
+      + "to a life’s fortune."
+    :rooms => "The {rooms(law)} homes above the Rim are free, and people choose in an order drawn "
+      + "by lot. The last in line get the Rim."
+    :stilts => "Rents are {rents()} pearls for {rooms(law)} homes, and the richest choose first. "
+      + "The money buys stilts, which cut the risk of drowning by {flood.stilt_safety} in 6."
+    :tickets => "A ticket costs {pearls(ticket_price)}, and the richest buy first. The takings "
+      + "widen the high shell to {places}."
+    :guilds => "The {places} go by lot to guild members from flooded streets, and never to "
+      + "scrapers. The guilds then repair every house, so nobody loses savings."
+    :urn => "The {places} go by lot to people from the flooded streets, whoever they are."
+    :need => "People from the flooded streets go up in order of need: weak lungs first, then the "
+      + "lowest street. Stretchers take up room, which leaves {places}."
+  }
+}
+
+fn guild_fees() -> Text {
+  listed(Trade.all[1..].map(trade => "{trade.fee}"), last: "or")
+}
+
+fn rents() -> Text {
+  listed(Street.all[1..].map(street => "{street.rent}"), last: "or")
+}
+
+fn seats(law: Law) -> Int {
+  Trade.all[1..].sum(trade => choices.guild_seats(trade, law) else 0)
+}
+
+fn rooms(law: Law) -> Int {
+  Street.all[1..].sum(street => choices.rooms_on(street, law) else 0)
+}
+
+pub fn omen(era: Era) -> Text {
+  times = match era {
+    :founding => "The first families have taken the best of the shell."
+    :plenty => "The pearl beds are rich, and every guild pays {era.boom} more."
+    :cough => "A cough has gone through the city, and many are born with weak lungs."
+    :dearth => "The pearl beds have failed, and every guild pays {-era.boom} less."
+    :deep => "The turtle is old, and means to go deeper than ever."
+  }
+
+  flooded = Street.all.filter(street => era.floods(street)).map(street => Text(street.title))
+  "{times} The tide-readers say that this dive will flood {listed(flooded)}."
+}
+
+expect omen(:deep).ends_with("will flood the Rim, the Lanes and the Terraces.")
+expect omen(:plenty).ends_with("will flood the Rim.")
+expect fine_print(:fees, :founding).starts_with("A seat costs 1, 3 or 6 pearls")
+expect fine_print(:fees, :founding).contains("18 seats")
+expect fine_print(:market, :founding).contains("21 homes")
+expect fine_print(:need, :plenty).ends_with("leaves 1 place.")
