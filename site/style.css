@@ -143,3 +143,10 @@ html { scroll-padding-bottom: 5rem }
 @keyframes stamp {
   from { opacity: 0; scale: 2.2 }
 }
+
+/* Living a life */
+
+.portrait { display: block; width: 100%; height: auto; border-radius: 6px }
+.identity { display: grid; grid-template-columns: 6.5rem 1fr; gap: 1rem; align-items: start; line-height: 1.35 }
+.identity > div { display: grid; gap: 0.3rem }
+.wish { color: var(--wax); font-style: italic }

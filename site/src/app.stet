@@ -1,9 +1,14 @@
 import ./paint/scene { Scene }
 import ./rules/laws { Subject }
+import ./rules/lot
 import ./session
 import ./views/drafting { Drafting }
+import ./views/living { Living }
 import ./views/sealed { Sealed }
 import ./views/stage { Stage }
+
+// Chance comes in at two places, and who you are is drawn at just one of them.
+claim never uses Random except [lot.new_seed, lot.draw_lot]
 
 view Page() {
   game = session.game
@@ -19,10 +24,11 @@ view Page() {
       <h1>"Born on the Turtle"</h1>
     </div>
     <main>
-      match game.phase {
+      match session.shown {
         :drafting => <Drafting era={game.era} newborns={game.newborns}/>
         :sealed(sealed) => <Sealed era={game.era} laws={sealed}/>
-        else => {}
+        :living(life) => <Living life={life}/>
+        :finished => {}
       }
     </main>
   </div>

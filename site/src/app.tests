@@ -21,3 +21,17 @@ test "the laws can't be sealed until all three are picked" with test_tabs {
   expect tab.texts(css(".charter strong")) == ["Examinations.", "Stilt Levy.", "Paid Places."]
   expect tab.count(css("input")) == 0
 }
+
+test "the lot is drawn once, and stands after a reload in the middle of it" with test_tabs {
+  tab = open_tab("/")
+  tab.set_frame_rate(2)
+  for law in ["Bloodlines", "Old Hearths", "Guilds Only"] { tab.click(law) }
+  tab.click("Seal the laws")
+  expect not (tab.stored(:local, "turtle") else "").contains("draw")
+  tab.click("Draw the lot")
+  expect tab.is_disabled("Draw the lot") and tab.is_visible("The lot is falling…")
+  saved = tab.stored(:local, "turtle") else ""
+  expect saved.contains("draw")
+  tab.reload()
+  expect tab.has_text(css("h2"), "You are ") and tab.stored(:local, "turtle") == saved
+}

@@ -1,13 +1,19 @@
 // The game that's being played, which is saved in the browser after every move.
 import storage
 
-import ./rules/game { Move, Record }
+import ./rules/game { Move, Phase, Record }
 import ./rules/laws { Law, Laws, Subject }
 import ./rules/lot
 
 var first_seed = lot.new_seed()
 live record = storage.slot("turtle", Record { seed: @first_seed })
 pub live game = @record.value.replay()
+
+// The phase that the words are about, which lags behind the game's while the lot is falling.
+pub live shown: Phase = match @game.phase {
+  :living(life) if hold.running and not life.generation.is_over() => :sealed(life.generation.laws)
+  phase => phase
+}
 
 // The laws that have been ticked since the last were sealed.
 var amendments = Map<Subject, Law>()
@@ -28,5 +34,19 @@ pub fn seal() {
   laws = draft() else return
   if play(:seal(laws)) { @amendments = Map() }
 }
+
+// The lot is saved before it's shown, so reloading the page can't draw it again.
+pub fn draw() {
+  if lot.draw_lot(@game) is some(move) and play(move) { hold(2600ms) }
+}
+
+// While this runs, the picture plays out what has happened, and the words hold back the news.
+pub action hold(time: Duration) {
+  restart if running
+
+  if not prefers_stillness() { await sleep(time) }
+}
+
+pub fn prefers_stillness() -> Bool { Window.matches_media("(prefers-reduced-motion: reduce)") }
 
 fn play(move: Move) -> Bool { @record.change(it => it.add(move)) }

@@ -2,7 +2,7 @@
 import ./city { Pearls, Street, Trade }
 
 pub table Gift | title: Str           | trade: Trade {
-  water        | "a swimmer's stroke" | :diver
+  water        | "a swimmer’s stroke" | :diver
   hands        | "clever hands"       | :wright
   numbers      | "a head for numbers" | :reader
 }

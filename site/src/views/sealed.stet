@@ -1,8 +1,9 @@
 // The screen between the sealing of the laws and the draw.
-import ../rules/city { Era }
+import ../rules/city { Era, cohort_size }
 import ../rules/laws { Laws, Subject }
+import ../session
 import ../words/statutes
-import ./parts { Heading }
+import ./parts { Heading, Step }
 
 pub view Sealed(era: Era, laws: Laws) {
   <Heading era={era} title="The laws are sealed"/>
@@ -15,4 +16,16 @@ pub view Sealed(era: Era, laws: Laws) {
     </ol>
     <span class="wax" aria-hidden="true">"Sealed"</span>
   </div>
+  <p class="lead">
+    "Nobody knows yet who you are, not even this page. Each of the {cohort_size} cradles has one "
+    "chance in {cohort_size} of being yours."
+  </p>
+  <footer class="actions">
+    <p role="status">
+      if session.hold.running { "The lot is falling…" } else { "There’s only one draw." }
+    </p>
+    <Step class="primary" disabled={session.hold.running} on.press={session.draw()}>
+      "Draw the lot"
+    </Step>
+  </footer>
 }
