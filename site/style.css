@@ -103,7 +103,9 @@ html { scroll-padding-bottom: 5rem }
 
 .ballot label:hover { border-color: var(--sea) }
 .ballot label:has(:checked) { border-color: var(--sea); background: #e2f0ea; box-shadow: 0 0 0 1px var(--sea) }
-.ballot small { grid-column: 2; color: var(--faint-ink); font-size: 0.85rem }
+.ballot input { grid-column: 1; margin: 0 }
+.ballot label :is(strong, small) { grid-column: 2; margin: 0; padding: 0 }
+.ballot small { color: var(--faint-ink); font-size: 0.85rem }
 .fine-print { grid-column: 1 / -1; padding-left: 0.7rem; border-left: 3px solid var(--sea); font-size: 0.92rem; line-height: 1.35 }
 .fine-print:empty { margin-top: -0.4rem }
 
@@ -150,3 +152,39 @@ html { scroll-padding-bottom: 5rem }
 .identity { display: grid; grid-template-columns: 6.5rem 1fr; gap: 1rem; align-items: start; line-height: 1.35 }
 .identity > div { display: grid; gap: 0.3rem }
 .wish { color: var(--wax); font-style: italic }
+.turn { display: grid; gap: 0.4rem }
+.turn h3 { font-size: 1.3rem }
+.turn h3:focus { outline: none }
+.offers { display: grid; gap: 0.5rem; padding: 0.2rem 0 0; list-style: none }
+.offers li { margin: 0 }
+
+.offer {
+  display: grid;
+  grid-template-columns: 1fr auto;
+  gap: 0.1rem 0.5rem;
+  width: 100%;
+  height: auto;
+  padding: 0.6rem 0.9rem;
+  border: 1px solid var(--sea);
+  background: var(--paper-light);
+  color: var(--ink);
+  font-size: 1.08rem;
+  font-weight: 400;
+  line-height: 1.3;
+  text-align: left;
+  white-space: normal;
+}
+
+.offer:enabled:hover { background: #e2f0ea }
+.offer small { grid-column: 1 / -1; color: var(--faint-ink); font-size: 0.9rem }
+
+/* A barred option keeps its full contrast, since why it's barred is the point of the game. */
+.offer:disabled { border: 1px dashed #b9a67f; background: var(--paper-dark); box-shadow: none; opacity: 1 }
+.offer:disabled strong { color: var(--faint-ink); font-weight: 400; text-decoration: line-through }
+.bar { display: flex; gap: 0.4rem }
+.bar svg { flex: none; margin-top: 0.1rem }
+.bar :is(b, svg) { color: var(--wax) }
+.granted { display: flex; gap: 0.25rem; align-items: center; color: #7a5200; font-size: 0.85rem; font-style: italic }
+
+.law-tags { display: flex; flex-wrap: wrap; gap: 0.35rem; padding: 0; list-style: none }
+.law-tags li { margin: 0; padding: 0.1rem 0.65rem; border: 1px solid var(--rule); border-radius: 1rem; background: var(--paper-light); font-size: 0.85rem }

@@ -1,6 +1,7 @@
 // The game that's being played, which is saved in the browser after every move.
 import storage
 
+import ./rules/choices { Choice }
 import ./rules/game { Move, Phase, Record }
 import ./rules/laws { Law, Laws, Subject }
 import ./rules/lot
@@ -38,6 +39,10 @@ pub fn seal() {
 // The lot is saved before it's shown, so reloading the page can't draw it again.
 pub fn draw() {
   if lot.draw_lot(@game) is some(move) and play(move) { hold(2600ms) }
+}
+
+pub fn choose(choice: Choice) {
+  if play(:choose(choice)) { Window.focus("question") }
 }
 
 // While this runs, the picture plays out what has happened, and the words hold back the news.

@@ -4,7 +4,7 @@ import ../rules/laws { Subject }
 import ../rules/people { Newborn }
 import ../session
 import ../words/statutes
-import ./parts { Figure, Heading, Step }
+import ./parts { Figure, Heading }
 
 pub view Drafting(era: Era, newborns: [Newborn]) {
   live unsettled = Subject.all.filter(subject => session.drafted(subject) is none)
@@ -28,9 +28,9 @@ pub view Drafting(era: Era, newborns: [Newborn]) {
         "Still to settle: {statutes.listed(@unsettled.map(subject => subject.title.lower_ascii()))}."
       }
     </p>
-    <Step class="primary" disabled={not @unsettled.is_empty()} on.press={session.seal()}>
+    <button class="primary" disabled={not @unsettled.is_empty()} on.click={session.seal()}>
       "Seal the laws"
-    </Step>
+    </button>
   </footer>
 }
 

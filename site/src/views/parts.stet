@@ -19,10 +19,3 @@ pub view LawTags(laws: Laws) {
     for subject in Subject.all { <li>{laws.on(subject).title}</li> }
   </ul>
 }
-
-// The second click of a double click would land on the next screen, so it doesn't count.
-pub view Step(on.press, children: view(), ...button) {
-  <button type="button" on.click={if event.click_count <= 1 { on.press() }} ...>
-    children()
-  </button>
-}

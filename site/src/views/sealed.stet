@@ -3,7 +3,7 @@ import ../rules/city { Era, cohort_size }
 import ../rules/laws { Laws, Subject }
 import ../session
 import ../words/statutes
-import ./parts { Heading, Step }
+import ./parts { Heading }
 
 pub view Sealed(era: Era, laws: Laws) {
   <Heading era={era} title="The laws are sealed"/>
@@ -24,8 +24,8 @@ pub view Sealed(era: Era, laws: Laws) {
     <p role="status">
       if session.hold.running { "The lot is falling…" } else { "There’s only one draw." }
     </p>
-    <Step class="primary" disabled={session.hold.running} on.press={session.draw()}>
+    <button class="primary" disabled={session.hold.running} on.click={session.draw()}>
       "Draw the lot"
-    </Step>
+    </button>
   </footer>
 }

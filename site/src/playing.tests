@@ -1,0 +1,26 @@
+// Helpers for the page tests.
+import json
+import test_tabs { BrowserTab, css, open_blank_tab }
+
+import ./rules/game { Move, Record }
+import ./rules/laws { Laws }
+
+pub const by_lot = Laws { work: :purse, housing: :rooms, shell: :urn }
+pub const by_wealth = Laws { work: :fees, housing: :market, shell: :tickets }
+pub const by_birth = Laws { work: :bloodlines, housing: :hearths, shell: :guilds }
+
+// The same people are born in every test.
+pub const seed = 7
+
+// Opens a game in which these moves have been made, with no animation to wait for.
+pub fn resume(moves: List<Move>) -> BrowserTab {
+  tab = open_blank_tab()
+  tab.set_reduced_motion(true)
+  tab.set_frame_rate(4)
+  tab.visit("/")
+  tab.store(:local, "turtle", json.encode(Record { seed, moves }))
+  tab.reload()
+  tab
+}
+
+pub fn pick(tab: BrowserTab, title: Str) { tab.click(css(".offer strong", text: title)) }

@@ -1,0 +1,150 @@
+// A life's options in words: what each one is, what it would bring, and what bars it.
+import ../rules/bars { Bar }
+import ../rules/choices { Choice, Stage }
+import ../rules/city { cohort_size }
+import ../rules/flood
+import ../rules/generation { Generation, precedence }
+import ../rules/outcome
+import ../rules/people { Citizen, Plan }
+import ../rules/wages
+import ./statutes { pearls }
+
+pub table question(stage: Stage) -> Str {
+  :youth    => "What work will you do?"
+  :settling => "Where will you live?"
+  :prime    => "How will you spend your best years?"
+  :dive     => "The turtle draws breath. Where will you be?"
+}
+
+// Also follows "could not", once it's in lower case.
+pub fn title(choice: Choice) -> Text {
+  match choice {
+    :trade(trade) => "Become a {trade.title}"
+    :home(street) => "Live on {street.title}"
+    :pursuit(:toil) => "Work double tides"
+    :pursuit(:feast) => "Keep an open table"
+    :pursuit(:boat) => "Build a boat"
+    :pursuit(:voyage) => "Voyage to the horizon"
+    :plan(:stay) => "Stay at home"
+    :plan(:climb) => "Climb to the high shell"
+    :plan(:sail) => "Ride it out by boat"
+    :plan(:row) => "Row with the rescuers"
+  }
+}
+
+pub fn ordinal(number: Int) -> Text {
+  ending = match (number / 10 % 10, number % 10) {
+    (1, _) => "th"
+    (_, 1) => "st"
+    (_, 2) => "nd"
+    (_, 3) => "rd"
+    else => "th"
+  }
+
+  "{number}{ending}"
+}
+
+// Says where the chooser stands in line, and why. It's none if no law governs this stage.
+pub fn place_in_line(now: Generation) -> Text? {
+  law = now.laws.on(try now.stage.subject)
+  order = match precedence(now.laws, now.stage) {
+    :by_lot => "people choose in an order drawn by lot"
+    :richest_first => "the richest choose first"
+    :neediest_first => "the neediest choose first"
+  }
+
+  "Under {law.title}, {order}. You are {ordinal(cohort_size - now.line.size + 1)} of {cohort_size}."
+}
+
+// What the option would cost and bring, in a few words each.
+pub fn effects(now: Generation, citizen: Citizen, choice: Choice) -> List<Text> {
+  var found = List<Text>()
+  price = choice.price(now.laws, citizen)
+  if price > 0 { found.push("costs {pearls(price)}") }
+
+  pay = wages.earnings(choice, now.laws, now.era, citizen)
+  is_pooled = choice is :trade(_) and now.laws.work == :purse
+  if is_pooled {
+    found.push("pays {pearls(pay)} and a share of the purse")
+  } else if pay > 0 {
+    found.push("pays {pearls(pay)}")
+  }
+
+  after = choice.made_by(citizen)
+  fortune = match choice {
+    :trade(_) => outcome.work_fortune(after)
+    :home(_) => outcome.home_fortune(now.laws, after)
+    :pursuit(_) => outcome.prime_fortune(after)
+    :plan(_) => 0
+  }
+
+  if fortune > 0 { found.push("+{fortune} fortune") }
+  found.append(perils(now, after, choice))
+  if choice.places(now.laws, now.era) is some(places) {
+    found.push("{places - now.taken(choice)} of {places} left")
+  }
+
+  found
+}
+
+fn perils(now: Generation, after: Citizen, choice: Choice) -> List<Text> {
+  match choice {
+    :home(street) => [if now.era.floods(street) { "will flood" } else { "stays dry" }]
+    :pursuit(:boat) => ["a way out of the flood"]
+    :plan(plan) => {
+      var found: List<Text> = [danger(now, after, plan)]
+      loss = flood.loss(now.laws, now.era, Citizen {
+        ..after,
+        pearls: max(after.pearls - choice.price(now.laws, after), 0),
+      })
+
+      if loss > 0 { found.push("the water takes {pearls(loss)}") }
+      if plan == :row {
+        found.push("+{outcome.rescue_fortune} fortune if you save someone")
+      }
+
+      found
+    }
+    else => []
+  }
+}
+
+fn danger(now: Generation, citizen: Citizen, plan: Plan) -> Text {
+  risk = flood.risk(now.laws, now.era, citizen, plan)
+  if risk == 0 { "safe" } else { "{risk} in 6 chance of drowning" }
+}
+
+pub fn grants_wish(citizen: Citizen, choice: Choice) -> Bool {
+  outcome.has_wish(choice.made_by(citizen)) and not outcome.has_wish(citizen)
+}
+
+// The name of the law or the circumstance. It follows "barred by".
+pub fn cause(bar: Bar) -> Text {
+  match bar {
+    :law(law, _) => "the law of {law.title}"
+    :circumstance(:weak_lungs) => "weak lungs"
+    :circumstance(:no_boat) => "having no boat"
+    :circumstance(:poverty(_)) => "poverty"
+  }
+}
+
+// Tells the chooser how the bar applies to them.
+pub fn explanation(bar: Bar, citizen: Citizen) -> Text {
+  birth = citizen.birth
+  match bar {
+    :law(_, :other_family) => "You come from a family of {birth.family_trade.title}s."
+    :law(_, :ungifted) => "Your gift would only make you a {birth.gift.trade.title}."
+    :law(_, :other_street) => "You were born on {birth.street.title}."
+    :law(_, :no_guild) => "A barnacle scraper has no guild."
+    :law(_, :stays_dry) => "The places are kept for the flooded, and your street stays dry."
+    :law(_, :full(1)) => "The only place went to someone ahead of you."
+    :law(_, :full(places)) => "All {places} places went to people ahead of you."
+    :law(_, :price(price)) | :circumstance(:poverty(price)) =>
+      "It takes {pearls(price)}, and you have {citizen.pearls}."
+    :circumstance(:weak_lungs) => "You were born without the breath for it."
+    :circumstance(:no_boat) => "You didn’t build one."
+  }
+}
+
+expect [1, 2, 3, 4, 11, 12, 13, 21, 22, 23].map(ordinal)
+  == ["1st", "2nd", "3rd", "4th", "11th", "12th", "13th", "21st", "22nd", "23rd"]
