@@ -1,7 +1,7 @@
-import ./paint/scene { Scene }
 import ./rules/laws { Subject }
 import ./rules/lot
 import ./session
+import ./staging
 import ./views/drafting { Drafting }
 import ./views/living { Living }
 import ./views/sealed { Sealed }
@@ -12,15 +12,11 @@ claim never uses Random except [lot.new_seed, lot.draw_lot]
 
 view Page() {
   game = session.game
-  laws = Subject.all.filter_map(subject => if game.laws() is some(sealed) {
-    sealed.on(subject)
-  } else {
-    session.drafted(subject)
-  })
+  drafted = Subject.all.filter_map(subject => session.drafted(subject))
 
   <div class="game light">
     <div class="stage">
-      <Stage scene={Scene { era: game.era, hour: :night, laws }}/>
+      <Stage scene={staging.scene_for(game, session.shown, drafted, session.hold.running)}/>
       <h1>"Born on the Turtle"</h1>
     </div>
     <main>

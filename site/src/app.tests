@@ -3,6 +3,9 @@ import test_tabs { css, open_tab, wait }
 test "the page opens on the turtle at night" with test_tabs {
   tab = open_tab("/")
   wait(100ms)
+  expect tab.attribute(css("#turtle"), "aria-label")
+    == "A city on a swimming turtle, with 9 on the "
+      + "Rim, 7 on the Lanes, 5 on the Terraces and 3 on the Crown"
   sky = tab.color_at(css("#turtle"), 400.0, 4.0)
   expect sky.b > sky.r and sky.r < 60 and sky.a == 255
 }

@@ -1,31 +1,52 @@
 // The whole picture: what it should show, how it eases there, and the order it's painted in.
 import browser
 
-import ../rules/city { Era, Street }
+import ../rules/city { Era, Household, Street }
 import ../rules/laws { Law }
-import ./brush { Pen, Point, line, mix, paper, placed, plaque }
+import ./brush { Pen, Point, glow, gold, ink, line, mix, paper, placed, plaque, rgb, shape }
+import ./crowd { Figure }
 import ./layout { Frame, flood_line, high_shell_y, sea_level, shell_middle, street_y }
 import ./town
 import ./turtle
 import ./weather { Hour, Light }
 
-pub data Scene { era: Era, hour: Hour, laws: List<Law> = [], has_dived: Bool = false }
+pub data Scene {
+  era: Era,
+  hour: Hour,
+  laws: List<Law> = [],
+  figures: List<Figure> = [],
+  you: Household? = none,
+  is_drawing: Bool = false,
+  has_dived: Bool = false,
+  shows_flood_line: Bool = true,
+}
 
-// The picture as it stands on its way to a Scene. `depth` is how far up the shell the water is.
-pub data Picture { light: Light, depth: F64, time: F64 = 0.0 }
+// The picture as it stands on its way to a Scene. `depth` is how far up the shell the water is, and
+// `places` has where each figure is on the turtle.
+pub data Picture { light: Light, depth: F64, places: List<Point>, time: F64 = 0.0 }
 
 fn Scene.depth(self) -> F64 {
   if @has_dived { sea_level - flood_line(@era) } else { 0.0 }
 }
 
 pub fn Picture.new(scene: Scene) -> Picture {
-  Picture { light: Light(scene.hour), depth: scene.depth() }
+  places = crowd.positions(scene.figures, sea_level - scene.depth())
+  Picture { light: Light(scene.hour), depth: scene.depth(), places }
 }
 
 pub fn Picture.advance(edit self, scene: Scene, seconds: F64) {
   @time += seconds
   @light = @light.toward(Light(scene.hour), min(seconds * 2.0, 1.0))
-  @depth = mix(@depth, scene.depth(), min(seconds * 1.3, 1.0))
+  @depth = mix(@depth, scene.depth(), min(seconds * 1.1, 1.0))
+
+  var places = crowd.positions(scene.figures, sea_level - @depth)
+  for who, place in @places {
+    if who < places.size {
+      places[who] = place.toward(places[who], min(seconds * 3.5, 1.0))
+    }
+  }
+
+  @places = places
 }
 
 // The eye follows the turtle halfway down, so she sinks by half the depth and the sea rises by
@@ -34,7 +55,8 @@ fn Picture.sunk(self) -> F64 { @depth / 2.0 + 2.5 * (@time * 0.7).sin() }
 
 fn Picture.surface(self) -> F64 { sea_level - @depth / 2.0 }
 
-pub fn paint_scene(pen: Pen, frame: Frame, scene: Scene, picture: Picture) {
+// `pointer` is in the frame's units. Whoever it's on gets a caption.
+pub fn paint_scene(pen: Pen, frame: Frame, scene: Scene, picture: Picture, pointer: Point?) {
   (light, time, surface) = (picture.light, picture.time, picture.surface())
   pen.scale(frame.scale, frame.scale)
   pen.translate(-frame.left, -frame.top)
@@ -42,21 +64,58 @@ pub fn paint_scene(pen: Pen, frame: Frame, scene: Scene, picture: Picture) {
   placed(pen, 0.0, picture.sunk(), () => {
     turtle.paint_turtle(pen, time)
     town.paint_town(pen, scene.laws, light.dark, time)
+    paint_figures(pen, scene, picture, afloat: false)
   })
 
   weather.paint_sea(pen, frame, light, surface, time)
   weather.paint_rain(pen, frame, light, surface, time)
   placed(pen, 0.0, picture.sunk(), () => {
-    if not scene.has_dived { paint_flood_line(pen, frame, scene.era) }
-    paint_street_names(pen, frame)
+    if scene.shows_flood_line { paint_flood_line(pen, frame, scene.era) }
+    if not scene.figures.is_empty() { paint_street_names(pen, frame) }
+    paint_figures(pen, scene, picture, afloat: true)
+    paint_marker(pen, frame, scene, picture)
+    if pointer is some(at) { paint_caption(pen, frame, scene, picture, at) }
   })
+}
+
+fn paint_figures(pen: Pen, scene: Scene, picture: Picture, afloat: Bool) {
+  for who, figure in scene.figures {
+    if figure.spot.is_afloat() != afloat { continue }
+    place = picture.places[who]
+    bob = if afloat { 3.0 * weather.wave(place.x, picture.time) } else { 0.0 }
+    placed(pen, place.x, place.y + bob, () => crowd.paint_figure(pen, figure))
+  }
+}
+
+// While the lot is falling, the marker hops from cradle to cradle. That's only for show.
+fn paint_marker(pen: Pen, frame: Frame, scene: Scene, picture: Picture) {
+  hop = (picture.time * 6.0).to_int_clamped(0, 1_000_000_000) * 7 % city.cohort_size
+  who = (if scene.is_drawing { some(hop) } else { scene.you.map(you => Int(you)) }) else return
+  (place, size) = (picture.places[who], frame.text_size() * 1.25)
+  tip = place.y - 47.0 + 2.0 * (picture.time * 3.0).sin()
+  glow(pen, rgb(0xffcf5c), place.x, place.y - 20.0, 52.0, 0.4)
+  shape(pen, gold, "M{place.x} {tip}l-8 -11h16z")
+  words = if scene.is_drawing { "You?" } else { "You" }
+  plaque(pen, words, Point { x: place.x, y: tip - 9.0 - size * 0.68 }, size, gold, ink)
+}
+
+fn paint_caption(pen: Pen, frame: Frame, scene: Scene, picture: Picture, pointer: Point) {
+  feet = Point { x: pointer.x, y: pointer.y - picture.sunk() + 20.0 }
+  place =
+    picture.places.min_by(place => place.distance_to(feet).to_int_clamped(0, 9999)) else return
+  who = picture.places.find(place) else return
+  if place.distance_to(feet) > 36.0 { return }
+
+  size = frame.text_size() * 1.2
+  x = place.x.clamp(size * 9.0, layout.width - size * 9.0)
+  plaque(pen, scene.figures[who].caption, Point { x, y: place.y + size }, size, paper, ink)
 }
 
 fn paint_flood_line(pen: Pen, frame: Frame, era: Era) {
   (y, size) = (flood_line(era), frame.text_size())
   pen.set_line_dash([9.0, 9.0])
   line(pen, "#9fe8ff", 2.5, "M{frame.left} {y}H{frame.right}")
-  pen.set_line_dash([0.0; 0])
+  pen.set_line_dash(List<F64>())
   at = Point { x: layout.width - size * 4.4, y: y - size * 1.1 }
   plaque(pen, "the flood’s reach", at, size, "rgb(10 40 62 / 0.8)", "#c9f2ff")
 }

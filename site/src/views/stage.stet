@@ -1,32 +1,55 @@
 // The canvas that shows the turtle.
 import browser
 
-import ../paint/brush
+import ../paint/brush { Point }
 import ../paint/layout { Frame }
 import ../paint/scene { Picture, Scene, paint_scene }
+import ../session
+import ../staging
+
+// Everything that a still picture depends on.
+data Inputs { scene: Scene, frame: Frame, pointer: Point? }
 
 pub view Stage(scene: Scene) {
   live shown = scene
+  var pointer: Point? = none
 
+  fn point(event: PointerEvent) {
+    @pointer = Frame(event.width, event.height).point_at(event.x, event.y)
+  }
+
+  // For someone who has asked for less motion, the picture is only painted when it changes.
   fn animate(canvas: HTMLCanvasElement) {
     var picture = Picture(@shown)
+    var painted: Inputs? = none
     var last_frame = await Window.next_frame()
     loop {
-      if brush.sharp_pen(canvas) is some(pen) {
-        frame = Frame(F64(canvas.client_width), F64(canvas.client_height))
-        paint_scene(pen, frame, @shown, picture)
+      now = await Window.next_frame()
+      seconds = min(now - last_frame, 250.0) / 1000.0
+      last_frame = now
+
+      frame = Frame(F64(canvas.client_width), F64(canvas.client_height))
+      inputs = Inputs { scene: @shown, frame, pointer: @pointer }
+      if session.prefers_stillness() {
+        if painted == inputs { continue }
+        picture = Picture(inputs.scene)
+      } else {
+        picture.advance(inputs.scene, seconds)
       }
 
-      now = await Window.next_frame()
-      picture.advance(@shown, min(now - last_frame, 250.0) / 1000.0)
-      last_frame = now
+      pen = brush.sharp_pen(canvas) else return
+      paint_scene(pen, frame, inputs.scene, picture, inputs.pointer)
+      painted = inputs
     }
   }
 
   <canvas
     id="turtle"
     role="img"
-    aria-label="A city on the shell of a swimming turtle"
+    aria-label={staging.describe(scene)}
     on.mount={await animate(element)}
+    on.pointermove={point(event)}
+    on.click={point(event)}
+    on.pointerleave={@pointer = none}
   ></canvas>
 }

@@ -1,0 +1,28 @@
+import test_tabs { BrowserTab, TestColor, css, wait }
+
+import ../playing { by_birth, pick, resume }
+
+with test_tabs
+
+// The color at a point of the picture, in its own units.
+fn color_at(tab: BrowserTab, x: F64, y: F64) -> TestColor {
+  wait(600ms)
+  box = tab.bounding_box(css("#turtle"))
+  frame = Frame(box.width, box.height)
+  tab.color_at(css("#turtle"), (x - frame.left) * frame.scale, (y - frame.top) * frame.scale)
+}
+
+fn is_gold(color: TestColor) -> Bool { color == TestColor { r: 255, g: 207, b: 92, a: 255 } }
+
+test "the marker stands over you, and follows you to a new street" {
+  tab = resume([:seal(by_birth), :draw(1), :choose(:trade(:reader))])
+
+  // Nils Nacre is the middle one of three on the Crown, at 440 across and 295 down.
+  expect is_gold(color_at(tab, 440.0, 241.0))
+  pick(tab, "Live on the Rim")
+  expect not is_gold(color_at(tab, 440.0, 241.0))
+
+  // He's now the first of ten along the Rim, which runs from 75 to 805 at 535 down.
+  expect is_gold(color_at(tab, 111.5, 481.0))
+  expect (tab.attribute(css("#turtle"), "aria-label") else "").contains("10 on the Rim")
+}
