@@ -188,3 +188,42 @@ html { scroll-padding-bottom: 5rem }
 
 .law-tags { display: flex; flex-wrap: wrap; gap: 0.35rem; padding: 0; list-style: none }
 .law-tags li { margin: 0; padding: 0.1rem 0.65rem; border: 1px solid var(--rule); border-radius: 1rem; background: var(--paper-light); font-size: 0.85rem }
+
+/* Lives that are over */
+
+main > section { display: grid; gap: 0.45rem; margin-top: 0.3rem }
+.biography { line-height: 1.4 }
+.biography > .portrait { float: left; width: 7rem; margin: 0.25rem 1rem 0.3rem 0 }
+.biography > p { margin: 0 0 0.5rem }
+
+.ledger { display: flex; clear: both; margin: 0; padding: 0.35rem 0; border-radius: var(--radius); background: var(--paper-dark) }
+.ledger > div { position: relative; display: flex; flex: 1; flex-direction: column-reverse; justify-content: flex-end; text-align: center }
+.ledger > div + div::before { content: "+" / ""; position: absolute; top: 0.1rem; left: -0.3rem; color: var(--faint-ink) }
+.ledger > div.total::before { content: "=" / "" }
+.ledger dt { color: var(--faint-ink); font-size: 0.78rem; font-weight: 400; line-height: 1.1 }
+.ledger dd { margin: 0; font-size: 1.15rem }
+.ledger .total :is(dt, dd) { color: var(--wax); font-weight: 700 }
+
+.gallery { display: grid; grid-template-columns: repeat(8, minmax(0, 1fr)); gap: 0.3rem 0.35rem; margin: 0; padding: 0; list-style: none }
+.gallery li { margin: 0 }
+.gallery button { position: relative; display: block; width: 100%; padding: 0; text-align: center; cursor: pointer }
+.gallery span { display: block; overflow: hidden; font-size: 0.78rem; line-height: 1.5; text-overflow: ellipsis }
+.gallery button:hover .portrait { outline: 2px solid var(--sea) }
+.gallery .you .portrait { outline: 3px solid var(--wax) }
+.gallery .you span { color: var(--wax); font-weight: 700 }
+.gallery .drowned span::after { content: " †" }
+
+.gallery b {
+  position: absolute;
+  right: 0;
+  bottom: 1.17rem;
+  min-width: 1.3rem;
+  border-radius: 6px 0;
+  background: var(--ink);
+  color: var(--paper);
+  font-size: 0.75rem;
+  line-height: 1.35;
+}
+
+dialog { width: 36rem; background: var(--paper); color: var(--ink) }
+dialog > * { margin: 0 }

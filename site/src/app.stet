@@ -4,6 +4,7 @@ import ./session
 import ./staging
 import ./views/drafting { Drafting }
 import ./views/living { Living }
+import ./views/reckoning { Diving, Reckoning }
 import ./views/sealed { Sealed }
 import ./views/stage { Stage }
 
@@ -14,7 +15,7 @@ view Page() {
   game = session.game
   drafted = Subject.all.filter_map(subject => session.drafted(subject))
 
-  <div class="game light">
+  <div id="top" class="game light">
     <div class="stage">
       <Stage scene={staging.scene_for(game, session.shown, drafted, session.hold.running)}/>
       <h1>"Born on the Turtle"</h1>
@@ -23,6 +24,8 @@ view Page() {
       match session.shown {
         :drafting => <Drafting era={game.era} newborns={game.newborns}/>
         :sealed(sealed) => <Sealed era={game.era} laws={sealed}/>
+        :living(life) if life.generation.is_over() and session.hold.running => <Diving life={life}/>
+        :living(life) if life.generation.is_over() => <Reckoning life={life}/>
         :living(life) => <Living life={life}/>
         :finished => {}
       }

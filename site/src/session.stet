@@ -42,8 +42,11 @@ pub fn draw() {
 }
 
 pub fn choose(choice: Choice) {
-  if play(:choose(choice)) { Window.focus("question") }
+  if not play(:choose(choice)) { return }
+  if choice is :plan(_) { hold(3200ms) } else { Window.focus("question") }
 }
+
+pub fn go_on() { _ = play(:go_on) }
 
 // While this runs, the picture plays out what has happened, and the words hold back the news.
 pub action hold(time: Duration) {

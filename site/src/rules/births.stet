@@ -15,12 +15,11 @@ pub fn founders(seed: Int) -> Cohort {
   newborns(seed, :founding, List.filled_by(cohort_size, founding_estate))
 }
 
-// A child inherits half of what was left.
 pub fn heirs(seed: Int, era: Era, elders: [Outcome]) -> Cohort {
   estates = elders.map(elder => Estate {
     street: elder.citizen.street(),
     trade: elder.citizen.trade else :scraper,
-    pearls: elder.savings / 2,
+    pearls: elder.bequest(),
   })
 
   newborns(seed, era, estates)

@@ -39,6 +39,9 @@ pub fn Ledger.total(self) -> Int { @work + @home + @prime + @wish + @dive + @sav
 
 pub fn Outcome.fortune(self) -> Int { @ledger.total() }
 
+// The next child of the household inherits half of what was left.
+pub fn Outcome.bequest(self) -> Pearls { @savings / 2 }
+
 // In the order of the households.
 pub fn outcomes(generation: Generation) -> List<Outcome> {
   claim result.map(outcome => outcome.citizen) == generation.citizens

@@ -2,9 +2,14 @@
 import ../rules/city { Era }
 import ../rules/laws { Laws, Subject }
 
-// Each screen's heading takes the focus as it appears, so that the keyboard starts from there.
+// A new screen starts at the top of the page, with the focus on its heading.
+pub fn start_reading() {
+  Window.focus("heading")
+  Window.scroll_to("top")
+}
+
 pub view Heading(era: Era, title: Str) {
-  <hgroup>
+  <hgroup on.mount={start_reading()}>
     <p class="eyebrow">"Generation {Int(era) + 1} of {Era.all.size} · {era.title}"</p>
     <h2 id="heading" tabindex="-1">{title}</h2>
   </hgroup>
