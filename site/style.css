@@ -227,3 +227,11 @@ main > section { display: grid; gap: 0.45rem; margin-top: 0.3rem }
 
 dialog { width: 36rem; background: var(--paper); color: var(--ink) }
 dialog > * { margin: 0 }
+
+#chart { width: 100%; height: 16rem; border-radius: var(--radius); background: var(--paper-light); cursor: crosshair }
+.hindsight .segmented { display: flex; width: 100% }
+.hindsight .segmented button { flex: auto; padding-inline: 0.4rem; font-size: 0.9rem }
+.comparison { display: grid; gap: 0.45rem; text-align: center }
+.comparison .law-tags { justify-content: center }
+.verdict b { color: var(--wax) }
+.note { font-size: 0.88rem }

@@ -1,6 +1,7 @@
 // Small pieces that several screens share.
 import ../rules/city { Era }
 import ../rules/laws { Laws, Subject }
+import ../rules/outcome { Tally }
 
 // A new screen starts at the top of the page, with the focus on its heading.
 pub fn start_reading() {
@@ -20,7 +21,15 @@ pub view Figure(label: Str, value: Str) {
 }
 
 pub view LawTags(laws: Laws) {
-  <ul class="law-tags" aria-label="Your laws">
+  <ul class="law-tags" aria-label="Laws">
     for subject in Subject.all { <li>{laws.on(subject).title}</li> }
   </ul>
+}
+
+pub view Totals(tally: Tally) {
+  <dl class="figures">
+    <Figure label="average fortune" value={tally.average().to_fixed(1)}/>
+    <Figure label="for the worst-off quarter" value={tally.worst_off().to_fixed(1)}/>
+    <Figure label="drowned" value="{tally.drowned}"/>
+  </dl>
 }

@@ -1,9 +1,10 @@
 // The screen after the dive, which tells your life and shows everyone else's.
 import ../rules/life { Life }
-import ../rules/outcome { Tally }
+import ../rules/outcome
 import ../session
 import ./biographies { Biography, Gallery }
-import ./parts { Figure, Heading, LawTags }
+import ./hindsight { Hindsight }
+import ./parts { Heading, LawTags, Totals }
 
 pub view Diving(life: Life) {
   <Heading era={life.generation.era} title="The turtle dives"/>
@@ -19,24 +20,17 @@ pub view Reckoning(life: Life) {
 
   <Heading era={era} title="{yours.citizen.birth.name()} {ending}"/>
   <Biography who={life.you} all={@all} era={era}/>
-  <section>
+  <section class="others">
     <h3>"Who you might have been"</h3>
     <p class="omen">"From the most fortunate to the least. Pick a face to read that life."</p>
     <Gallery you={life.you} all={@all} era={era}/>
     <Totals tally={outcome.tally(@all)}/>
   </section>
+  <Hindsight life={life}/>
   <footer class="actions">
     <LawTags laws={life.generation.laws}/>
     <button class="primary" on.click={session.go_on()}>
       if era == :deep { "Read your five lives" } else { "Next generation" }
     </button>
   </footer>
-}
-
-pub view Totals(tally: Tally) {
-  <dl class="figures">
-    <Figure label="average fortune" value={tally.average().to_fixed(1)}/>
-    <Figure label="for the worst-off quarter" value={tally.worst_off().to_fixed(1)}/>
-    <Figure label="drowned" value="{tally.drowned}"/>
-  </dl>
 }

@@ -36,7 +36,7 @@ test "the gallery shows all 24 in order of fortune, and the totals add up from i
   expect fortunes.size == 24 and fortunes == fortunes.sorted().reversed()
   expect tab.texts(css(".gallery .you b")) == ["1"]
   drowned = tab.count(css(".gallery .drowned"))
-  expect tab.texts(css(".figures dd")) == [
+  expect tab.texts(css(".others .figures dd")) == [
     (F64(fortunes.sum()) / 24.0).to_fixed(1),
     (F64(fortunes[18..].sum()) / 6.0).to_fixed(1),
     "{drowned}",

@@ -49,7 +49,7 @@ pub view Stage(scene: Scene) {
     aria-label={staging.describe(scene)}
     on.mount={await animate(element)}
     on.pointermove={point(event)}
-    on.click={point(event)}
+    on.pointerdown={point(event)}
     on.pointerleave={@pointer = none}
   ></canvas>
 }
