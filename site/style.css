@@ -31,7 +31,20 @@ body { background: var(--paper); color: var(--ink) }
 
 .stage { position: sticky; top: 0; height: 100dvh; background: #0d1636; color: var(--paper) }
 .stage > canvas { display: block; width: 100%; height: 100% }
-.stage h1 { position: absolute; top: 1rem; left: 1.5rem; font-size: 1.9rem; color: inherit }
+.stage > header { position: absolute; inset: 1rem 1.25rem auto 1.5rem; display: flex; gap: 0.4rem; align-items: center }
+.stage h1 { flex: 1; color: inherit; font-size: clamp(1.2rem, 2.4vw, 1.9rem); text-shadow: 0 1px 8px rgb(10 20 50 / 0.6) }
+
+.stage > header > button {
+  min-height: 2rem;
+  padding: 0 0.75rem;
+  border: 0;
+  border-radius: 1rem;
+  background: rgb(13 22 54 / 0.6);
+  color: inherit;
+  font-size: 0.85rem;
+}
+
+.stage > header > button:hover { background: rgb(13 22 54 / 0.9) }
 
 main { display: flex; flex-direction: column; gap: 0.8rem; min-width: 0; padding: 1.4rem 1.75rem 0 }
 main :is(p, h2, h3, dl, ol, ul), .stage h1 { margin: 0 }
@@ -235,3 +248,17 @@ dialog > * { margin: 0 }
 .comparison .law-tags { justify-content: center }
 .verdict b { color: var(--wax) }
 .note { font-size: 0.88rem }
+
+/* The book of five lives */
+
+.game.finished { grid-template-columns: minmax(0, 1fr) }
+.finished .stage { position: relative; height: 19rem }
+.finished main { gap: 1.5rem; width: 100%; max-width: 74rem; margin-inline: auto }
+.finished .actions { position: static; justify-content: center; margin: 0; padding-bottom: 2.5rem; border: 0; background: none }
+.preface { display: grid; gap: 0.7rem; max-width: 44rem; margin-inline: auto; text-align: center }
+.preface h2 { font-size: 2.4rem }
+.chapter { display: grid; grid-template-columns: 1fr 1fr; gap: 1rem 2.2rem; padding: 1.4rem; border: 1px solid var(--rule); border-radius: var(--radius); background: var(--paper-light); break-inside: avoid }
+.chapter > div { display: flex; flex-direction: column; gap: 0.6rem; min-width: 0 }
+.chapter h3 { margin-top: -0.5rem; font-size: 1.5rem }
+.chapter .figures { border-bottom: 0; padding-bottom: 0 }
+.register summary { font-size: 1.1rem; cursor: pointer }

@@ -1,7 +1,11 @@
+// Born on the Turtle. The turtle is on one side, and the screen for this phase on the other.
+import widgets/dialog
+
 import ./rules/laws { Subject }
 import ./rules/lot
 import ./session
 import ./staging
+import ./views/book { Book }
 import ./views/drafting { Drafting }
 import ./views/living { Living }
 import ./views/reckoning { Diving, Reckoning }
@@ -11,24 +15,37 @@ import ./views/stage { Stage }
 // Chance comes in at two places, and who you are is drawn at just one of them.
 claim never uses Random except [lot.new_seed, lot.draw_lot]
 
-view Page() {
-  game = session.game
-  drafted = Subject.all.filter_map(subject => session.drafted(subject))
+// A game is thrown away only after the player has said yes.
+claim before session.start_over() { dialog.confirm returned true }
 
-  <div id="top" class="game light">
+live drafted = Subject.all.filter_map(subject => session.drafted(subject))
+live scene = staging.scene_for(session.game, session.shown, @drafted, session.hold.running)
+
+view Page() {
+  <div id="top" class="game light" class.finished={session.shown is :finished}>
     <div class="stage">
-      <Stage scene={staging.scene_for(game, session.shown, drafted, session.hold.running)}/>
-      <h1>"Born on the Turtle"</h1>
+      <Stage scene={@scene}/>
+      <header>
+        <h1>"Born on the Turtle"</h1>
+        if session.has_begun {
+          <button on.click={session.ask_to_start_over()}>"Start over"</button>
+        }
+      </header>
     </div>
-    <main>
-      match session.shown {
-        :drafting => <Drafting era={game.era} newborns={game.newborns}/>
-        :sealed(sealed) => <Sealed era={game.era} laws={sealed}/>
-        :living(life) if life.generation.is_over() and session.hold.running => <Diving life={life}/>
-        :living(life) if life.generation.is_over() => <Reckoning life={life}/>
-        :living(life) => <Living life={life}/>
-        :finished => {}
-      }
-    </main>
+    <main><Screen/></main>
+    <dialog.ConfirmDialog/>
   </div>
+}
+
+view Screen() {
+  game = session.game
+
+  match session.shown {
+    :drafting => <Drafting era={game.era} newborns={game.newborns}/>
+    :sealed(laws) => <Sealed era={game.era} laws={laws}/>
+    :living(life) if not life.generation.is_over() => <Living life={life}/>
+    :living(life) if session.hold.running => <Diving life={life}/>
+    :living(life) => <Reckoning life={life}/>
+    :finished => <Book lives={game.past}/>
+  }
 }

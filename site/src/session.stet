@@ -1,5 +1,6 @@
 // The game that's being played, which is saved in the browser after every move.
 import storage
+import widgets/dialog
 
 import ./rules/choices { Choice }
 import ./rules/game { Move, Phase, Record }
@@ -9,6 +10,7 @@ import ./rules/lot
 var first_seed = lot.new_seed()
 live record = storage.slot("turtle", Record { seed: @first_seed })
 pub live game = @record.value.replay()
+pub live has_begun = not @record.value.moves.is_empty()
 
 // The phase that the words are about, which lags behind the game's while the lot is falling.
 pub live shown: Phase = match @game.phase {
@@ -47,6 +49,26 @@ pub fn choose(choice: Choice) {
 }
 
 pub fn go_on() { _ = play(:go_on) }
+
+pub action ask_to_start_over() {
+  skip if running
+
+  detail = "This city and the lives that you’ve led in it will be forgotten."
+  if await dialog.confirm(
+    "Found a new city?",
+    detail: detail,
+    accept: "Forget them",
+    is_destructive: true,
+  ) {
+    start_over()
+  }
+}
+
+fn start_over() {
+  hold.stop()
+  @amendments = Map()
+  @record.set(Record { seed: lot.new_seed() })
+}
 
 // While this runs, the picture plays out what has happened, and the words hold back the news.
 pub action hold(time: Duration) {

@@ -1,0 +1,69 @@
+import test_tabs { BrowserTab, css, wait }
+
+import ../playing { by_birth, by_lot, by_wealth, resume, seed }
+import ../rules/game { Game, Move }
+import ../rules/instinct
+
+with test_tabs
+
+// Five lives, each led as its own instinct would lead it.
+fn whole_game() -> List<Move> {
+  var (game, moves) = (Game(seed), List<Move>())
+  for (laws, you) in [(by_birth, 20), (by_lot, 0), (by_wealth, 23), (by_lot, 9), (by_birth, 4)] {
+    var move = Move.seal(laws)
+    loop {
+      expect game.play(move)
+      moves.push(move)
+      move = match game.phase {
+        :sealed(_) => :draw(you)
+        :living(life) =>
+          instinct.preferred(life.generation).map(choice => Move.choose(choice)) else :go_on
+        else => break
+      }
+    }
+  }
+
+  moves
+}
+
+fn numbers(tab: BrowserTab, selector: Str) -> List<Int> {
+  tab.texts(css(selector)).filter_map(text => text.to_int())
+}
+
+test "the book sets five biographies beside all 120 portraits, and its totals add up" {
+  tab = resume(whole_game())
+  families = tab.texts(css(".chapter h3")).map(name => Text(name.cut(' ').1 else ""))
+  expect families == ["Winkle", "Highwater", "Skerry", "Limpet", "Marlin"]
+  expect tab.texts(css(".chapter .law-tags li:first-child"))
+    == ["Bloodlines", "Common Purse", "Guild Fees", "Common Purse", "Bloodlines"]
+
+  (yours, everyone) = (numbers(tab, ".total dd"), numbers(tab, ".gallery b"))
+  expect everyone.size == 120 and numbers(tab, ".gallery .you b") == yours
+  expect tab.texts(css(".preface dd")) == [
+    (F64(yours.sum()) / 5.0).to_fixed(1),
+    (F64(everyone.sum()) / 120.0).to_fixed(1),
+    "{tab.count(css(".gallery .you.drowned"))} of 5",
+    "{tab.count(css(".gallery .drowned"))} of 120",
+  ]
+}
+
+test "the register can find one person among them all" {
+  tab = resume(whole_game())
+  tab.click(css("summary"))
+  tab.type(css(".register input[type=search]"), "Vesna Winkle")
+  wait(1s)
+  expect tab.texts(css(".register tbody tr:first-child td"))
+    == ["Vesna Winkle (you)", "1", "the Rim", "0", "barnacle scraper", "the Rim", "drowned", "1"]
+}
+
+test "a new city is founded only after a yes" {
+  tab = resume(whole_game())
+  tab.click("Found a new city")
+  tab.press("escape")
+  expect tab.count(css(".chapter")) == 5
+  tab.click("Found a new city")
+  tab.click("Forget them")
+  expect tab.texts(css("h2")) == ["Write the laws"] and tab.count(css(":checked")) == 0
+  tab.reload()
+  expect tab.texts(css("h2")) == ["Write the laws"]
+}
