@@ -26,7 +26,7 @@ pub fn live_out(laws: Laws, era: Era, newborns: Cohort) -> Generation {
   generation
 }
 
-// A point of fortune appeals as much as three pearls do.
+// A point of fortune appeals as much as three pearls do to someone who has few.
 fn appeal(choice: Choice, laws: Laws, era: Era, citizen: Citizen) -> Int {
   after = choice.made_by(citizen)
   fortune = outcome.work_fortune(after)
@@ -34,8 +34,11 @@ fn appeal(choice: Choice, laws: Laws, era: Era, citizen: Citizen) -> Int {
     + outcome.prime_fortune(after)
     + (if outcome.has_wish(after) { outcome.wish_fortune } else { 0 })
   pearls = wages.earnings(choice, laws, era, citizen) - choice.price(laws, citizen)
-  3 * fortune + pearls - fear(choice, laws, era, after)
+  3 * fortune + worth(citizen.pearls + pearls) - fear(choice, laws, era, after)
 }
+
+// Past the first ten, a pearl matters half as much.
+fn worth(pearls: Int) -> Int { min(pearls, 10) + max(pearls - 10, 0) / 2 }
 
 // Danger weighs more as it comes nearer. A boat ends it, and so may a place on the high shell.
 fn fear(choice: Choice, laws: Laws, era: Era, citizen: Citizen) -> Int {

@@ -32,3 +32,8 @@ test "someone rich and dry follows their wish" (wish: Wish) {
   generation = live_out(samples.by_wealth, :founding, newborns)
   expect outcome.has_wish(generation.citizens[0])
 }
+
+test "the richest pay the extra rent for the Crown" {
+  generation = live_out(samples.by_wealth, :founding, births.founders(7))
+  expect generation.citizens[0].home == :crown and generation.citizens[1].home == :crown
+}
