@@ -124,18 +124,17 @@ html { scroll-padding-bottom: 5rem }
 
 .charter {
   position: relative;
-  margin-bottom: 2.2rem;
-  padding: 1.4rem 1.4rem 2.8rem;
+  padding: 1rem 1.1rem 1.3rem;
   border: 4px double var(--rule);
   background: var(--paper-light);
 }
 
-.charter ol { display: grid; gap: 0.8rem; padding-left: 1.8rem; list-style: upper-roman; line-height: 1.4 }
+.charter ol { display: grid; gap: 0.5rem; padding-left: 1.8rem; list-style: upper-roman; font-size: 0.95rem; line-height: 1.35 }
 
 .wax {
   position: absolute;
   right: 1.8rem;
-  bottom: -2.2rem;
+  bottom: -3.3rem;
   display: grid;
   place-items: center;
   width: 4.8rem;
@@ -153,6 +152,13 @@ html { scroll-padding-bottom: 5rem }
 
 @media (prefers-reduced-motion: no-preference) {
   .wax { animation: stamp 0.35s ease-in }
+  .drawing li { animation: flicker 0.9s infinite alternate }
+  .drawing li:nth-child(3n) { animation-delay: -0.6s }
+  .drawing li:nth-child(5n + 2) { animation-delay: -1.2s }
+}
+
+@keyframes flicker {
+  to { opacity: 0.3 }
 }
 
 @keyframes stamp {
@@ -218,7 +224,7 @@ main > section { display: grid; gap: 0.45rem; margin-top: 0.3rem }
 .ledger .total :is(dt, dd) { color: var(--wax); font-weight: 700 }
 
 .gallery { display: grid; grid-template-columns: repeat(8, minmax(0, 1fr)); gap: 0.3rem 0.35rem; margin: 0; padding: 0; list-style: none }
-.gallery li { margin: 0 }
+.gallery li { margin: 0; text-align: center }
 .gallery button { position: relative; display: block; width: 100%; padding: 0; text-align: center; cursor: pointer }
 .gallery span { display: block; overflow: hidden; font-size: 0.78rem; line-height: 1.5; text-overflow: ellipsis }
 .gallery button:hover .portrait { outline: 2px solid var(--sea) }
@@ -240,6 +246,12 @@ main > section { display: grid; gap: 0.45rem; margin-top: 0.3rem }
 
 dialog { width: 36rem; background: var(--paper); color: var(--ink) }
 dialog > * { margin: 0 }
+dialog .eyebrow + h2 { margin-top: -0.7rem }
+.guide :is(p, li) { margin: 0; line-height: 1.35 }
+.guide ul { padding-left: 1.2rem; list-style: disc }
+
+.legend { display: flex; flex-wrap: wrap; gap: 0 0.9rem; justify-content: center; color: var(--faint-ink); font-size: 0.8rem }
+.legend i { display: inline-block; width: 0.7rem; height: 0.7rem; margin-right: 0.25rem; border-radius: 2px }
 
 #chart { width: 100%; height: 16rem; border-radius: var(--radius); background: var(--paper-light); cursor: crosshair }
 .hindsight .segmented { display: flex; width: 100% }

@@ -7,6 +7,7 @@ import ./session
 import ./staging
 import ./views/book { Book }
 import ./views/drafting { Drafting }
+import ./views/guide { Guide }
 import ./views/living { Living }
 import ./views/reckoning { Diving, Reckoning }
 import ./views/sealed { Sealed }
@@ -22,17 +23,21 @@ live drafted = Subject.all.filter_map(subject => session.drafted(subject))
 live scene = staging.scene_for(session.game, session.shown, @drafted, session.hold.running)
 
 view Page() {
+  var is_guide_open = false
+
   <div id="top" class="game light" class.finished={session.shown is :finished}>
     <div class="stage">
       <Stage scene={@scene}/>
       <header>
         <h1>"Born on the Turtle"</h1>
+        <button on.click={@is_guide_open = true}>"How it works"</button>
         if session.has_begun {
           <button on.click={session.ask_to_start_over()}>"Start over"</button>
         }
       </header>
     </div>
     <main><Screen/></main>
+    if @is_guide_open { <Guide on.close={@is_guide_open = false}/> }
     <dialog.ConfirmDialog/>
   </div>
 }
@@ -42,7 +47,7 @@ view Screen() {
 
   match session.shown {
     :drafting => <Drafting era={game.era} newborns={game.newborns}/>
-    :sealed(laws) => <Sealed era={game.era} laws={laws}/>
+    :sealed(laws) => <Sealed era={game.era} laws={laws} newborns={game.newborns}/>
     :living(life) if not life.generation.is_over() => <Living life={life}/>
     :living(life) if session.hold.running => <Diving life={life}/>
     :living(life) => <Reckoning life={life}/>

@@ -38,3 +38,12 @@ test "the lot is drawn once, and stands after a reload in the middle of it" with
   tab.reload()
   expect tab.has_text(css("h2"), "You are ") and tab.stored(:local, "turtle") == saved
 }
+
+test "the guide opens and closes without losing a half-made draft" with test_tabs {
+  tab = open_tab("/")
+  tab.click("Common Purse")
+  tab.click("How it works")
+  expect tab.has_text(css("dialog"), "8 for living through the dive, and 2 for saving someone")
+  tab.click("Close")
+  expect tab.count(css("dialog")) == 0 and tab.is_checked("Common Purse")
+}

@@ -91,6 +91,13 @@ fn paint_boat(pen: Pen, citizen: Citizen) {
   if is_rescuer { line(pen, "#e6c48c", 3.0, "M2 -18L-22 13") }
 }
 
+// Those who stay below the flood wait it out in whatever air they've trapped.
+pub fn paint_air_pocket(pen: Pen) {
+  bell = "M-20 0v-30a20 20 0 0 1 40 0v30z"
+  shape(pen, "rgb(255 236 170 / 0.85)", bell)
+  line(pen, "#ffffff", 2.5, bell)
+}
+
 fn paint_lantern(pen: Pen) {
   glow(pen, rgb(0xffd77a), 0.0, -12.0, 44.0, 0.75)
   shape(pen, "#fff0bd", "M-8 0L-10 -22H10L8 0Z")

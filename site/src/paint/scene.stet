@@ -83,7 +83,11 @@ fn paint_figures(pen: Pen, scene: Scene, picture: Picture, afloat: Bool) {
     if figure.spot.is_afloat() != afloat { continue }
     place = picture.places[who]
     bob = if afloat { 3.0 * weather.wave(place.x, picture.time) } else { 0.0 }
-    placed(pen, place.x, place.y + bob, () => crowd.paint_figure(pen, figure))
+    is_under = not afloat and place.y - 30.0 > sea_level - picture.depth
+    placed(pen, place.x, place.y + bob, () => {
+      if is_under { crowd.paint_air_pocket(pen) }
+      crowd.paint_figure(pen, figure)
+    })
   }
 }
 
@@ -93,7 +97,7 @@ fn paint_marker(pen: Pen, frame: Frame, scene: Scene, picture: Picture) {
   who = (if scene.is_drawing { some(hop) } else { scene.you.map(you => Int(you)) }) else return
   (place, size) = (picture.places[who], frame.text_size() * 1.25)
   tip = place.y - 47.0 + 2.0 * (picture.time * 3.0).sin()
-  glow(pen, rgb(0xffcf5c), place.x, place.y - 20.0, 52.0, 0.4)
+  glow(pen, rgb(0xffcf5c), place.x, place.y - 20.0, 46.0, 0.22)
   shape(pen, gold, "M{place.x} {tip}l-8 -11h16z")
   words = if scene.is_drawing { "You?" } else { "You" }
   plaque(pen, words, Point { x: place.x, y: tip - 9.0 - size * 0.68 }, size, gold, ink)

@@ -1,6 +1,6 @@
 // How each life turned out, and how much fortune it held.
 import ./city { Household, Pearls, cohort_size }
-import ./flood { Fate }
+import ./flood { Fate, Risk }
 import ./generation { Decision, Generation }
 import ./laws { Laws }
 import ./people { Citizen }
@@ -24,6 +24,7 @@ pub data Outcome {
   who: Household,
   citizen: Citizen,
   decisions: List<Decision>,
+  risk: Risk,
   fate: Fate,
   // The person whom they pulled from the water.
   saved: Household?,
@@ -51,11 +52,12 @@ pub fn outcomes(generation: Generation) -> List<Outcome> {
   var found = List<Outcome>()
   for who, citizen in generation.citizens {
     (fate, loss) = (fates[who], flood.loss(laws, era, citizen))
+    risk = flood.risk(laws, era, citizen, citizen.plan else :stay)
     saved: Household? = fates.find(:rescued(who))
     savings = citizen.pearls - loss
     ledger = ledger_of(laws, citizen, fate, saved is not none, savings)
     decisions = generation.decisions.filter(decision => decision.who == who)
-    found.push(Outcome { who, citizen, decisions, fate, saved, loss, savings, ledger })
+    found.push(Outcome { who, citizen, decisions, risk, fate, saved, loss, savings, ledger })
   }
 
   found

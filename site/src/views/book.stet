@@ -2,7 +2,7 @@
 import ../rules/life { Life }
 import ../rules/outcome { Outcome }
 import ../session
-import ./biographies { Biography, Gallery }
+import ./biographies { Biography, Gallery, Legend }
 import ./parts { Figure, LawTags, Totals, start_reading }
 import ./register { Register }
 
@@ -45,6 +45,7 @@ view Chapter(life: Life) {
     <div>
       <LawTags laws={life.generation.laws}/>
       <Gallery you={life.you} all={@all} era={era}/>
+      <Legend/>
       <Totals tally={outcome.tally(@all)}/>
     </div>
   </article>

@@ -2,6 +2,7 @@
 import icons { Icon }
 
 import ../paint/portrait { Sitter }
+import ../rules/choices { Stage }
 import ../rules/generation { Offer }
 import ../rules/life { Life }
 import ../rules/outcome
@@ -25,7 +26,10 @@ pub view Living(life: Life) {
       }
     </ul>
   </section>
-  <footer class="actions"><LawTags laws={now.laws}/></footer>
+  <footer class="actions">
+    <LawTags laws={now.laws}/>
+    <p>"Choice {Int(now.stage) + 1} of {Stage.all.size}"</p>
+  </footer>
 }
 
 view Identity(life: Life) {

@@ -2,7 +2,7 @@
 import ../rules/life { Life }
 import ../rules/outcome
 import ../session
-import ./biographies { Biography, Gallery }
+import ./biographies { Biography, Gallery, Legend }
 import ./hindsight { Hindsight }
 import ./parts { Heading, LawTags, Totals }
 
@@ -24,6 +24,7 @@ pub view Reckoning(life: Life) {
     <h3>"Who you might have been"</h3>
     <p class="omen">"From the most fortunate to the least. Pick a face to read that life."</p>
     <Gallery you={life.you} all={@all} era={era}/>
+    <Legend/>
     <Totals tally={outcome.tally(@all)}/>
   </section>
   <Hindsight life={life}/>

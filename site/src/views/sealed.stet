@@ -1,11 +1,14 @@
 // The screen between the sealing of the laws and the draw.
-import ../rules/city { Era, cohort_size }
+import ../paint/portrait { Sitter }
+import ../rules/city { Era }
 import ../rules/laws { Laws, Subject }
+import ../rules/people { Citizen, Newborn }
 import ../session
 import ../words/statutes
 import ./parts { Heading }
+import ./portraits { Portrait }
 
-pub view Sealed(era: Era, laws: Laws) {
+pub view Sealed(era: Era, laws: Laws, newborns: [Newborn]) {
   <Heading era={era} title="The laws are sealed"/>
   <div class="charter">
     <ol>
@@ -16,10 +19,18 @@ pub view Sealed(era: Era, laws: Laws) {
     </ol>
     <span class="wax" aria-hidden="true">"Sealed"</span>
   </div>
-  <p class="lead">
-    "Nobody knows yet who you are, not even this page. Each of the {cohort_size} cradles has one "
-    "chance in {cohort_size} of being yours."
-  </p>
+  <section>
+    <h3>"One of these will be you"</h3>
+    <p class="omen">"Each has one chance in {newborns.size}."</p>
+    <ul class="gallery unborn" class.drawing={session.hold.running}>
+      for birth in newborns key birth.family_name {
+        <li>
+          <Portrait sitter={Sitter { citizen: Citizen(birth), is_young: true }}/>
+          <span>{birth.given_name}</span>
+        </li>
+      }
+    </ul>
+  </section>
   <footer class="actions">
     <p role="status">
       if session.hold.running { "The lot is falling…" } else { "There’s only one draw." }

@@ -37,6 +37,7 @@ pub fn tell(ended: Outcome, all: [Outcome], era: Era) -> List<Text> {
   }
 
   diving.push(fate(ended, all, era))
+  if ended.loss > 0 { diving.push("The flood carried off {pearls(ended.loss)}.") }
   diving.push(legacy(ended))
   [
     "{birth.name()} was {origins(birth)} {they} wished {birth.wish.title}.",
@@ -110,18 +111,19 @@ fn goal(choice: Choice) -> Text {
 
 fn fate(ended: Outcome, all: [Outcome], era: Era) -> Text {
   Pronouns { they, them, their } = pronouns(ended.citizen.birth.is_girl)
-  subject = capitalized(they)
+  odds = "{capitalized(they)} had a {ended.risk} in 6 chance of drowning"
   if ended.saved is some(saved) {
-    return "{subject} pulled {all[saved].citizen.birth.name()} from the water."
+    return "{odds}, and came back with {all[saved].citizen.birth.name()} alive in the boat."
   }
 
   match ended.fate {
-    :drowned => "{subject} drowned."
+    :drowned => "{odds}, and the sea took {them}."
     :rescued(rower) =>
-      "{subject} went under, and {all[rower].citizen.birth.name()} pulled {them} out."
-    :lived if not era.floods(ended.citizen.street()) => "The water never reached {their} door."
-    :lived if ended.loss > 0 => "{subject} lived, but the sea took {pearls(ended.loss)}."
-    :lived => "{subject} came through unharmed."
+      "{capitalized(they)} went under, and {all[rower].citizen.birth.name()} pulled {them} out."
+    :lived if ended.risk > 0 => "{odds}, and lived."
+    :lived if era.floods(ended.citizen.street()) =>
+      "{capitalized(their)} street went under, but {they} was safe."
+    :lived => "The water never reached {their} door."
   }
 }
 

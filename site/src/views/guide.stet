@@ -1,0 +1,47 @@
+// The dialog that explains the game.
+import widgets/dialog
+
+import ../rules/city { cohort_size }
+import ../rules/outcome
+
+pub view Guide(on.close) {
+  <dialog.Dialog class="guide" aria-label="How it works" on.close={on.close()}>
+    <h2 tabindex="-1" autofocus>"How it works"</h2>
+    <p>
+      "The philosopher John Rawls asked what laws we’d choose if we didn’t know who we would be. "
+      "Here you find out, five times over."
+    </p>
+    <ul>
+      <li>
+        "The draw comes after the laws are sealed. Each newborn has one chance in {cohort_size}."
+      </li>
+      <li>"You stand in the same lines, under the same laws, as everybody else."</li>
+      <li>"Whatever is barred to you names the law or the circumstance that bars it."</li>
+      <li>
+        "Each household’s next child starts where the last left off, with half of the savings."
+      </li>
+    </ul>
+    <h3>"Fortune"</h3>
+    <p>"Fortune is the city’s rough measure of how well a life went. It adds up:"</p>
+    <ul>
+      <li>"the esteem of a trade, and {outcome.gift_fortune} more if it suits your gift"</li>
+      <li>"the comfort of a home, and the joy of your best years"</li>
+      <li>"{outcome.wish_fortune} if your wish comes true"</li>
+      <li>
+        "{outcome.old_age_fortune} for living through the dive, and {outcome.rescue_fortune} for "
+        "saving someone"
+      </li>
+      <li>
+        "1 for every {outcome.pearls_per_fortune} pearls that you have in old age, up to "
+        "{outcome.most_from_savings}"
+      </li>
+    </ul>
+    <h3>"The dive"</h3>
+    <p>
+      "Those who stay below the flood seal their doors and hope. Deep water and weak lungs make it "
+      "likelier that they drown, and pearl divers fare a little better. Each rescuer who stays "
+      "afloat pulls one person out. A flooded house costs half of its owner’s pearls."
+    </p>
+    <footer><button on.click={on.close()}>"Close"</button></footer>
+  </dialog.Dialog>
+}
