@@ -18,6 +18,7 @@
   --sea: #17656b;
 }
 
+/* The page is always on paper, since the picture has its own night and day. */
 body { background: var(--paper); color: var(--ink) }
 
 /* The turtle stays in view while the words scroll beside her. */
@@ -35,9 +36,10 @@ body { background: var(--paper); color: var(--ink) }
 .stage h1 { flex: 1; color: inherit; font-size: clamp(1.2rem, 2.4vw, 1.9rem); text-shadow: 0 1px 8px rgb(10 20 50 / 0.6) }
 
 .stage > header > button {
+  flex: none;
   min-height: 2rem;
   padding: 0 0.75rem;
-  border: 0;
+  border: 1px solid rgb(251 243 226 / 0.3);
   border-radius: 1rem;
   background: rgb(13 22 54 / 0.6);
   color: inherit;
@@ -89,9 +91,13 @@ hgroup { display: grid; gap: 0.1rem }
   background: var(--paper-dark);
 }
 
+.actions:not(:has(button)) { position: static }
+.actions:not(:has(button)) p { flex: none }
 .actions p { color: var(--faint-ink); font-size: 0.9rem; line-height: 1.25 }
 .actions button { flex: none; min-height: 2.7rem; padding-inline: 1.3rem; font-size: 1.05rem }
-html { scroll-padding-bottom: 5rem }
+.actions button.link { padding: 0; font-size: 0.95rem }
+html { scroll-padding-block: 0 5rem }
+#hindsight { scroll-margin-top: 1rem }
 
 /* Writing the laws */
 
@@ -246,7 +252,8 @@ main > section { display: grid; gap: 0.45rem; margin-top: 0.3rem }
 
 dialog { width: 36rem; background: var(--paper); color: var(--ink) }
 dialog > * { margin: 0 }
-dialog .eyebrow + h2 { margin-top: -0.7rem }
+dialog > * + * { margin-top: 0.6rem }
+dialog .eyebrow + h2 { margin-top: 0.1rem }
 .guide :is(p, li) { margin: 0; line-height: 1.35 }
 .guide ul { padding-left: 1.2rem; list-style: disc }
 
@@ -274,3 +281,34 @@ dialog .eyebrow + h2 { margin-top: -0.7rem }
 .chapter h3 { margin-top: -0.5rem; font-size: 1.5rem }
 .chapter .figures { border-bottom: 0; padding-bottom: 0 }
 .register summary { font-size: 1.1rem; cursor: pointer }
+
+/* On a narrow screen the turtle goes above the words. */
+@media screen and (max-width: 52rem) {
+  .game { grid-template: auto 1fr / minmax(0, 1fr) }
+  .stage, .finished .stage { position: relative; height: min(82vw, 52dvh); min-height: 15rem }
+  .stage > header { inset: 0.5rem 0.6rem auto 1rem }
+  .stage > header > button { padding: 0 0.55rem; font-size: 0.78rem }
+  .stage h1 { font-size: 1.1rem }
+  main { padding: 1rem 1rem 0 }
+  h2 { font-size: 1.6rem }
+  .actions { margin-inline: -1rem; padding-inline: 1rem }
+  .chapter { grid-template-columns: minmax(0, 1fr); padding: 0.9rem }
+}
+
+@media screen and (max-width: 30rem) {
+  .gallery { grid-template-columns: repeat(6, minmax(0, 1fr)) }
+  .identity { grid-template-columns: 5rem 1fr; gap: 0.75rem; font-size: 0.95rem }
+  .biography > .portrait { width: 5.5rem }
+  .figures dd { font-size: 1.05rem }
+  .ballot label { gap: 0 0.35rem; padding-inline: 0.5rem }
+  .hindsight .segmented button { font-size: 0.8rem }
+}
+
+@media print {
+  .game { display: block }
+  .stage { position: relative; height: 14rem }
+  .stage button, .actions, .register:not([open]) { display: none }
+  main { display: block; font-size: 0.8rem }
+  .chapter { margin-top: 1rem; padding: 0.8rem; column-gap: 1rem }
+  .gallery b, .legend i { print-color-adjust: exact }
+}

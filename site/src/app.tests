@@ -1,5 +1,7 @@
 import test_tabs { css, open_tab, wait }
 
+import ./playing { resume, whole_game }
+
 test "the page opens on the turtle at night" with test_tabs {
   tab = open_tab("/")
   wait(100ms)
@@ -46,4 +48,15 @@ test "the guide opens and closes without losing a half-made draft" with test_tab
   expect tab.has_text(css("dialog"), "8 for living through the dive, and 2 for saving someone")
   tab.click("Close")
   expect tab.count(css("dialog")) == 0 and tab.is_checked("Common Purse")
+}
+
+test "every screen fits a phone" with test_tabs {
+  set_time_limit(120s)
+  moves = whole_game()
+  for made in [0, 1, 2, 6, moves.size] {
+    tab = resume(copy moves[..made])
+    tab.resize(360, 740)
+    expect not tab.overflows_horizontally(css("html"))
+    tab.close()
+  }
 }

@@ -2,7 +2,8 @@
 import json
 import test_tabs { BrowserTab, css, open_blank_tab }
 
-import ./rules/game { Move, Record }
+import ./rules/game { Game, Move, Record }
+import ./rules/instinct
 import ./rules/laws { Laws }
 
 pub const by_lot = Laws { work: :purse, housing: :rooms, shell: :urn }
@@ -24,3 +25,23 @@ pub fn resume(moves: List<Move>) -> BrowserTab {
 }
 
 pub fn pick(tab: BrowserTab, title: Str) { tab.click(css(".offer strong", text: title)) }
+
+// Five lives, each led as its own instinct would lead it.
+pub fn whole_game() -> List<Move> {
+  var (game, moves) = (Game(seed), List<Move>())
+  for (laws, you) in [(by_birth, 20), (by_lot, 0), (by_wealth, 23), (by_lot, 9), (by_birth, 4)] {
+    var move = Move.seal(laws)
+    loop {
+      expect game.play(move)
+      moves.push(move)
+      move = match game.phase {
+        :sealed(_) => :draw(you)
+        :living(life) =>
+          instinct.preferred(life.generation).map(choice => Move.choose(choice)) else :go_on
+        else => break
+      }
+    }
+  }
+
+  moves
+}

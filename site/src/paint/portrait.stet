@@ -23,7 +23,8 @@ pub table Cut | back: Str = ""                       | front: Str {
 }
 
 const skins = [0xf6d5b8, 0xeabd96, 0xd9a273, 0xbd8355, 0x99623c, 0x7a4b30]
-const hairs = [0x1f1a1c, 0x33231c, 0x5a3722, 0x8f4424, 0xc79a4b, 0x2b2733, 0x8d8a8c]
+const hairs = [0x1f1a1c, 0x33231c, 0x5a3722, 0x8f4424, 0xc79a4b, 0x2b2733]
+const gray = 0xa9a6a4
 
 // Someone whose life is still ahead of them wears a middling fortune's expression.
 pub data Sitter {
@@ -70,6 +71,8 @@ pub fn paint_portrait(pen: Pen, sitter: Sitter) {
   if sitter.is_young {
     looks.has_beard = false
     if looks.cut == :balding { looks.cut = :cropped }
+  } else if sitter.citizen.birth.looks % 6 == 0 {
+    looks.hair = rgb(gray)
   }
 
   box(pen, street_color(sitter.citizen.street()), 0.0, 0.0, 100.0, 100.0)

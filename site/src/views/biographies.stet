@@ -59,12 +59,13 @@ pub view Gallery(you: Household, all: [Outcome], era: Era) {
 }
 
 // What the portraits' backdrops mean.
-pub view Legend() {
+pub view Legend(shows_fates: Bool = true) {
   <p class="legend">
     for street in reverse Street.all {
       <span><i style.background-color={street_color(street)}></i>{street.title}</span>
     }
-    <span>"† drowned"</span>
+    <span>"red scarf: weak lungs"</span>
+    if shows_fates { <span>"† drowned"</span> }
   </p>
 }
 

@@ -1,30 +1,8 @@
 import test_tabs { BrowserTab, css, wait }
 
-import ../playing { by_birth, by_lot, by_wealth, resume, seed }
-import ../rules/game { Game, Move }
-import ../rules/instinct
+import ../playing { resume, whole_game }
 
 with test_tabs
-
-// Five lives, each led as its own instinct would lead it.
-fn whole_game() -> List<Move> {
-  var (game, moves) = (Game(seed), List<Move>())
-  for (laws, you) in [(by_birth, 20), (by_lot, 0), (by_wealth, 23), (by_lot, 9), (by_birth, 4)] {
-    var move = Move.seal(laws)
-    loop {
-      expect game.play(move)
-      moves.push(move)
-      move = match game.phase {
-        :sealed(_) => :draw(you)
-        :living(life) =>
-          instinct.preferred(life.generation).map(choice => Move.choose(choice)) else :go_on
-        else => break
-      }
-    }
-  }
-
-  moves
-}
 
 fn numbers(tab: BrowserTab, selector: Str) -> List<Int> {
   tab.texts(css(selector)).filter_map(text => text.to_int())

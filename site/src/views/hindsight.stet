@@ -36,7 +36,7 @@ pub view Hindsight(life: Life) {
     }
   }
 
-  <section class="hindsight">
+  <section id="hindsight" class="hindsight">
     <h3>"The laws you might have written"</h3>
     <p class="verdict">
       "Of the {@all.size} possible sets of laws, yours come "

@@ -4,7 +4,7 @@ import ../rules/outcome
 import ../session
 import ./biographies { Biography, Gallery, Legend }
 import ./hindsight { Hindsight }
-import ./parts { Heading, LawTags, Totals }
+import ./parts { Heading, Totals }
 
 pub view Diving(life: Life) {
   <Heading era={life.generation.era} title="The turtle dives"/>
@@ -29,7 +29,7 @@ pub view Reckoning(life: Life) {
   </section>
   <Hindsight life={life}/>
   <footer class="actions">
-    <LawTags laws={life.generation.laws}/>
+    <button class="link" on.click={Window.scroll_to("hindsight")}>"Judge your laws ↓"</button>
     <button class="primary" on.click={session.go_on()}>
       if era == :deep { "Read your five lives" } else { "Next generation" }
     </button>

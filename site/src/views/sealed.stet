@@ -5,6 +5,7 @@ import ../rules/laws { Laws, Subject }
 import ../rules/people { Citizen, Newborn }
 import ../session
 import ../words/statutes
+import ./biographies { Legend }
 import ./parts { Heading }
 import ./portraits { Portrait }
 
@@ -30,6 +31,7 @@ pub view Sealed(era: Era, laws: Laws, newborns: [Newborn]) {
         </li>
       }
     </ul>
+    <Legend shows_fates={false}/>
   </section>
   <footer class="actions">
     <p role="status">

@@ -31,7 +31,7 @@ pub fn tell(ended: Outcome, all: [Outcome], era: Era) -> List<Text> {
   for decision in ended.decisions {
     edit sentences = if decision.choice is :plan(_) { diving } else { working }
     sentences.push(deed(decision.choice, ended.citizen))
-    if regret(decision, ended.citizen, era) is some(Offer { choice, bar: some(bar) }) {
+    if regret(decision, ended) is some(Offer { choice, bar: some(bar) }) {
       sentences.push(hindered(choice, bar, birth))
     }
   }
@@ -71,9 +71,10 @@ fn deed(choice: Choice, citizen: Citizen) -> Text {
 }
 
 // The barred option that mattered most: shelter from the flood, their wish, or the next step up.
-fn regret(decision: Decision, citizen: Citizen, era: Era) -> Offer? {
+fn regret(decision: Decision, ended: Outcome) -> Offer? {
+  citizen = ended.citizen
   barred = decision.offers.filter(offer => offer.bar is not none)
-  if decision.choice is :plan(:stay | :row) and era.floods(citizen.street()) {
+  if decision.choice == :plan(:stay) and ended.risk > 0 {
     if barred.first_where(offer => offer.choice == :plan(:climb)) is some(offer) { return offer }
   }
 

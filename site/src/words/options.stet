@@ -133,7 +133,7 @@ pub fn explanation(bar: Bar, citizen: Citizen) -> Text {
   birth = citizen.birth
   match bar {
     :law(_, :other_family) => "You come from a family of {birth.family_trade.title}s."
-    :law(_, :ungifted) => "Your gift would only make you a {birth.gift.trade.title}."
+    :law(_, :ungifted) => "You have {birth.gift.title}, which is a {birth.gift.trade.title}’s gift."
     :law(_, :other_street) => "You were born on {birth.street.title}."
     :law(_, :no_guild) => "A barnacle scraper has no guild."
     :law(_, :stays_dry) => "The places are kept for the flooded, and your street stays dry."
