@@ -1,0 +1,81 @@
+import json
+import test_tabs { css, open_tab, wait }
+
+import ./playing { by_birth, by_lot, by_wealth, pick, resume, seed }
+
+with test_tabs
+
+test "a whole game can be played by clicking, and every barred option says why" {
+  set_time_limit(180s)
+  tab = resume([])
+  var names = List<Text>(), barred = 0
+  for laws in [by_wealth, by_birth, by_lot, by_birth, by_wealth] {
+    for subject in Subject.all { tab.click(laws.on(subject).title) }
+    tab.click("Seal the laws")
+    tab.click("Draw the lot")
+    names.push(tab.texts(css("h2"))[0].replace("You are ", ""))
+    for _ in 0..4 {
+      causes = tab.texts(css(".offer:disabled .bar b"))
+      expect causes.size == tab.count(css(".offer:disabled")) and tab.count(css(".offer")) == 4
+      barred += causes.size
+      pick(tab, tab.texts(css(".offer:enabled strong")).last() else "")
+    }
+
+    tab.click(css(".actions .primary"))
+  }
+
+  expect barred > 10 and tab.texts(css(".chapter h3")) == names
+}
+
+test "a second tab can't draw the lot again" {
+  first = resume([:seal(by_lot)])
+  second = open_tab("/")
+  second.set_frame_rate(2)
+
+  // The first tab draws, and the second hasn't heard by the time that it tries.
+  drawn = json.encode(Record { seed, moves: [:seal(by_lot), :draw(20)] })
+  second.store(:local, "turtle", drawn, is_heard: false)
+  second.click("Draw the lot")
+  wait(3s)
+  expect first.stored(:local, "turtle") == drawn
+  expect second.texts(css("h2")) == ["You are Vesna Winkle"]
+}
+
+test "a saved game that was edited can't take a barred option or change sealed laws" {
+  tab = resume([:seal(by_wealth), :draw(20), :seal(by_lot), :choose(:trade(:reader))])
+  expect tab.texts(css("#question")) == ["At 16. What work will you do?"]
+  expect tab.texts(css(".law-tags li")) == ["Guild Fees", "Open Market", "Paid Places"]
+}
+
+test "a saved game that can't be read gives way to a new one" {
+  tab = resume([])
+  tab.store(:local, "turtle", `{"seed": 7, "moves": [{"draw": 99}]}`)
+  tab.reload()
+  for law in ["Bloodlines", "Old Hearths", "Guilds Only", "Seal the laws"] { tab.click(law) }
+  expect tab.texts(css("h2")) == ["The laws are sealed"]
+}
+
+test "the game goes on when the browser has no room to save it" {
+  tab = resume([:seal(by_lot), :draw(20)])
+  tab.set_storage_full(true)
+  pick(tab, "Become a barnacle scraper")
+  pick(tab, "Live on the Rim")
+  expect tab.texts(css("#question")) == ["At 40. How will you spend your best years?"]
+}
+
+test "starting over while the lot is falling leaves nothing behind" {
+  tab = resume([:seal(by_lot)])
+  tab.set_reduced_motion(false)
+  tab.click("Draw the lot")
+  tab.click("Start over")
+  tab.click("Forget them")
+  wait(3s)
+  expect tab.texts(css("h2")) == ["Write the laws"] and tab.is_disabled("Seal the laws")
+}
+
+test "random clicks and reloads break nothing" {
+  set_time_limit(180s)
+  tab = resume([:seal(by_wealth), :draw(9)])
+  tab.run_random_steps(60)
+  expect tab.count(css("h1")) == 1
+}
