@@ -58,6 +58,10 @@ pub fn Game.play(edit self, move: Move) -> Bool {
     result == (old @phase is :sealed(_)) and (not result or @you() == who)
   }
 
+  claim if result and move is :draw(who) {
+    @phase is :living(life) and life.citizen().birth == @newborns[who]
+  }
+
   claim if old @you() is none and @you() is not none { move is :draw(_) }
 
   // Until that life is over, no move changes the laws, or who you are.

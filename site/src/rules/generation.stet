@@ -73,6 +73,13 @@ pub fn Generation.choose(edit self, choice: Choice) -> Bool {
   claim if not result { identical(self, old self) }
   claim @laws == old @laws and @era == old @era
 
+  // Nobody's choice is made for them, and nobody becomes someone else.
+  claim every who: Household {
+    old @chooser() == who or has_same_choices(@citizens[who], old @citizens[who])
+  }
+
+  claim every who: Household { @citizens[who].birth == old @citizens[who].birth }
+
   who = @chooser() else return false
   if not @is_open(choice) { return false }
 
@@ -81,6 +88,11 @@ pub fn Generation.choose(edit self, choice: Choice) -> Bool {
   _ = @line.remove(0)
   if @line.is_empty() { @end_stage() }
   true
+}
+
+pub spec fn has_same_choices(one: Citizen, other: Citizen) -> Bool {
+  (one.trade, one.home, one.pursuit, one.plan)
+    == (other.trade, other.home, other.pursuit, other.plan)
 }
 
 fn after_choosing(citizen: Citizen, choice: Choice, laws: Laws, era: Era) -> Citizen {

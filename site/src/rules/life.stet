@@ -2,7 +2,7 @@
 // can only change the generation by the same `choose`.
 import ./choices { Choice }
 import ./city { Household }
-import ./generation { Generation }
+import ./generation { Generation, has_same_choices }
 import ./instinct
 import ./people { Citizen }
 
@@ -12,6 +12,7 @@ pub type Life { pub readonly you: Household, pub readonly generation: Generation
 
 pub fn Life.new(you: Household, take generation: Generation) -> Life {
   claim result.you == you and result.generation.laws == old generation.laws
+  claim result.citizen().birth == old generation.citizens[you].birth
 
   wait_for_turn(edit generation, you)
   Life { you, generation }
@@ -26,6 +27,7 @@ pub fn Life.choose(edit self, choice: Choice) -> Bool {
     == (not before.is_over()
       and choice.stage() == before.stage
       and before.bar(@you, choice) is none)
+  claim if result { choice.is_taken_by(@citizen()) }
   claim if not result { identical(self, old self) }
   claim @you == old @you and @generation.laws == before.laws
 
@@ -37,6 +39,10 @@ pub fn Life.choose(edit self, choice: Choice) -> Bool {
 fn wait_for_turn(edit generation: Generation, you: Household) {
   claim generation.chooser() is none or generation.chooser() == you
   claim generation.laws == old generation.laws
+
+  // Instinct never chooses for you.
+  claim has_same_choices(generation.citizens[you], old generation.citizens[you])
+  claim generation.citizens[you].birth == old generation.citizens[you].birth
 
   while generation.chooser() != you and instinct.preferred(generation) is some(choice) {
     _ = generation.choose(choice)
