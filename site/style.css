@@ -32,8 +32,21 @@ body { background: var(--paper); color: var(--ink) }
 
 .stage { position: sticky; top: 0; height: 100dvh; background: #0d1636; color: var(--paper) }
 .stage > canvas { display: block; width: 100%; height: 100% }
-.stage > header { position: absolute; inset: 1rem 1.25rem auto 1.5rem; display: flex; gap: 0.4rem; align-items: center }
-.stage h1 { flex: 1; color: inherit; font-size: clamp(1.2rem, 2.4vw, 1.9rem); text-shadow: 0 1px 8px rgb(10 20 50 / 0.6) }
+
+.stage > header {
+  position: absolute;
+  inset: 1rem 1.25rem auto 1.5rem;
+  display: flex;
+  gap: 0.4rem;
+  align-items: center;
+}
+
+.stage h1 {
+  flex: 1;
+  color: inherit;
+  font-size: clamp(1.2rem, 2.4vw, 1.9rem);
+  text-shadow: 0 1px 8px rgb(10 20 50 / 0.6);
+}
 
 .stage > header > button {
   flex: none;
@@ -101,8 +114,23 @@ html { scroll-padding-block: 0 5rem }
 
 /* Writing the laws */
 
-.ballot { display: grid; grid-template-columns: 1fr 1fr; gap: 0.4rem; margin: 0; padding: 0; border: 0 }
-.ballot legend { margin-bottom: 0.3rem; padding: 0; color: var(--faint-ink); font-size: 1rem; font-weight: 400 }
+.ballot {
+  display: grid;
+  grid-template-columns: 1fr 1fr;
+  gap: 0.4rem;
+  margin: 0;
+  padding: 0;
+  border: 0;
+}
+
+.ballot legend {
+  margin-bottom: 0.3rem;
+  padding: 0;
+  color: var(--faint-ink);
+  font-size: 1rem;
+  font-weight: 400;
+}
+
 .ballot legend strong { margin-right: 0.3rem; color: var(--ink); font-size: 1.1rem }
 
 .ballot label {
@@ -121,12 +149,29 @@ html { scroll-padding-block: 0 5rem }
 }
 
 .ballot label:hover { border-color: var(--sea) }
-.ballot label:has(:checked) { border-color: var(--sea); background: #e2f0ea; box-shadow: 0 0 0 1px var(--sea) }
+
+.ballot label:has(:checked) {
+  border-color: var(--sea);
+  background: #e2f0ea;
+  box-shadow: 0 0 0 1px var(--sea);
+}
+
 .ballot input { grid-column: 1; margin: 0 }
 .ballot label :is(strong, small) { grid-column: 2; margin: 0; padding: 0 }
 .ballot small { color: var(--faint-ink); font-size: 0.85rem }
-.fine-print { grid-column: 1 / -1; padding-left: 0.7rem; border-left: 3px solid var(--sea); font-size: 0.92rem; line-height: 1.35 }
-.fine-print:empty { margin-top: -0.4rem }
+
+.fine-print {
+  grid-column: 1 / -1;
+  padding-left: 0.7rem;
+  border-left: 3px solid var(--sea);
+  font-size: 0.92rem;
+  line-height: 1.35;
+}
+
+.fine-print:empty { margin-top: -0.4rem; border-color: transparent }
+
+/* Room is kept for the last law's fine print, or it would open underneath the button. */
+.ballot:last-of-type .fine-print { min-height: 4.1em }
 
 .charter {
   position: relative;
@@ -135,7 +180,14 @@ html { scroll-padding-block: 0 5rem }
   background: var(--paper-light);
 }
 
-.charter ol { display: grid; gap: 0.5rem; padding-left: 1.8rem; list-style: upper-roman; font-size: 0.95rem; line-height: 1.35 }
+.charter ol {
+  display: grid;
+  gap: 0.5rem;
+  padding-left: 1.8rem;
+  list-style: upper-roman;
+  font-size: 0.95rem;
+  line-height: 1.35;
+}
 
 .wax {
   position: absolute;
@@ -174,7 +226,15 @@ html { scroll-padding-block: 0 5rem }
 /* Living a life */
 
 .portrait { display: block; width: 100%; height: auto; border-radius: 6px }
-.identity { display: grid; grid-template-columns: 6.5rem 1fr; gap: 1rem; align-items: start; line-height: 1.35 }
+
+.identity {
+  display: grid;
+  grid-template-columns: 6.5rem 1fr;
+  gap: 1rem;
+  align-items: start;
+  line-height: 1.35;
+}
+
 .identity > div { display: grid; gap: 0.3rem }
 .wish { color: var(--wax); font-style: italic }
 .turn { display: grid; gap: 0.4rem }
@@ -204,15 +264,37 @@ html { scroll-padding-block: 0 5rem }
 .offer small { grid-column: 1 / -1; color: var(--faint-ink); font-size: 0.9rem }
 
 /* A barred option keeps its full contrast, since why it's barred is the point of the game. */
-.offer:disabled { border: 1px dashed #b9a67f; background: var(--paper-dark); box-shadow: none; opacity: 1 }
+.offer:disabled {
+  border: 1px dashed #b9a67f;
+  background: var(--paper-dark);
+  box-shadow: none;
+  opacity: 1;
+}
+
 .offer:disabled strong { color: var(--faint-ink); font-weight: 400; text-decoration: line-through }
 .bar { display: flex; gap: 0.4rem }
 .bar svg { flex: none; margin-top: 0.1rem }
 .bar :is(b, svg) { color: var(--wax) }
-.granted { display: flex; gap: 0.25rem; align-items: center; color: #7a5200; font-size: 0.85rem; font-style: italic }
+
+.granted {
+  display: flex;
+  gap: 0.25rem;
+  align-items: center;
+  color: #7a5200;
+  font-size: 0.85rem;
+  font-style: italic;
+}
 
 .law-tags { display: flex; flex-wrap: wrap; gap: 0.35rem; padding: 0; list-style: none }
-.law-tags li { margin: 0; padding: 0.1rem 0.65rem; border: 1px solid var(--rule); border-radius: 1rem; background: var(--paper-light); font-size: 0.85rem }
+
+.law-tags li {
+  margin: 0;
+  padding: 0.1rem 0.65rem;
+  border: 1px solid var(--rule);
+  border-radius: 1rem;
+  background: var(--paper-light);
+  font-size: 0.85rem;
+}
 
 /* Lives that are over */
 
@@ -221,18 +303,65 @@ main > section { display: grid; gap: 0.45rem; margin-top: 0.3rem }
 .biography > .portrait { float: left; width: 7rem; margin: 0.25rem 1rem 0.3rem 0 }
 .biography > p { margin: 0 0 0.5rem }
 
-.ledger { display: flex; clear: both; margin: 0; padding: 0.35rem 0; border-radius: var(--radius); background: var(--paper-dark) }
-.ledger > div { position: relative; display: flex; flex: 1; flex-direction: column-reverse; justify-content: flex-end; text-align: center }
-.ledger > div + div::before { content: "+" / ""; position: absolute; top: 0.1rem; left: -0.3rem; color: var(--faint-ink) }
+.ledger {
+  display: flex;
+  clear: both;
+  margin: 0;
+  padding: 0.35rem 0;
+  border-radius: var(--radius);
+  background: var(--paper-dark);
+}
+
+.ledger > div {
+  position: relative;
+  display: flex;
+  flex: 1;
+  flex-direction: column-reverse;
+  justify-content: flex-end;
+  text-align: center;
+}
+
+.ledger > div + div::before {
+  content: "+" / "";
+  position: absolute;
+  top: 0.1rem;
+  left: -0.3rem;
+  color: var(--faint-ink);
+}
+
 .ledger > div.total::before { content: "=" / "" }
 .ledger dt { color: var(--faint-ink); font-size: 0.78rem; font-weight: 400; line-height: 1.1 }
 .ledger dd { margin: 0; font-size: 1.15rem }
 .ledger .total :is(dt, dd) { color: var(--wax); font-weight: 700 }
 
-.gallery { display: grid; grid-template-columns: repeat(8, minmax(0, 1fr)); gap: 0.3rem 0.35rem; margin: 0; padding: 0; list-style: none }
+.gallery {
+  display: grid;
+  grid-template-columns: repeat(8, minmax(0, 1fr));
+  gap: 0.3rem 0.35rem;
+  margin: 0;
+  padding: 0;
+  list-style: none;
+}
+
 .gallery li { margin: 0; text-align: center }
-.gallery button { position: relative; display: block; width: 100%; padding: 0; text-align: center; cursor: pointer }
-.gallery span { display: block; overflow: hidden; font-size: 0.78rem; line-height: 1.5; text-overflow: ellipsis }
+
+.gallery button {
+  position: relative;
+  display: block;
+  width: 100%;
+  padding: 0;
+  text-align: center;
+  cursor: pointer;
+}
+
+.gallery span {
+  display: block;
+  overflow: hidden;
+  font-size: 0.78rem;
+  line-height: 1.5;
+  text-overflow: ellipsis;
+}
+
 .gallery button:hover .portrait { outline: 2px solid var(--sea) }
 .gallery .you .portrait { outline: 3px solid var(--wax) }
 .gallery .you span { color: var(--wax); font-weight: 700 }
@@ -257,10 +386,31 @@ dialog .eyebrow + h2 { margin-top: 0.1rem }
 .guide :is(p, li) { margin: 0; line-height: 1.35 }
 .guide ul { padding-left: 1.2rem; list-style: disc }
 
-.legend { display: flex; flex-wrap: wrap; gap: 0 0.9rem; justify-content: center; color: var(--faint-ink); font-size: 0.8rem }
-.legend i { display: inline-block; width: 0.7rem; height: 0.7rem; margin-right: 0.25rem; border-radius: 2px }
+.legend {
+  display: flex;
+  flex-wrap: wrap;
+  gap: 0 0.9rem;
+  justify-content: center;
+  color: var(--faint-ink);
+  font-size: 0.8rem;
+}
 
-#chart { width: 100%; height: 16rem; border-radius: var(--radius); background: var(--paper-light); cursor: crosshair }
+.legend i {
+  display: inline-block;
+  width: 0.7rem;
+  height: 0.7rem;
+  margin-right: 0.25rem;
+  border-radius: 2px;
+}
+
+#chart {
+  width: 100%;
+  height: 16rem;
+  border-radius: var(--radius);
+  background: var(--paper-light);
+  cursor: crosshair;
+}
+
 .hindsight .segmented { display: flex; width: 100% }
 .hindsight .segmented button { flex: auto; padding-inline: 0.4rem; font-size: 0.9rem }
 .comparison { display: grid; gap: 0.45rem; text-align: center }
@@ -273,10 +423,30 @@ dialog .eyebrow + h2 { margin-top: 0.1rem }
 .game.finished { grid-template-columns: minmax(0, 1fr) }
 .finished .stage { position: relative; height: 19rem }
 .finished main { gap: 1.5rem; width: 100%; max-width: 74rem; margin-inline: auto }
-.finished .actions { position: static; justify-content: center; margin: 0; padding-bottom: 2.5rem; border: 0; background: none }
+
+.finished .actions {
+  position: static;
+  justify-content: center;
+  margin: 0;
+  padding-bottom: 2.5rem;
+  border: 0;
+  background: none;
+}
+
 .preface { display: grid; gap: 0.7rem; max-width: 44rem; margin-inline: auto; text-align: center }
 .preface h2 { font-size: 2.4rem }
-.chapter { display: grid; grid-template-columns: 1fr 1fr; gap: 1rem 2.2rem; padding: 1.4rem; border: 1px solid var(--rule); border-radius: var(--radius); background: var(--paper-light); break-inside: avoid }
+
+.chapter {
+  display: grid;
+  grid-template-columns: 1fr 1fr;
+  gap: 1rem 2.2rem;
+  padding: 1.4rem;
+  border: 1px solid var(--rule);
+  border-radius: var(--radius);
+  background: var(--paper-light);
+  break-inside: avoid;
+}
+
 .chapter > div { display: flex; flex-direction: column; gap: 0.6rem; min-width: 0 }
 .chapter h3 { margin-top: -0.5rem; font-size: 1.5rem }
 .chapter .figures { border-bottom: 0; padding-bottom: 0 }

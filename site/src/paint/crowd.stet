@@ -7,7 +7,7 @@ import ./brush { Pen, Point, box, disc, glow, ink, line, mix, oval, rgb, shape }
 import ./layout { high_shell_y, shell_middle, shell_reach, street_y }
 import ./portrait { coat_color, looks_of }
 
-// Someone who has drowned is a `lantern`, afloat above their street.
+// Someone who has drowned is a `lantern`, afloat among the boats.
 pub type Spot = cradle(Street) | street(Street) | high_shell | boat | lantern
 
 pub data Figure { citizen: Citizen, spot: Spot, caption: Text }

@@ -1,4 +1,4 @@
-// The streets on the shell. Each law that's picked leaves a mark on them.
+// The streets on the shell. A housing law can show on them, as stilts, bunting or locked ladders.
 import ../rules/city { Street }
 import ../rules/laws { Law }
 import ./brush { Pen, box, disc, glow, line, mix, placed, rgb, scatter, shape }

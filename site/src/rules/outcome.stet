@@ -14,10 +14,10 @@ pub const old_age_fortune = 8
 pub const pearls_per_fortune = 3
 pub const most_from_savings = 4
 
-// The best that a life could be, which is the top of every scale.
+// No life can have more than this.
 pub const most_fortune = 29
 
-// The poorest quarter of a generation stand for its worst off.
+// The least fortunate quarter of a generation stand for its worst off.
 pub const quarter = cohort_size / 4
 
 pub data Outcome {

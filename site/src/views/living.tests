@@ -50,6 +50,7 @@ test "the laws of birth bind the rich too" {
   tab = resume([:seal(by_birth), :draw(pia)])
   expect tab.texts(css(".bar"))
     == List.filled(2, "Barred by the law of Bloodlines. You come from a family of tide-readers.")
+  expect tab.count(css(".line")) == 0
   pick(tab, "Become a tide-reader")
   expect tab.texts(css(".bar"))
     == List.filled(2, "Barred by the law of Old Hearths. You were born on the Crown.")

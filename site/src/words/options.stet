@@ -44,8 +44,10 @@ pub fn ordinal(number: Int) -> Text {
   "{number}{ending}"
 }
 
-// Says where the chooser stands in line, and why. It's none if no law governs this stage.
+// Says where the chooser stands in line, and why. It's none if nothing can run out.
 pub fn place_in_line(now: Generation) -> Text? {
+  if now.stage.choices().all(choice => choice.places(now.laws, now.era) is none) { return none }
+
   law = now.laws.on(try now.stage.subject)
   order = match precedence(now.laws, now.stage) {
     :by_lot => "people choose in an order drawn by lot"

@@ -34,7 +34,7 @@ pub table motto(law: Law) -> Str {
 pub fn fine_print(law: Law, era: Era) -> Text {
   places = shell_places(era, law).with_noun("place", "places")
   match law {
-    :bloodlines => "A guild takes all of its own children, and nobody else. A trade learned from "
+    :bloodlines => "A guild takes only its own children, however many. A trade learned from "
       + "the cradle pays {pearls(wages.family_bonus)} more."
     :fees => "A seat costs {guild_fees()} pearls, and the richest choose first. The fees pay for "
       + "{seats(law)} seats in all, and for training that adds {wages.training_bonus} to a wage."
@@ -42,8 +42,8 @@ pub fn fine_print(law: Law, era: Era) -> Text {
       + "that trade. Birth and money count for nothing."
     :purse => "The guilds’ {seats(law)} seats go by lot. Two thirds of every wage is pooled and "
       + "shared out equally, less a tenth for the purse’s keepers."
-    :hearths => "Nobody pays rent, and nobody moves up. Staying among kin adds "
-      + "{outcome.roots_fortune} to a life’s fortune."
+    :hearths => "Nobody pays rent, but the only move allowed is down to the Rim. Staying among "
+      + "kin adds {outcome.roots_fortune} to a life’s fortune."
     :market => "Rents are {rents()} pearls, and the richest choose first. Landlords offer "
       + "{rooms(law)} homes above the Rim, so well kept that each adds {outcome.upkeep_fortune} "
       + "to a life’s fortune."
