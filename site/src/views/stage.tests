@@ -26,3 +26,21 @@ test "the marker stands over you, and follows you to a new street" {
   expect is_gold(color_at(tab, 111.5, 481.0))
   expect (tab.attribute(css("#turtle"), "aria-label") else "").contains("10 on the Rim")
 }
+
+test "the sea rises in the dive, and those who climbed stand on the high shell" {
+  // Finn Tarr is a pearl diver of the Lanes, so Guilds Only has a place for him.
+  tab = resume([
+    :seal(by_birth),
+    :draw(8),
+    :choose(:trade(:diver)),
+    :choose(:home(:lanes)),
+    :choose(:pursuit(:toil)),
+  ])
+
+  pick(tab, "Climb to the high shell")
+  expect (tab.attribute(css("#turtle"), "aria-label") else "").contains(" on the high shell")
+
+  // With two streets flooded the surface is at 480, where it was at 562. Above it is the sunset.
+  (above, below) = (color_at(tab, 990.0, 450.0), color_at(tab, 990.0, 495.0))
+  expect above.r > above.b and below.b > below.r + 40
+}
