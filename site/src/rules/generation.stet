@@ -51,6 +51,10 @@ pub fn Generation.is_over(self) -> Bool { @line.is_empty() }
 pub fn Generation.taken(self, choice: Choice) -> Size { takers(@citizens, choice) }
 
 pub fn Generation.bar(self, who: Household, choice: Choice) -> Bar? {
+  // Whoever asks is judged by their own circumstances, and by the places that have really gone.
+  spec gone = @citizens.count(citizen => choice.is_taken_by(citizen))
+  claim result == find_bar(@laws, @era, @citizens[who], choice, gone)
+
   find_bar(@laws, @era, @citizens[who], choice, @taken(choice))
 }
 
@@ -63,6 +67,8 @@ pub fn Generation.offers(self, who: Household) -> List<Offer> {
 }
 
 pub fn Generation.is_open(self, choice: Choice) -> Bool {
+  claim result == (not @is_over() and choice.stage() == @stage and @bar(@line[0], choice) is none)
+
   @chooser() is some(who) and choice.stage() == @stage and @bar(who, choice) is none
 }
 
