@@ -50,3 +50,34 @@ test "a record keeps only the moves that were allowed, and reads back" (moves: L
   expect record.replay() == Record { seed: 7, moves }.replay()
   expect json.try_decode<Record>(json.encode(record)) == record
 }
+
+// The page saved this. It's written out, so that it stays the same when the rules change.
+const saved_game = concat([
+  `{"seed":7,"moves":[`,
+  `{"seal":{"work":"bloodlines","housing":"hearths","shell":"guilds"}},{"draw":20},`,
+  `{"choose":{"trade":"scraper"}},{"choose":{"home":"rim"}},`,
+  `{"choose":{"pursuit":"toil"}},{"choose":{"plan":"stay"}},"go_on",`,
+  `{"seal":{"work":"purse","housing":"rooms","shell":"urn"}},{"draw":0},`,
+  `{"choose":{"trade":"wright"}},{"choose":{"home":"rim"}},`,
+  `{"choose":{"pursuit":"feast"}},{"choose":{"plan":"stay"}},"go_on",`,
+  `{"seal":{"work":"fees","housing":"market","shell":"tickets"}},{"draw":23},`,
+  `{"choose":{"trade":"diver"}},{"choose":{"home":"lanes"}},`,
+  `{"choose":{"pursuit":"feast"}},{"choose":{"plan":"stay"}},"go_on",`,
+  `{"seal":{"work":"purse","housing":"rooms","shell":"urn"}},{"draw":9},`,
+  `{"choose":{"trade":"scraper"}},{"choose":{"home":"terraces"}},`,
+  `{"choose":{"pursuit":"toil"}},{"choose":{"plan":"stay"}},"go_on",`,
+  `{"seal":{"work":"bloodlines","housing":"hearths","shell":"guilds"}},{"draw":4},`,
+  `{"choose":{"trade":"scraper"}},{"choose":{"home":"lanes"}},`,
+  `{"choose":{"pursuit":"toil"}},{"choose":{"plan":"stay"}},"go_on"]}`,
+])
+
+test "a game that's already saved opens with all its moves, and the same people" {
+  record = json.decode<Record>(saved_game)
+  var game = Game(record.seed)
+  for move in record.moves { expect game.play(move) }
+  expect game.phase is :finished
+  expect game.past.map(life => life.citizen().birth.name())
+    == ["Vesna Winkle", "Cai Highwater", "Rafi Skerry", "Tamsin Limpet", "Hana Marlin"]
+  expect game.past.map(life => outcome.tally(outcome.outcomes(life.generation)).drowned)
+    == [3, 0, 0, 1, 5]
+}

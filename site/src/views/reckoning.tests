@@ -1,7 +1,10 @@
-import test_tabs { css, role, wait }
+import test_tabs { BrowserTab, css, role, wait }
 
 import ../playing { by_birth, pick, resume }
+import ../rules/city { Street }
 import ../rules/game { Move }
+import ../rules/laws { Laws }
+import ../rules/people { Plan }
 
 with test_tabs
 
@@ -84,4 +87,75 @@ test "the old laws stand in the next generation until they're amended" {
   tab.click("Weakest First")
   tab.click("Seal the laws")
   expect tab.texts(css(".charter strong")) == ["Bloodlines.", "Old Hearths.", "Weakest First."]
+}
+
+// These four row in each of the dives below, and stay afloat.
+const rowers: List<Text> = ["Pia Highwater", "Dessa Corrie", "Cai Weir", "Yara Dulse"]
+
+fn vesna_after_the_dive(laws: Laws, home: Street, plan: Plan) -> BrowserTab {
+  resume([
+    :seal(laws),
+    :draw(20),
+    :choose(:trade(:scraper)),
+    :choose(:home(home)),
+    :choose(:pursuit(:toil)),
+    :choose(:plan(plan)),
+  ])
+}
+
+// What a biography says of the dive, and the fortune that it gives for it.
+data DiveAccount { story: Text, fortune: Text }
+
+fn read_dive(tab: BrowserTab, name: Str) -> DiveAccount {
+  tab.click(css(".gallery [aria-label^=\"{name}\"]"))
+  story = tab.texts(css("dialog .biography p"))[2]
+  fortune = tab.texts(css("dialog .ledger dd"))[4]
+  tab.press("escape")
+  DiveAccount { story, fortune }
+}
+
+fn drowned_names(tab: BrowserTab) -> List<Text> { tab.texts(css(".gallery .drowned span")) }
+
+test "four rowers each save a different one of seven, and a reload tells the same story" {
+  set_time_limit(120s)
+  tab = vesna_after_the_dive(by_birth, :rim, :stay)
+  boats = rowers.map(rower => read_dive(tab, rower))
+  var rescuers = List<Text>()
+  for name in [
+    "Hale Oakum", "Soren Wrack", "Zola Brine", "Uma Silt", "Vesna Winkle", "Tamsin Eddy",
+    "Greta Shoal",
+  ] {
+    story = read_dive(tab, name).story
+    if boats.find_where(boat => boat.story.contains("with {name} alive")) is some(boat) {
+      expect story.contains("went under, and {rowers[boat]} pulled")
+      rescuers.push(rowers[boat])
+    } else {
+      expect story.contains("the sea took")
+    }
+  }
+
+  expect rescuers.sorted() == rowers.sorted()
+  drowned = drowned_names(tab)
+  expect drowned.size == 3
+
+  tab.reload()
+  expect drowned_names(tab) == drowned
+  tab.click("Yours")
+  expect tab.texts(css(".comparison dd")) == tab.texts(css(".others .figures dd"))
+}
+
+test "with four rowers for two in the water, both are saved and two rowers get the credit" {
+  tab = vesna_after_the_dive(Laws { ..by_birth, housing: :rooms }, :terraces, :stay)
+  expect drowned_names(tab).is_empty()
+  for name in ["Hale Oakum", "Tamsin Eddy"] {
+    expect read_dive(tab, name).story.contains("went under, and")
+  }
+
+  expect rowers.map(rower => read_dive(tab, rower).fortune).sorted() == ["10", "10", "8", "8"]
+}
+
+test "when nobody goes under, no rower gets credit for a rescue" {
+  tab = vesna_after_the_dive(Laws { work: :exams, housing: :stilts, shell: :need }, :rim, :climb)
+  expect drowned_names(tab).is_empty()
+  expect rowers.map(rower => read_dive(tab, rower).fortune) == ["8", "8", "8", "8"]
 }
