@@ -1,0 +1,89 @@
+// Whether rescues are fair, in whole cities.
+import ./births
+import ./city { Era }
+import ./generation { Generation }
+import ./instinct
+import ./laws { all_laws }
+import ./outcome { Outcome }
+
+// Five generations in each of 2,000 cities, under every set of laws in turn.
+fn for_each_dive(visit: fn(Generation, [Outcome])) {
+  law_books = all_laws()
+  for seed in 0..2000 {
+    var elders = List<Outcome>()
+    for era in Era.all {
+      born = if era == :founding { births.founders(seed) } else { births.heirs(seed, era, elders) }
+      generation = instinct.live_out(law_books[(5 * seed + Int(era)) % law_books.size], era, born)
+      elders = outcome.outcomes(generation)
+      visit(generation, elders)
+    }
+  }
+}
+
+// How often someone won a lot, beside what a fair lot would have given them.
+type Winnings { draws: Int = 0, wins: Int = 0, expected: F64 = 0.0, variance: F64 = 0.0 }
+
+fn Winnings.add(edit self, has_won: Bool, prizes: Int, entrants: Int) {
+  chance = F64(prizes) / F64(entrants)
+  @draws += 1
+  if has_won { @wins += 1 }
+  @expected += chance
+  @variance += chance * (1.0 - chance)
+}
+
+// Within four standard deviations, over enough draws for a bias to show.
+fn Winnings.is_fair(self) -> Bool {
+  @draws > 1000 and (F64(@wins) - @expected).abs() < 4.0 * @variance.sqrt()
+}
+
+fn turn_at_the_dive(generation: Generation, person: Outcome) -> Int {
+  generation.decisions.find_last_where(decision => decision.who == person.who)
+    else panic("everybody has a turn")
+}
+
+test "when rowers are too few, everyone in the water is as likely to be saved" {
+  set_time_limit(120s)
+  var winnings = Map<Text, Winnings>()
+  for_each_dive((generation, all) => {
+    under = all.filter(person => person.fate != :lived)
+    saved = under.count(person => person.fate != :drowned)
+    if not 0 < saved < under.size { return }
+
+    for (title, found) in [
+      ("highest family", under.min_by(person => person.who)),
+      ("lowest family", under.max_by(person => person.who)),
+      ("greatest risk", under.max_by(person => person.risk)),
+      ("first in line", under.min_by(person => turn_at_the_dive(generation, person))),
+      ("highest street", under.max_by(person => person.citizen.street().level)),
+      ("most pearls", under.max_by(person => person.citizen.pearls)),
+    ] {
+      person = found else panic("someone went under")
+      winnings.get_or_insert(title, Winnings {}).add(person.fate != :drowned, saved, under.size)
+    }
+  })
+
+  expect winnings.size == 6
+  expect winnings.filter((_, won) => not won.is_fair()) == Map()
+}
+
+test "when rowers are to spare, each is as likely to make a rescue" {
+  set_time_limit(120s)
+  var winnings = Map<Text, Winnings>()
+  for_each_dive((generation, all) => {
+    under = all.count(person => person.fate != :lived)
+    afloat = all.filter(person => person.citizen.plan == :row and person.fate == :lived)
+    if not 0 < under < afloat.size { return }
+
+    for (title, found) in [
+      ("highest family", afloat.min_by(rower => rower.who)),
+      ("lowest family", afloat.max_by(rower => rower.who)),
+      ("first in line", afloat.min_by(rower => turn_at_the_dive(generation, rower))),
+    ] {
+      rower = found else panic("someone stayed afloat")
+      winnings.get_or_insert(title, Winnings {}).add(rower.saved is not none, under, afloat.size)
+    }
+  })
+
+  expect winnings.size == 3
+  expect winnings.filter((_, won) => not won.is_fair()) == Map()
+}
