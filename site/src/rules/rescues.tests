@@ -1,10 +1,43 @@
 // Whether rescues are fair, in whole cities.
+import random
+
 import ./births
+import ./choices { Choice }
 import ./city { Era }
-import ./generation { Generation }
+import ./generation { Cohort, Generation }
 import ./instinct
-import ./laws { all_laws }
+import ./laws { Laws, all_laws }
 import ./outcome { Outcome }
+
+// What became of each person, by name, with nothing about their place in any list.
+fn endings(laws: Laws, era: Era, born: Cohort) -> Map<Text, Ending> {
+  all = outcome.outcomes(instinct.live_out(laws, era, born))
+  Map.of(
+    all,
+    person => (
+      person.citizen.birth.name(),
+      Ending {
+        choices: person.decisions.map(decision => decision.choice),
+        has_drowned: person.fate == :drowned,
+        saved: person.saved.map(who => born[who].name()),
+        fortune: person.fortune(),
+        bequest: person.bequest(),
+      },
+    ),
+  )
+}
+
+data Ending { choices: List<Choice>, has_drowned: Bool, saved: Text?, fortune: Int, bequest: Int }
+
+// Households are listed as they stood at the founding, so any rule that leans on the order of that
+// list favors some families for ever.
+test "nobody's life depends on where their household is listed" (seed: Int, laws: Laws, era: Era) {
+  born = births.founders(seed)
+  var (relisted, rng) = (born, random.new(seed))
+  rng.shuffle(edit relisted)
+  after = endings(laws, era, relisted)
+  for name, ending in endings(laws, era, born) { expect after.get(name) == ending }
+}
 
 // Five generations in each of 2,000 cities, under every set of laws in turn.
 fn for_each_dive(visit: fn(Generation, [Outcome])) {
