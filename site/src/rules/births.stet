@@ -36,6 +36,11 @@ table founding_estate(household: Int) -> Estate {
 }
 
 fn newborns(seed: Int, era: Era, estates: [Estate]) -> Cohort {
+  // Rescue lots never tie, so nothing else has to settle who is saved.
+  claim every later in 0..result.size {
+    every earlier in 0..later { result[earlier].rescue_lot != result[later].rescue_lot }
+  }
+
   var rng = random.stream(seed, Int(era))
   (name_order, frailty_order) = (shuffled(edit rng), shuffled(edit rng))
   (gift_order, wish_order, roll_order) =
@@ -61,6 +66,8 @@ fn newborns(seed: Int, era: Era, estates: [Estate]) -> Cohort {
     })
   }
 
+  // Deal anything new last, since an earlier draw would change who is born in a saved game.
+  for who, lot in shuffled(edit rng) { born[who].rescue_lot = lot }
   born
 }
 

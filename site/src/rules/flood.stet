@@ -34,7 +34,8 @@ fn goes_under(laws: Laws, era: Era, citizen: Citizen) -> Bool {
   citizen.birth.roll < risk(laws, era, citizen, citizen.plan else :stay)
 }
 
-// Each rower who stays afloat pulls one person from the water.
+// Each rower who stays afloat pulls one person from the water. Both are taken in the order of their
+// rescue lots, until one or the other runs out.
 pub fn fates(laws: Laws, era: Era, citizens: [Citizen]) -> List<Fate> {
   require citizens.size == cohort_size
   claim result.size == citizens.size
@@ -48,23 +49,75 @@ pub fn fates(laws: Laws, era: Era, citizens: [Citizen]) -> List<Fate> {
     if citizen.plan == :stay and not era.floods(citizen.street()) { result[who] == :lived }
   }
 
-  var rowers = List<Household>()
-  for who, citizen in citizens {
-    if citizen.plan == :row and not goes_under(laws, era, citizen) { rowers.push(who) }
+  // Whoever goes under is saved or drowned, and only a rower who is afloat can save them.
+  claim every who, citizen in citizens { (result[who] != :lived) == goes_under(laws, era, citizen) }
+  claim every fate in result {
+    if fate is :rescued(rower) { citizens[rower].plan == :row and result[rower] == :lived }
   }
 
-  var found = List<Fate>()
-  for citizen in citizens {
-    if not goes_under(laws, era, citizen) {
-      found.push(:lived)
-    } else if rowers.pop() is some(rower) {
-      found.push(:rescued(rower))
-    } else {
-      found.push(:drowned)
+  // No rower saves two people, and nobody drowns while a rower who is afloat has saved no one.
+  claim every one, fate in result {
+    every other in 0..one {
+      if fate is :rescued(_) { result[other] != fate }
     }
   }
 
-  found
+  claim every who: Household {
+    if result.has(:drowned) and citizens[who].plan == :row and result[who] == :lived {
+      result.has(:rescued(who))
+    }
+  }
+
+  // Nobody is passed over for someone with a higher lot, either in the water or at the oars.
+  claim every saved: Household, lost: Household {
+    if result[saved] is :rescued(_) and result[lost] == :drowned {
+      citizens[saved].birth.rescue_lot <= citizens[lost].birth.rescue_lot
+    }
+  }
+
+  claim every rescuer: Household, idle: Household {
+    if result.has(:rescued(rescuer))
+        and citizens[idle].plan == :row
+        and result[idle] == :lived
+        and not result.has(:rescued(idle)) {
+      citizens[rescuer].birth.rescue_lot <= citizens[idle].birth.rescue_lot
+    }
+  }
+
+  under = by_rescue_lot(citizens, citizen => goes_under(laws, era, citizen))
+  rowers =
+    by_rescue_lot(citizens, citizen => citizen.plan == :row and not goes_under(laws, era, citizen))
+
+  List.filled_by(cohort_size, who => {
+    turn = under.find(who) else return Fate.lived
+    if rowers.get(turn) is some(rower) { :rescued(rower) } else { :drowned }
+  })
+}
+
+// Everyone who is in a draw, once each, from the lowest lot up.
+fn by_rescue_lot(citizens: [Citizen], is_in_draw: fn(Citizen) -> Bool) -> List<Household> {
+  require citizens.size == cohort_size
+  claim every who: Household { result.has(who) == is_in_draw(citizens[who]) }
+  claim every later in 0..result.size {
+    every earlier in 0..later {
+      result[earlier] != result[later]
+        and citizens[result[earlier]].birth.rescue_lot <= citizens[result[later]].birth.rescue_lot
+    }
+  }
+
+  var entrants = List<Household>()
+  for who, citizen in citizens {
+    invariant every other: Household {
+      entrants.has(other) == (other < who and is_in_draw(citizens[other]))
+    }
+
+    invariant entrants.all_distinct(entrant => entrant)
+
+    if is_in_draw(citizen) { entrants.push(who) }
+  }
+
+  entrants.sort_by(who => citizens[who].birth.rescue_lot)
+  entrants
 }
 
 // A flooded house costs half its owner's savings, unless they sail off with them, or the guilds

@@ -1,8 +1,8 @@
 import ./people { Newborn }
 import ./samples { by_lot, cohort }
 
-fn on_the_rim(plan: Plan = :stay, roll: Int = 0) -> Citizen {
-  Citizen { birth: Newborn { roll }, home: :rim, plan, pearls: 9 }
+fn on_the_rim(plan: Plan = :stay, roll: Int = 0, rescue_lot: Int = 0) -> Citizen {
+  Citizen { birth: Newborn { roll, rescue_lot }, home: :rim, plan, pearls: 9 }
 }
 
 test "risk rises with the water and weak lungs, and falls for divers and stilts" {
@@ -26,12 +26,21 @@ test "a risk of 3 in 6 drowns three of the six rolls" {
 
 test "a rower saves one person, but only by staying afloat" {
   var citizens = List.filled(24, on_the_rim(plan: :climb))
-  citizens[1] = on_the_rim()
-  citizens[2] = on_the_rim()
-  citizens[3] = on_the_rim(plan: :row, roll: 4)
-  citizens[4] = on_the_rim(plan: :row, roll: 3)
+  citizens[1] = on_the_rim(rescue_lot: 9)
+  citizens[2] = on_the_rim(rescue_lot: 2)
+  citizens[3] = on_the_rim(plan: :row, roll: 4, rescue_lot: 20)
+  citizens[4] = on_the_rim(plan: :row, roll: 3, rescue_lot: 5)
   expect fates(by_lot, :founding, citizens)[..5]
-    == [:lived, :rescued(3), :drowned, :lived, :drowned]
+    == [:lived, :drowned, :rescued(3), :lived, :drowned]
+}
+
+test "of rowers to spare, the lowest lot makes the rescue, and may save another rower" {
+  var citizens = List.filled(24, on_the_rim(plan: :climb))
+  citizens[0] = on_the_rim(plan: :row, roll: 3, rescue_lot: 1)
+  citizens[1] = on_the_rim(plan: :row, roll: 4, rescue_lot: 9)
+  citizens[2] = on_the_rim(plan: :row, roll: 4, rescue_lot: 2)
+  citizens[3] = on_the_rim(plan: :row, roll: 4, rescue_lot: 5)
+  expect fates(by_lot, :founding, citizens)[..4] == [:rescued(2), :lived, :lived, :lived]
 }
 
 test "the water takes half the savings of a flooded house" {

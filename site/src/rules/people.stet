@@ -39,9 +39,12 @@ pub data Newborn {
   is_frail: Bool = false,
   // The seed of the lots that they'll draw, whenever a law puts people in line by lot.
   lots: Int = 0,
-  // They drown if this is less than their risk. It's cast at birth and kept hidden, so that the
+  // They go under if this is less than their risk. It's cast at birth and kept hidden, so that the
   // same people can be compared under different laws.
   roll: Roll = 0,
+  // The lowest lots are the first to be pulled from the water, and the first to make a rescue. This
+  // too is hidden, and the same under any laws.
+  rescue_lot: Int = 0,
 }
 
 pub data Citizen {

@@ -3,7 +3,7 @@ import random
 
 import ./births
 import ./choices { Choice }
-import ./city { Era }
+import ./city { Era, Household }
 import ./generation { Cohort, Generation }
 import ./instinct
 import ./laws { Laws, all_laws }
@@ -37,6 +37,23 @@ test "nobody's life depends on where their household is listed" (seed: Int, laws
   rng.shuffle(edit relisted)
   after = endings(laws, era, relisted)
   for name, ending in endings(laws, era, born) { expect after.get(name) == ending }
+}
+
+test "luck is the same under all laws, so no two people swap who is saved and who drowns" (
+  seed: Int,
+  era: Era,
+) {
+  born = births.founders(seed)
+  var saved_over = Set<(Household, Household)>()
+  for laws in all_laws() {
+    all = outcome.outcomes(instinct.live_out(laws, era, born))
+    for saved in all.filter(person => person.fate is :rescued(_)) {
+      for lost in all.filter(person => person.fate == :drowned) {
+        expect not saved_over.has((lost.who, saved.who))
+        saved_over.add((saved.who, lost.who))
+      }
+    }
+  }
 }
 
 // Five generations in each of 2,000 cities, under every set of laws in turn.
