@@ -42,6 +42,10 @@ pub view Guide(on.close) {
       "likelier that they drown, and pearl divers fare a little better. Each rescuer who stays "
       "afloat pulls one person out. A flooded house costs half of its owner’s pearls."
     </p>
+    <p>
+      "When rescuers are too few, a lot decides who is saved, and everyone in the water has the "
+      "same chance. When there are rescuers to spare, a lot decides which of them make a rescue."
+    </p>
     <footer><button on.click={on.close()}>"Close"</button></footer>
   </dialog.Dialog>
 }
