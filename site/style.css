@@ -384,6 +384,7 @@ dialog > * { margin: 0 }
 dialog > * + * { margin-top: 0.6rem }
 dialog .eyebrow + h2 { margin-top: 0.1rem }
 .guide :is(p, li) { margin: 0; line-height: 1.35 }
+.guide p + p { margin-top: 0.5rem }
 .guide ul { padding-left: 1.2rem; list-style: disc }
 
 .legend {
