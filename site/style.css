@@ -69,6 +69,7 @@ h3 { font-size: 1.15rem }
 hgroup { display: grid; gap: 0.1rem }
 .lead { font-size: 1.08rem; line-height: 1.4 }
 .omen { color: var(--faint-ink); font-style: italic; line-height: 1.35 }
+.unsaved { position: sticky; top: 0.5rem; z-index: 1; font-size: 0.9rem; line-height: 1.3 }
 
 .eyebrow {
   color: var(--wax);
@@ -478,7 +479,7 @@ dialog .eyebrow + h2 { margin-top: 0.1rem }
 @media print {
   .game { display: block }
   .stage { position: relative; height: 14rem }
-  .stage button, .actions, .register:not([open]) { display: none }
+  .stage button, .actions, .unsaved, .register:not([open]) { display: none }
   main { display: block; font-size: 0.8rem }
   .chapter { margin-top: 1rem; padding: 0.8rem; column-gap: 1rem }
   .gallery b, .legend i { print-color-adjust: exact }

@@ -36,10 +36,20 @@ view Page() {
         }
       </header>
     </div>
-    <main><Screen/></main>
+    <main>
+      if session.is_unsaved { <Unsaved/> }
+      <Screen/>
+    </main>
     if @is_guide_open { <Guide on.close={@is_guide_open = false}/> }
     <dialog.ConfirmDialog/>
   </div>
+}
+
+view Unsaved() {
+  <p class="alert warning unsaved" role="alert">
+    "This game isn’t being saved, because the browser’s storage is full or blocked. Any move that "
+    "hasn’t been saved is lost if you reload or leave."
+  </p>
 }
 
 view Screen() {

@@ -1,4 +1,5 @@
 // The game that's being played, which is saved in the browser after every move.
+import json
 import storage
 import widgets/dialog
 
@@ -7,10 +8,17 @@ import ./rules/game { Move, Phase, Record }
 import ./rules/laws { Law, Laws, Subject }
 import ./rules/lot
 
+const save_key = "turtle"
+
 var first_seed = lot.new_seed()
-live record = storage.slot("turtle", Record { seed: @first_seed })
+live record = storage.slot(save_key, Record { seed: @first_seed }, shows_notice: false)
 pub live game = @record.value.replay()
 pub live has_begun = not @record.value.moves.is_empty()
+
+// The game as it stood when a lot was last taken back for want of a save.
+var refused: Record? = none
+pub live is_draw_refused = @refused == @record.value
+pub live is_unsaved = @record.has_failed or @is_draw_refused
 
 // The phase that the words are about, which lags behind the game's while the lot is falling.
 pub live shown: Phase = match @game.phase {
@@ -38,9 +46,23 @@ pub fn seal() {
   if play(:seal(laws)) { @amendments = Map() }
 }
 
-// The lot is saved before it's shown, so reloading the page can't draw it again.
+// A lot that a reload could draw again is taken back before anyone sees it.
 pub fn draw() {
-  if lot.draw_lot(@game) is some(move) and play(move) { hold(2600ms) }
+  move = lot.draw_lot(@game) else return
+  if not play(move) { return }
+  if would_reload_go_back() {
+    @record.change(it => it.take_back(move))
+    @refused = @record.value
+  } else {
+    hold(2600ms)
+  }
+}
+
+// If this city was never saved, a reload doesn't come back to it at all.
+fn would_reload_go_back() -> Bool {
+  text = Storage.get(:local, save_key) else return false
+  saved = json.try_decode<Record>(text) else return false
+  @record.has_failed and saved.seed == @record.value.seed
 }
 
 pub fn choose(choice: Choice) {

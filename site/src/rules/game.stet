@@ -118,3 +118,8 @@ pub fn Record.add(edit self, move: Move) -> Bool {
   @moves.push(move)
   true
 }
+
+// Undoes the last move, if it's this one.
+pub fn Record.take_back(edit self, move: Move) {
+  if @moves.last() == move { _ = @moves.pop() }
+}

@@ -35,7 +35,13 @@ pub view Sealed(era: Era, laws: Laws, newborns: [Newborn]) {
   </section>
   <footer class="actions">
     <p role="status">
-      if session.hold.running { "The lot is falling…" } else { "There’s only one draw." }
+      if session.hold.running {
+        "The lot is falling…"
+      } else if session.is_draw_refused {
+        "The lot can’t be drawn until the game can be saved."
+      } else {
+        "There’s only one draw."
+      }
     </p>
     <button class="primary" disabled={session.hold.running} on.click={session.draw()}>
       "Draw the lot"

@@ -1,0 +1,101 @@
+// What happens when the browser can't save the game.
+import test_tabs { BrowserTab, css, open_blank_tab, open_tab, wait }
+
+import ./playing { by_birth, by_lot, pick, resume, whole_game }
+
+with test_tabs
+
+const not_saved = "This game isn’t being saved"
+const not_drawn = "The lot can’t be drawn until the game can be saved."
+
+fn heading(tab: BrowserTab) -> Text { tab.texts(css("h2"))[0] }
+
+fn warns(tab: BrowserTab) -> Bool { tab.has_text(css("main"), not_saved) }
+
+test "a lot that can't be saved isn't shown, so a reload can't draw a second one" {
+  tab = resume([:seal(by_lot)])
+  expect not warns(tab) and not tab.is_visible(not_drawn)
+  tab.set_storage_full(true)
+  for _ in 0..2 {
+    tab.click("Draw the lot")
+    wait(3s)
+    expect heading(tab) == "The laws are sealed" and tab.is_visible(not_drawn) and warns(tab)
+    tab.reload()
+  }
+
+  tab.click("Draw the lot")
+  tab.set_storage_full(false)
+  wait(1s)
+  tab.click("Draw the lot")
+  you = heading(tab)
+  expect you.starts_with("You are ") and not warns(tab)
+  tab.reload()
+  expect heading(tab) == you
+}
+
+test "nor is it shown if the save is from before the laws were sealed" {
+  tab = resume(copy whole_game()[..6])
+  tab.set_storage_full(true)
+  for button in ["Next generation", "Seal the laws", "Draw the lot"] {
+    wait(1s)
+    tab.click(button)
+  }
+
+  expect heading(tab) == "The laws are sealed" and tab.is_visible(not_drawn) and warns(tab)
+
+  // The moves that were waiting are saved along with the lot.
+  tab.set_storage_full(false)
+  wait(1s)
+  tab.click("Draw the lot")
+  you = heading(tab)
+  tab.reload()
+  expect you.starts_with("You are ") and heading(tab) == you
+  expect tab.is_visible("Generation 2 of 5 · The Fat Years")
+}
+
+test "a tab that couldn't save its lot follows the tab that could" {
+  first = resume([:seal(by_lot)])
+  first.set_storage_full(true)
+  first.click("Draw the lot")
+  first.set_storage_full(false)
+
+  second = open_tab("/")
+  second.set_reduced_motion(true)
+  second.set_frame_rate(2)
+  second.click("Draw the lot")
+  wait(1s)
+  expect heading(second).starts_with("You are ") and heading(first) == heading(second)
+  expect not warns(first)
+}
+
+test "a city that was never saved can be played, since a reload founds another" {
+  tab = open_blank_tab()
+  tab.set_reduced_motion(true)
+  tab.set_frame_rate(4)
+  tab.visit("/")
+  tab.set_storage_full(true)
+  var cities = Set<List<Text>>()
+  for _ in 0..2 {
+    for law in ["Bloodlines", "Old Hearths", "Guilds Only", "Seal the laws"] { tab.click(law) }
+    cities.add(tab.texts(css(".unborn span")))
+    wait(1s)
+    tab.click("Draw the lot")
+    expect heading(tab).starts_with("You are ") and warns(tab)
+    tab.reload()
+  }
+
+  expect cities.size == 2
+}
+
+test "the player is warned for just as long as moves go unsaved" {
+  tab = resume([:seal(by_birth), :draw(20)])
+  tab.set_storage_full(true)
+  pick(tab, "Become a barnacle scraper")
+  wait(1m)
+  expect warns(tab)
+  tab.set_storage_full(false)
+  pick(tab, "Live on the Rim")
+  expect not warns(tab)
+  tab.reload()
+  expect tab.texts(css("#question")) == ["At 40. How will you spend your best years?"]
+}
