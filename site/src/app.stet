@@ -47,8 +47,8 @@ view Page() {
 
 view Unsaved() {
   <p class="alert warning unsaved" role="alert">
-    "This game isn’t being saved, because the browser’s storage is full or blocked. Any move that "
-    "hasn’t been saved is lost if you reload or leave."
+    "This game isn’t being saved. The browser’s storage is full or blocked, or another tab has "
+    "gone ahead. Any move that hasn’t been saved is lost if you reload or leave."
   </p>
 }
 

@@ -2,6 +2,8 @@
 import test_tabs { BrowserTab, css, open_blank_tab, open_tab, wait }
 
 import ./playing { by_birth, by_lot, pick, resume, whole_game }
+import ./rules/choices { Stage }
+import ./words/options
 
 with test_tabs
 
@@ -11,6 +13,20 @@ const not_drawn = "The lot can’t be drawn until the game can be saved."
 fn heading(tab: BrowserTab) -> Text { tab.texts(css("h2"))[0] }
 
 fn warns(tab: BrowserTab) -> Bool { tab.has_text(css("main"), not_saved) }
+
+fn seal_laws(tab: BrowserTab) {
+  for label in ["Bloodlines", "Old Hearths", "Guilds Only", "Seal the laws"] { tab.click(label) }
+
+  // The draw's button takes the place of the seal's, and would ignore a double press.
+  wait(1s)
+}
+
+fn open_second_tab() -> BrowserTab {
+  tab = open_tab("/")
+  tab.set_reduced_motion(true)
+  tab.set_frame_rate(2)
+  tab
+}
 
 test "a lot that can't be saved isn't shown, so a reload can't draw a second one" {
   tab = resume([:seal(by_lot)])
@@ -54,18 +70,55 @@ test "nor is it shown if the save is from before the laws were sealed" {
 }
 
 test "a tab that couldn't save its lot follows the tab that could" {
-  first = resume([:seal(by_lot)])
+  first = resume([])
+  seal_laws(first)
   first.set_storage_full(true)
   first.click("Draw the lot")
   first.set_storage_full(false)
 
-  second = open_tab("/")
-  second.set_reduced_motion(true)
-  second.set_frame_rate(2)
+  second = open_second_tab()
   second.click("Draw the lot")
   wait(1s)
   expect heading(second).starts_with("You are ") and heading(first) == heading(second)
   expect not warns(first)
+}
+
+test "a tab with unsaved moves can't draw over another tab's lot" {
+  first = resume([])
+  first.set_storage_full(true)
+  seal_laws(first)
+  first.set_storage_full(false)
+
+  second = open_second_tab()
+  seal_laws(second)
+  second.click("Draw the lot")
+  you = heading(second)
+  first.click("Draw the lot")
+  wait(1s)
+  expect heading(first) == "The laws are sealed" and warns(first)
+  first.reload()
+  expect you.starts_with("You are ") and heading(first) == you and heading(second) == you
+}
+
+test "a game that has been saved goes on being saved once the rest of the storage is filled" {
+  set_time_limit(120s)
+  tab = resume([])
+  seal_laws(tab)
+
+  // Chromium keeps 5 MiB for a site, of which Stet uses up to 200 bytes. What this leaves is too
+  // little for the moves of two lives.
+  saved = tab.stored(:local, "turtle") else ""
+  tab.store(:local, "filler", "x".repeat(5 * 1024 * 1024 - saved.size - 256))
+  for _ in 0..2 {
+    tab.click("Draw the lot")
+    for stage in Stage.all { pick(tab, options.title(stage.fallback)) }
+    tab.click("Next generation")
+    seal_laws(tab)
+  }
+
+  expect not warns(tab)
+  tab.reload()
+  expect tab.is_visible("Generation 3 of 5 · The Coughing Years")
 }
 
 test "a city that was never saved can be played, since a reload founds another" {
@@ -76,9 +129,8 @@ test "a city that was never saved can be played, since a reload founds another" 
   tab.set_storage_full(true)
   var cities = Set<List<Text>>()
   for _ in 0..2 {
-    for law in ["Bloodlines", "Old Hearths", "Guilds Only", "Seal the laws"] { tab.click(law) }
+    seal_laws(tab)
     cities.add(tab.texts(css(".unborn span")))
-    wait(1s)
     tab.click("Draw the lot")
     expect heading(tab).starts_with("You are ") and warns(tab)
     tab.reload()

@@ -10,8 +10,15 @@ import ./rules/lot
 
 const save_key = "turtle"
 
+// Every save takes the room of the longest game. So a game that has been saved once never needs
+// more, and whether a lot can be saved doesn't depend on how many digits it has.
+const save_size = 1500
+
 var first_seed = lot.new_seed()
-live record = storage.slot(save_key, Record { seed: @first_seed }, shows_notice: false)
+
+live record =
+  storage.slot(save_key, Record { seed: @first_seed }, to_text: padded, shows_notice: false)
+
 pub live game = @record.value.replay()
 pub live has_begun = not @record.value.moves.is_empty()
 
@@ -102,3 +109,5 @@ pub action hold(time: Duration) {
 pub fn prefers_stillness() -> Bool { Window.matches_media("(prefers-reduced-motion: reduce)") }
 
 fn play(move: Move) -> Bool { @record.change(it => it.add(move)) }
+
+fn padded(saved: Record) -> Text { json.encode(saved).pad_end(save_size) }

@@ -2,6 +2,7 @@ import json
 import test_tabs { css, open_tab, wait }
 
 import ./playing { by_birth, by_lot, by_wealth, pick, resume, seed }
+import ./rules/choices { Stage }
 
 with test_tabs
 
@@ -78,4 +79,27 @@ test "random clicks and reloads break nothing" {
   tab = resume([:seal(by_wealth), :draw(9)])
   tab.run_random_steps(60)
   expect tab.count(css("h1")) == 1
+}
+
+test "the longest game takes no more room than a new one" {
+  longest = Record {
+    seed: 999_999_999,
+    moves: List.filled(5, longest_life()).flat_map(moves => moves),
+  }
+
+  expect padded(longest).size == padded(Record { seed: 0 }).size
+  expect json.try_decode<Record>(padded(longest)) == longest
+}
+
+fn longest_life() -> List<Move> {
+  var kinds: List<List<Move>> = [
+    laws.all_laws().map(sealed => Move.seal(sealed)),
+    [:draw(23)],
+    [:go_on],
+  ]
+  for stage in Stage.all {
+    kinds.push(stage.choices().map(choice => Move.choose(choice)))
+  }
+
+  kinds.filter_map(moves => moves.max_by(move => json.encode(move).size))
 }
