@@ -1,6 +1,7 @@
 // Born on the Turtle. The turtle is on one side, and the screen for this phase on the other.
 import widgets/dialog
 
+import ./rules/game { Record }
 import ./rules/laws { Subject }
 import ./rules/lot
 import ./session
@@ -15,6 +16,20 @@ import ./views/stage { Stage }
 
 // Chance comes in at two places, and who you are is drawn at just one of them.
 claim never uses Random except [lot.new_seed, lot.draw_lot]
+claim never uses lot.draw_lot except [session.draw]
+
+// No handler puts a draw in the record unless the lot fell on that newborn in the same press.
+claim before Record.add(_, move) {
+  if move is :draw(who) { lot.draw_lot returned move and Random.below returned who }
+}
+
+// A lot is taken back only in the press that played it, and so before it has been shown.
+claim before Record.take_back(_, move) {
+  lot.draw_lot returned move and session.play(move) returned true
+}
+
+// The save is written only by these, so no other code can slip a move into it.
+claim never uses Storage.set except [session.play, session.take_back, session.start_over]
 
 // A game is thrown away only after the player has said yes.
 claim before session.start_over() { dialog.confirm returned true }

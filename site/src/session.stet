@@ -55,14 +55,19 @@ pub fn seal() {
 
 // A lot that a reload could draw again is taken back before anyone sees it.
 pub fn draw() {
+  // If a lot falls, it's played.
+  claim any lot.draw_lot(_) returned drawn {
+    if drawn is some(move) { play(move) called }
+  }
+
   move = lot.draw_lot(@game) else return
   if not play(move) { return }
-  if would_reload_go_back() {
-    @record.change(it => it.take_back(move))
-    @refused = @record.value
-  } else {
-    hold(2600ms)
-  }
+  if would_reload_go_back() { take_back(move) } else { hold(2600ms) }
+}
+
+fn take_back(move: Move) {
+  @record.change(it => it.take_back(move))
+  @refused = @record.value
 }
 
 // If this city was never saved, a reload doesn't come back to it at all.
@@ -108,6 +113,10 @@ pub action hold(time: Duration) {
 
 pub fn prefers_stillness() -> Bool { Window.matches_media("(prefers-reduced-motion: reduce)") }
 
-fn play(move: Move) -> Bool { @record.change(it => it.add(move)) }
+fn play(move: Move) -> Bool {
+  claim any Record.add(_, added) returned _ { added == move }
+
+  @record.change(it => it.add(move))
+}
 
 fn padded(saved: Record) -> Text { json.encode(saved).pad_end(save_size) }

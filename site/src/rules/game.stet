@@ -107,12 +107,37 @@ pub data Record { seed: Int, moves: List<Move> = [] }
 pub Record is Json
 
 pub fn Record.replay(self) -> Game {
+  claim identical(result, played(@seed, @moves))
+
   var game = Game(@seed)
-  for move in @moves { _ = game.play(move) }
+  for done, move in @moves {
+    invariant identical(game, played(@seed, @moves[..done]))
+
+    game = after_move(game, move)
+  }
+
   game
 }
 
+fn after_move(take game: Game, move: Move) -> Game {
+  _ = game.play(move)
+  game
+}
+
+spec fn played(seed: Int, moves: [Move]) -> Game {
+  last = moves.last() else return Game(seed)
+  after_move(played(seed, moves[..moves.size - 1]), last)
+}
+
 pub fn Record.add(edit self, move: Move) -> Bool {
+  claim @seed == old @seed
+  claim @moves == if result { old @moves + [move] } else { old @moves }
+
+  // A draw is kept exactly when the laws are sealed, and every replay then makes you that newborn.
+  claim if move is :draw(who) {
+    result == ((old self).replay().phase is :sealed(_)) and (not result or @replay().you() == who)
+  }
+
   var game = @replay()
   if not game.play(move) { return false }
   @moves.push(move)
@@ -121,5 +146,12 @@ pub fn Record.add(edit self, move: Move) -> Bool {
 
 // Undoes the last move, if it's this one.
 pub fn Record.take_back(edit self, move: Move) {
+  claim @seed == old @seed
+  claim if (old @moves).last() == move {
+    @moves + [move] == old @moves
+  } else {
+    @moves == old @moves
+  }
+
   if @moves.last() == move { _ = @moves.pop() }
 }
