@@ -35,11 +35,13 @@ table founding_estate(household: Int) -> Estate {
   else    => Estate { street: :rim, trade: :scraper, pearls: 0 }
 }
 
+// These lots never tie, so the founding order has no say in who is saved or who chooses first.
+pub spec fn has_no_ties(born: [Newborn]) -> Bool {
+  born.all_distinct(birth => birth.rescue_lot) and born.all_distinct(birth => birth.tie_lot)
+}
+
 fn newborns(seed: Int, era: Era, estates: [Estate]) -> Cohort {
-  // Rescue lots never tie, so nothing else has to settle who is saved.
-  claim every later in 0..result.size {
-    every earlier in 0..later { result[earlier].rescue_lot != result[later].rescue_lot }
-  }
+  claim has_no_ties(result)
 
   var rng = random.stream(seed, Int(era))
   (name_order, frailty_order) = (shuffled(edit rng), shuffled(edit rng))
@@ -67,13 +69,19 @@ fn newborns(seed: Int, era: Era, estates: [Estate]) -> Cohort {
   }
 
   // Deal anything new last, since an earlier draw would change who is born in a saved game.
-  for who, lot in shuffled(edit rng) { born[who].rescue_lot = lot }
-  born
+  (rescue_lots, tie_lots) = (shuffled(edit rng), shuffled(edit rng))
+  List.filled_by(cohort_size, who => Newborn {
+    ..born[who],
+    rescue_lot: rescue_lots[who],
+    tie_lot: tie_lots[who],
+  })
 }
 
 // Traits are dealt like cards, so every generation has the same mix, and no street has a better one
 // except by chance.
 fn shuffled(edit rng: Rng) -> List<Int> {
+  claim result.size == cohort_size and result.all_distinct(card => card)
+
   var cards = List.filled_by(cohort_size, card => card)
   rng.shuffle(edit cards)
   cards

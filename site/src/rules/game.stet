@@ -25,6 +25,7 @@ pub type Game {
 }
   // The game ends after five lives, one to each era.
   claim if @phase is :finished { @past.size == 5 } else { @past.size == Int(@era) }
+  claim births.has_no_ties(@newborns)
 
 pub fn Game.new(seed: Int) -> Game {
   claim result.phase is :drafting and result.past.is_empty()

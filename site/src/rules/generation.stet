@@ -130,7 +130,9 @@ fn line_up(citizens: [Citizen], laws: Laws, stage: Stage) -> List<Household> {
   var line = List<Household>()
   for who in 0..cohort_size { line.push(who) }
   order = precedence(laws, stage)
-  line.sort_by(who => (rank(citizens[who], order), lot(citizens[who], stage)))
+  line.sort_by(
+    who => (rank(citizens[who], order), lot(citizens[who], stage), citizens[who].birth.tie_lot)
+  )
   line
 }
 

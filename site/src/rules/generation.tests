@@ -1,3 +1,4 @@
+import ./births
 import ./city { Trade }
 import ./samples { by_lot, by_wealth, cohort, finish_stage }
 
@@ -63,4 +64,42 @@ test "everyone gets one turn at each stage, in a new order" (laws: Laws, era: Er
   }
 
   expect lines.size == 4 and city.is_over() and not city.choose(:plan(:stay))
+}
+
+// The names in line at each stage, if everyone takes the option that nothing bars.
+fn lines_of(laws: Laws, born: Cohort) -> List<List<Text>> {
+  var city = Generation(laws, :founding, born), lines = List<List<Text>>()
+  while not city.is_over() {
+    lines.push(city.line.map(who => born[who].name()))
+    finish_stage(edit city)
+  }
+
+  lines
+}
+
+test "two newborns whose line lots tie don't stand in the founding order" (laws: Laws) {
+  // Pell Limpet and Ada Silt tie in this city, as two do in about one generation in 3.6 million.
+  born = births.founders(734_909)
+  expect born[9].lots == born[19].lots
+  expect lines_of(laws, born.reversed()) == lines_of(laws, born)
+}
+
+// Each count is 250 on average, and that's five standard deviations either way.
+fn is_even(counts: [Int]) -> Bool { counts.all(count => 172 < count < 328) }
+
+test "in a line by lot, every household is as often first and last" {
+  has_ties = each(false, true)
+  var firsts = List.filled(24, 0), lasts = List.filled(24, 0)
+  for seed in 0..6000 {
+    var born = births.founders(seed)
+    if has_ties {
+      for who in 0..24 { born[who].lots = 0 }
+    }
+
+    line = Generation(by_lot, :founding, born).line
+    firsts[line[0]] += 1
+    lasts[line[23]] += 1
+  }
+
+  expect is_even(firsts) and is_even(lasts)
 }

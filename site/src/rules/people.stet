@@ -39,6 +39,8 @@ pub data Newborn {
   is_frail: Bool = false,
   // The seed of the lots that they'll draw, whenever a law puts people in line by lot.
   lots: Int = 0,
+  // If two people draw the same lot for a line, the lower of these goes first. No two are alike.
+  tie_lot: Int = 0,
   // They go under if this is less than their risk. It's cast at birth and kept hidden, so that the
   // same people can be compared under different laws.
   roll: Roll = 0,
