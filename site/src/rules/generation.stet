@@ -1,11 +1,10 @@
 // One generation living under one set of laws. At each stage of life everybody lines up, and they
 // choose one at a time. Nothing here knows which of them is the player.
-import random
-
 import ./bars { Bar, find_bar }
 import ./choices { Choice, Stage }
 import ./city { Era, Household, Pearls, cohort_size }
-import ./laws { Law, Laws, Precedence }
+import ./laws { Laws }
+import ./lines { line_up }
 import ./people { Citizen, Newborn }
 import ./wages
 
@@ -30,6 +29,21 @@ pub type Generation {
   claim every choice: Choice {
     if choice.places(@laws, @era) is some(places) { takers(@citizens, choice) <= places }
   }
+  // Everyone gets one turn at each stage. The line holds just those who haven't had it, in the
+  // law's order, and the turtle dives only after the last.
+  claim lines.is_in_order(@line, @citizens, @laws, @stage)
+  claim every who: Household {
+    choices_made(@citizens[who], Int(@stage) + (if @line.has(who) { 0 } else { 1 }))
+  }
+  claim @stage == :dive or not @line.is_empty()
+
+// Whether they've made the first `count` choices of a life, and none of the rest.
+pub spec fn choices_made(citizen: Citizen, count: Int) -> Bool {
+  (citizen.trade is not none) == (count >= 1)
+    and (citizen.home is not none) == (count >= 2)
+    and (citizen.pursuit is not none) == (count >= 3)
+    and (citizen.plan is not none) == (count >= 4)
+}
 
 fn takers(citizens: [Citizen], choice: Choice) -> Size {
   citizens.count(citizen => choice.is_taken_by(citizen))
@@ -92,7 +106,12 @@ pub fn Generation.choose(edit self, choice: Choice) -> Bool {
   @decisions.push(Decision { who, offers: @offers(who), choice })
   @citizens[who] = after_choosing(@citizens[who], choice, @laws, @era)
   _ = @line.remove(0)
-  if @line.is_empty() { @end_stage() }
+  if @line.is_empty() and @stage.next is some(next) {
+    if @stage == :youth { @citizens = share_the_purse(@citizens, @laws, @era) }
+    @stage = next
+    @line = line_up(@citizens, @laws, next)
+  }
+
   true
 }
 
@@ -108,44 +127,7 @@ fn after_choosing(citizen: Citizen, choice: Choice, laws: Laws, era: Era) -> Cit
   Citizen { ..choice.made_by(citizen), pearls: left + wages.earnings(choice, laws, era, citizen) }
 }
 
-fn Generation.end_stage(edit self) {
-  if @stage == :youth {
-    share = wages.common_share(@citizens, @laws, @era)
-    @citizens = @citizens.map(citizen => Citizen { ..citizen, pearls: citizen.pearls + share })
-  }
-
-  @stage = @stage.next else return
-  @line = line_up(@citizens, @laws, @stage)
-}
-
-pub fn precedence(laws: Laws, stage: Stage) -> Precedence {
-  if stage.subject is some(subject) { laws.on(subject).precedence } else { :by_lot }
-}
-
-// Everybody, in the order that the stage's law gives. Ties are settled by lot.
-fn line_up(citizens: [Citizen], laws: Laws, stage: Stage) -> List<Household> {
-  require citizens.size == cohort_size
-  claim result.size == cohort_size
-
-  var line = List<Household>()
-  for who in 0..cohort_size { line.push(who) }
-  order = precedence(laws, stage)
-  line.sort_by(
-    who => (rank(citizens[who], order), lot(citizens[who], stage), citizens[who].birth.tie_lot)
-  )
-  line
-}
-
-// Those of lower rank go first.
-fn rank(citizen: Citizen, order: Precedence) -> (Int, Int) {
-  match order {
-    :by_lot => (0, 0)
-    :richest_first => (-citizen.pearls, 0)
-    :neediest_first => (if citizen.birth.is_frail { 0 } else { 1 }, citizen.street().level)
-  }
-}
-
-fn lot(citizen: Citizen, stage: Stage) -> u64 {
-  var rng = random.stream(citizen.birth.lots, Int(stage))
-  rng.next()
+fn share_the_purse(citizens: [Citizen], laws: Laws, era: Era) -> List<Citizen> {
+  share = wages.common_share(citizens, laws, era)
+  citizens.map(citizen => Citizen { ..citizen, pearls: citizen.pearls + share })
 }

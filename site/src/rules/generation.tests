@@ -68,13 +68,13 @@ test "everyone gets one turn at each stage, in a new order" (laws: Laws, era: Er
 
 // The names in line at each stage, if everyone takes the option that nothing bars.
 fn lines_of(laws: Laws, born: Cohort) -> List<List<Text>> {
-  var city = Generation(laws, :founding, born), lines = List<List<Text>>()
+  var city = Generation(laws, :founding, born), found = List<List<Text>>()
   while not city.is_over() {
-    lines.push(city.line.map(who => born[who].name()))
+    found.push(city.line.map(who => born[who].name()))
     finish_stage(edit city)
   }
 
-  lines
+  found
 }
 
 test "two newborns whose line lots tie don't stand in the founding order" (laws: Laws) {

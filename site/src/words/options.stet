@@ -3,7 +3,8 @@ import ../rules/bars { Bar }
 import ../rules/choices { Choice, Stage }
 import ../rules/city { cohort_size }
 import ../rules/flood
-import ../rules/generation { Generation, precedence }
+import ../rules/generation { Generation }
+import ../rules/lines { precedence }
 import ../rules/outcome
 import ../rules/people { Citizen, Plan }
 import ../rules/wages
