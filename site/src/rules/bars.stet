@@ -1,5 +1,6 @@
 // What bars a person from an option. This is the only place where that's decided, and it isn't told
 // who the player is.
+import ./charter
 import ./choices { Choice, Stage }
 import ./city { Era, Pearls }
 import ./laws { Law, Laws }
@@ -30,8 +31,8 @@ pub fn find_bar(laws: Laws, era: Era, citizen: Citizen, choice: Choice, taken: S
 
   // Nobody is left with nothing to choose, or let into debt, or let into a place that's full.
   claim if choice == choice.stage().fallback { result is none }
-  claim if result is none { choice.price(laws, citizen) <= citizen.pearls }
-  claim if result is none and choice.places(laws, era) is some(places) { taken < places }
+  claim if result is none { charter.price(choice, laws, citizen) <= citizen.pearls }
+  claim if result is none and charter.places(choice, laws, era) is some(places) { taken < places }
 
   if hindrance(citizen, choice) is some(circumstance) { return :circumstance(circumstance) }
 
@@ -72,7 +73,7 @@ fn exclusion(law: Law, era: Era, citizen: Citizen, choice: Choice) -> Clause? {
   }
 }
 
-// What each bar means, written apart from the code that finds one.
+// What each bar means, written apart from the code that finds one, and with the charter's figures.
 pub spec fn applies(
   bar: Bar,
   laws: Laws,
@@ -84,16 +85,17 @@ pub spec fn applies(
   match bar {
     :circumstance(:weak_lungs) => citizen.birth.is_frail and choice is :trade(:diver) | :plan(:row)
     :circumstance(:no_boat) => choice == :plan(:sail) and citizen.pursuit != :boat
-    :circumstance(:poverty(price)) =>
-      choice is :pursuit(_) and price == choice.price(laws, citizen) and citizen.pearls < price
+    :circumstance(:poverty(price)) => choice is :pursuit(_)
+      and price == charter.price(choice, laws, citizen)
+      and citizen.pearls < price
     :law(law, clause) => laws.has(law) and governs(law, choice) and match clause {
-      :price(price) => price == choice.price(laws, citizen) and citizen.pearls < price
-      :full(places) => choice.places(laws, era) == places and taken >= places
+      :price(price) => price == charter.price(choice, laws, citizen) and citizen.pearls < price
+      :full(places) => charter.places(choice, laws, era) == places and taken >= places
       :other_family => law == :bloodlines and choice != :trade(citizen.birth.family_trade)
       :ungifted => law == :exams and choice != :trade(citizen.birth.gift.trade)
       :other_street => law == :hearths and choice != :home(citizen.birth.street)
       :no_guild => law == :guilds and citizen.trade is none | some(:scraper)
-      :stays_dry => law is :guilds | :urn | :need and citizen.street().level >= era.depth
+      :stays_dry => law is :guilds | :urn | :need and not charter.is_flooded(citizen.street(), era)
     }
   }
 }

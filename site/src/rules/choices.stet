@@ -1,6 +1,7 @@
 // The four choices of a life, what each option costs, and how many people can take it.
 import json { Json }
 
+import ./charter
 import ./city { Era, Pearls, Street, Trade }
 import ./laws { Law, Laws, Subject }
 import ./people { Citizen, Plan, Pursuit }
@@ -20,6 +21,9 @@ pub table Stage | age: Int | subject: Subject? | next: Stage? | fallback: Choice
 pub const ticket_price = 7
 
 pub fn Stage.choices(self) -> List<Choice> {
+  // No option is hidden, which would bar it without a cause.
+  claim every choice: Choice { result.has(choice) == (choice.stage() == self) }
+
   match self {
     :youth => Trade.all.map(trade => Choice.trade(trade))
     :settling => Street.all.map(street => Choice.home(street))
@@ -38,6 +42,9 @@ pub fn Choice.stage(self) -> Stage {
 }
 
 pub fn Choice.is_taken_by(self, citizen: Citizen) -> Bool {
+  // The limits are counted with this, so it mustn't miss anyone.
+  claim result == (@made_by(citizen) == citizen)
+
   match self {
     :trade(trade) => citizen.trade == trade
     :home(street) => citizen.home == street
@@ -67,6 +74,8 @@ pub fn Choice.law(self, laws: Laws) -> Law? {
 }
 
 pub fn Choice.price(self, laws: Laws, citizen: Citizen) -> Pearls {
+  claim result == charter.price(self, laws, citizen)
+
   match self {
     :trade(trade) if laws.work == :fees => trade.fee
     :home(street) if laws.housing is :market | :stilts => street.rent
@@ -80,6 +89,8 @@ pub fn Choice.price(self, laws: Laws, citizen: Citizen) -> Pearls {
 
 // How many people can take this option, or none if there's no limit.
 pub fn Choice.places(self, laws: Laws, era: Era) -> Int? {
+  claim result == charter.places(self, laws, era)
+
   match self {
     :trade(:scraper) | :home(:rim) => none
     :trade(trade) => guild_seats(trade, laws.work)

@@ -1,6 +1,7 @@
 // One generation living under one set of laws. At each stage of life everybody lines up, and they
 // choose one at a time. Nothing here knows which of them is the player.
 import ./bars { Bar, find_bar }
+import ./charter
 import ./choices { Choice, Stage }
 import ./city { Era, Household, Pearls, cohort_size }
 import ./laws { Laws }
@@ -27,7 +28,7 @@ pub type Generation {
   claim @citizens.size == cohort_size
   // No guild, street or high shell ever holds more people than the laws allow.
   claim every choice: Choice {
-    if choice.places(@laws, @era) is some(places) { takers(@citizens, choice) <= places }
+    if charter.places(choice, @laws, @era) is some(places) { takers(@citizens, choice) <= places }
   }
   // Everyone gets one turn at each stage. The line holds just those who haven't had it, in the
   // law's order, and the turtle dives only after the last.
