@@ -4,7 +4,7 @@
 import ./choices { Choice }
 import ./city { Era, Street, Trade }
 import ./laws { Law, Laws }
-import ./people { Citizen }
+import ./people { Citizen, Newborn }
 
 // What things cost.
 
@@ -90,6 +90,63 @@ pub spec fn places(choice: Choice, laws: Laws, era: Era) -> Int? {
     :plan(:climb) => high_places(laws.shell, era)
     :pursuit(_) | :plan(:stay | :sail | :row) => none
   }
+}
+
+// What things pay.
+
+pub spec fn family_bonus() -> Int { 2 }
+
+pub spec fn training_bonus() -> Int { 4 }
+
+pub spec fn boom(era: Era) -> Int {
+  match era {
+    :plenty => 3
+    :dearth => -3
+    else => 0
+  }
+}
+
+spec fn wage(trade: Trade, laws: Laws, era: Era, birth: Newborn) -> Int {
+  usual = match trade {
+    :scraper => 3
+    :diver => 7
+    :wright => 9
+    :reader => 13
+  }
+
+  gift = if (birth.gift, trade) is (:water, :diver) | (:hands, :wright) | (:numbers, :reader) {
+    2
+  } else {
+    0
+  }
+
+  family = if laws.work == :bloodlines and trade == birth.family_trade { family_bonus() } else { 0 }
+  training = if laws.work == :fees { training_bonus() } else { 0 }
+  usual + gift + family + (if trade == :scraper { 0 } else { boom(era) + training })
+}
+
+// What goes straight into the chooser's pocket. The Common Purse leaves a third, rounded down.
+pub spec fn pay(choice: Choice, laws: Laws, era: Era, birth: Newborn) -> Int {
+  match choice {
+    :trade(trade) if laws.work == :purse => wage(trade, laws, era, birth) / 3
+    :trade(trade) => wage(trade, laws, era, birth)
+    :pursuit(:toil) => 4
+    else => 0
+  }
+}
+
+pub spec fn gain(choice: Choice, laws: Laws, era: Era, citizen: Citizen) -> Int {
+  pay(choice, laws, era, citizen.birth) - price(choice, laws, citizen)
+}
+
+pub spec fn paid_in(citizen: Citizen, laws: Laws, era: Era) -> Int {
+  trade = citizen.trade else return 0
+  wage(trade, laws, era, citizen.birth) - pay(:trade(trade), laws, era, citizen.birth)
+}
+
+// Each of the 24 gets the same share of nine tenths of what was paid in, rounded down.
+pub spec fn purse_share(citizens: [Citizen], laws: Laws, era: Era) -> Int {
+  citizens.sum(citizen => paid_in(citizen, laws, era)) * 9 / 10 / 24
 }
 
 // Where the water reaches.

@@ -53,6 +53,8 @@ fn takers(citizens: [Citizen], choice: Choice) -> Size {
 pub fn Generation.new(laws: Laws, era: Era, newborns: Cohort) -> Generation {
   claim result.laws == laws and result.era == era
   claim result.citizens.map(citizen => citizen.birth) == newborns
+  claim every citizen in result.citizens { citizen.pearls == citizen.birth.inheritance }
+  claim result.stage == :youth and result.line.size == cohort_size
 
   citizens = newborns.map(birth => Citizen(birth))
   line = line_up(citizens, laws, :youth)
@@ -101,6 +103,18 @@ pub fn Generation.choose(edit self, choice: Choice) -> Bool {
 
   claim every who: Household { @citizens[who].birth == old @citizens[who].birth }
 
+  // The chooser pays the price and gets the pay. Nobody's pearls change in any other way, except
+  // that the Common Purse is shared out once the last has found work.
+  claim every who: Household {
+    was = old @citizens[who]
+    gain = if result and old @chooser() == who { charter.gain(choice, @laws, @era, was) } else { 0 }
+    @citizens[who].pearls == was.pearls + gain + @share_since(old self)
+  }
+
+  claim if old @stage != :youth {
+    @stage != :youth and @purse_share() == (old self).purse_share()
+  }
+
   who = @chooser() else return false
   if not @is_open(choice) { return false }
 
@@ -114,6 +128,13 @@ pub fn Generation.choose(edit self, choice: Choice) -> Bool {
   }
 
   true
+}
+
+pub spec fn Generation.purse_share(self) -> Int { charter.purse_share(@citizens, @laws, @era) }
+
+// What each has had from the Common Purse since an earlier turn.
+pub spec fn Generation.share_since(self, earlier: Generation) -> Int {
+  if earlier.stage == :youth and @stage != :youth { @purse_share() } else { 0 }
 }
 
 pub spec fn has_same_choices(one: Citizen, other: Citizen) -> Bool {

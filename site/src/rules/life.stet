@@ -1,5 +1,6 @@
 // The player's life, as one member of a generation. It waits in the same line as everyone else, and
 // can only change the generation by the same `choose`.
+import ./charter
 import ./choices { Choice }
 import ./city { Household }
 import ./generation { Generation, has_same_choices }
@@ -31,6 +32,13 @@ pub fn Life.choose(edit self, choice: Choice) -> Bool {
   claim if not result { identical(self, old self) }
   claim @you == old @you and @generation.laws == before.laws
 
+  // By your next turn you've paid the price, had the pay and any share of the purse, and no more.
+  claim if result {
+    was = before.citizens[@you]
+    share = if choice is :trade(_) { @generation.purse_share() } else { 0 }
+    @citizen().pearls == was.pearls + charter.gain(choice, before.laws, before.era, was) + share
+  }
+
   if not @generation.choose(choice) { return false }
   wait_for_turn(edit @generation, @you)
   true
@@ -38,11 +46,18 @@ pub fn Life.choose(edit self, choice: Choice) -> Bool {
 
 fn wait_for_turn(edit generation: Generation, you: Household) {
   claim generation.chooser() is none or generation.chooser() == you
-  claim generation.laws == old generation.laws
+  claim generation.laws == old generation.laws and generation.era == old generation.era
 
   // Instinct never chooses for you.
   claim has_same_choices(generation.citizens[you], old generation.citizens[you])
   claim generation.citizens[you].birth == old generation.citizens[you].birth
+
+  // Nor does it touch your pearls, though you may get your share of the purse meanwhile.
+  claim generation.citizens[you].pearls
+    == old generation.citizens[you].pearls + generation.share_since(old generation)
+  claim if old generation.stage != :youth {
+    generation.purse_share() == (old generation).purse_share()
+  }
 
   while generation.chooser() != you and instinct.preferred(generation) is some(choice) {
     _ = generation.choose(choice)

@@ -1,4 +1,5 @@
 // What work pays, and how the Common Purse shares it out.
+import ./charter
 import ./choices { Choice }
 import ./city { Era, Pearls, Trade, cohort_size }
 import ./laws { Laws }
@@ -25,6 +26,8 @@ fn pooled(pay: Pearls, laws: Laws) -> Pearls {
 
 // What a choice puts straight into someone's own pocket.
 pub fn earnings(choice: Choice, laws: Laws, era: Era, citizen: Citizen) -> Pearls {
+  claim result == charter.pay(choice, laws, era, citizen.birth)
+
   match choice {
     :trade(trade) => {
       pay = wage(trade, laws, era, citizen)
@@ -37,6 +40,12 @@ pub fn earnings(choice: Choice, laws: Laws, era: Era, citizen: Citizen) -> Pearl
 
 // What everyone draws from the Common Purse once all have found work. Its keepers take a tenth.
 pub fn common_share(citizens: [Citizen], laws: Laws, era: Era) -> Pearls {
+  claim result == charter.purse_share(citizens, laws, era)
+
+  // The purse never pays out more than it took in, and under any other law it pays nothing.
+  claim result * cohort_size <= citizens.sum(citizen => charter.paid_in(citizen, laws, era))
+  claim if laws.work != :purse { result == 0 }
+
   var pool = 0
   for citizen in citizens {
     if citizen.trade is some(trade) { pool += pooled(wage(trade, laws, era, citizen), laws) }
