@@ -1,5 +1,6 @@
 // A life's options in words: what each one is, what it would bring, and what bars it.
 import ../rules/bars { Bar }
+import ../rules/charter
 import ../rules/choices { Choice, Stage }
 import ../rules/city { cohort_size }
 import ../rules/flood
@@ -61,18 +62,10 @@ pub fn place_in_line(now: Generation) -> Text? {
 
 // What the option would cost and bring, in a few words each.
 pub fn effects(now: Generation, citizen: Citizen, choice: Choice) -> List<Text> {
-  var found = List<Text>()
-  price = choice.price(now.laws, citizen)
-  if price > 0 { found.push("costs {pearls(price)}") }
+  // It begins with the price and the pay that choosing it is proved to bring.
+  claim result.starts_with(promised_terms(now, citizen, choice))
 
-  pay = wages.earnings(choice, now.laws, now.era, citizen)
-  is_pooled = choice is :trade(_) and now.laws.work == :purse
-  if is_pooled {
-    found.push("pays {pearls(pay)} and a share of the purse")
-  } else if pay > 0 {
-    found.push("pays {pearls(pay)}")
-  }
-
+  var found = terms(now, citizen, choice)
   after = choice.made_by(citizen)
   fortune = match choice {
     :trade(_) => outcome.work_fortune(after)
@@ -88,6 +81,37 @@ pub fn effects(now: Generation, citizen: Citizen, choice: Choice) -> List<Text> 
   }
 
   found
+}
+
+fn terms(now: Generation, citizen: Citizen, choice: Choice) -> List<Text> {
+  claim result == promised_terms(now, citizen, choice)
+
+  var found = List<Text>()
+  price = choice.price(now.laws, citizen)
+  if price > 0 { found.push("costs {pearls(price)}") }
+
+  pay = wages.earnings(choice, now.laws, now.era, citizen)
+  is_pooled = choice is :trade(_) and now.laws.work == :purse
+  if is_pooled {
+    found.push("pays {pearls(pay)} and a share of the purse")
+  } else if pay > 0 {
+    found.push("pays {pearls(pay)}")
+  }
+
+  found
+}
+
+spec fn promised_terms(now: Generation, citizen: Citizen, choice: Choice) -> [Text] {
+  price = charter.price(choice, now.laws, citizen)
+  pay = charter.pay(choice, now.laws, now.era, citizen.birth)
+  share = if choice is :trade(_) and now.laws.work == :purse {
+    " and a share of the purse"
+  } else {
+    ""
+  }
+
+  (if price == 0 { [] } else { ["costs {pearls(price)}"] })
+    + (if pay == 0 { [] } else { ["pays {pearls(pay)}{share}"] })
 }
 
 fn perils(now: Generation, after: Citizen, choice: Choice) -> List<Text> {
@@ -123,6 +147,8 @@ pub fn grants_wish(citizen: Citizen, choice: Choice) -> Bool {
 
 // The name of the law or the circumstance. It follows "barred by".
 pub fn cause(bar: Bar) -> Text {
+  claim if bar is :law(law, _) { result.ends_with(law.title) }
+
   match bar {
     :law(law, _) => "the law of {law.title}"
     :circumstance(:weak_lungs) => "weak lungs"

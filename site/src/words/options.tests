@@ -1,4 +1,9 @@
-import ../rules/laws { Law }
+import random
+
+import ../rules/births
+import ../rules/city { Era, Household }
+import ../rules/laws { Law, Laws }
+import ../rules/life { Life }
 import ../rules/people { Newborn }
 import ../rules/samples { by_lot, cohort, finish_stage }
 
@@ -33,4 +38,42 @@ test "the water takes half of what's left after the ticket" {
     == ["costs 7 pearls", "safe", "the water takes 5 pearls", "8 of 8 left"]
   expect effects(now, citizen, :plan(:row))
     == ["4 in 6 chance of drowning", "the water takes 8 pearls", "+2 fortune if you save someone"]
+}
+
+// The first number in the effect that has these words, or 0 if none has them.
+fn figure(said: [Text], words: Str) -> Int {
+  effect = said.first_where(effect => effect.contains(words)) else return 0
+  effect.words().list().filter_map(word => word.to_int()).first() else panic("it has a figure")
+}
+
+test "a life turns out as each of its options said" (
+  seed: Int,
+  laws: Laws,
+  era: Era,
+  you: Household,
+) {
+  var rng = random.new(seed), life = Life(you, Generation(laws, era, births.founders(seed)))
+  var told = List<List<Text>>(), wishes = 0
+  for _ in Stage.all {
+    (now, citizen) = (copy life.generation, copy life.citizen())
+    open = now.offers(you).filter(offer => offer.bar is none)
+    choice = rng.choice(open)?.choice else panic("an option is always open")
+    said = effects(now, citizen, choice)
+    if grants_wish(citizen, choice) { wishes += 1 }
+    expect life.choose(choice)
+
+    gained = life.citizen().pearls - citizen.pearls
+    share = gained - (figure(said, "pays") - figure(said, "costs"))
+    expect share >= 0 and (share > 0) == said.any(effect => effect.contains("a share of the purse"))
+    told.push(said)
+  }
+
+  ended = outcome.outcomes(life.generation)[you]
+  expect told[..3].map(said => figure(said, "fortune"))
+    == [ended.ledger.work, ended.ledger.home, ended.ledger.prime]
+  expect ended.ledger.wish == 4 * wishes
+  expect told[1].has("will flood") == (ended.citizen.street().level < era.depth)
+  expect ended.risk == figure(told[3], "chance of drowning")
+  expect ended.loss == figure(told[3], "the water takes")
+  if told[3].has("safe") { expect ended.fate == :lived }
 }

@@ -6,7 +6,13 @@ import ../rules/laws { Law }
 import ../rules/outcome
 import ../rules/wages
 
-pub fn pearls(count: Int) -> Text { count.with_noun("pearl", "pearls") }
+pub fn pearls(count: Int) -> Text {
+  claim if 0 <= count < 1000 {
+    result == if count == 1 { "1 pearl" } else { "{count} pearls" }
+  }
+
+  count.with_noun("pearl", "pearls")
+}
 
 // Joins words as in "a, b and c".
 pub fn listed(items: [Text], last: Str = "and") -> Text {
