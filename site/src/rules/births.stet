@@ -16,6 +16,8 @@ pub fn founders(seed: Int) -> Cohort {
 }
 
 pub fn heirs(seed: Int, era: Era, elders: [Outcome]) -> Cohort {
+  require elders.size == cohort_size
+
   estates = elders.map(elder => Estate {
     street: elder.citizen.street(),
     trade: elder.citizen.trade else :scraper,
@@ -41,7 +43,13 @@ pub spec fn has_no_ties(born: [Newborn]) -> Bool {
 }
 
 fn newborns(seed: Int, era: Era, estates: [Estate]) -> Cohort {
+  require estates.size == cohort_size
   claim has_no_ties(result)
+  claim every who, birth in result {
+    estates[who]
+        == Estate { street: birth.street, trade: birth.family_trade, pearls: birth.inheritance }
+      and birth.family_name == names.family_names[who]
+  }
 
   var rng = random.stream(seed, Int(era))
   (name_order, frailty_order) = (shuffled(edit rng), shuffled(edit rng))

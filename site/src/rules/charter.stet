@@ -159,3 +159,19 @@ pub spec fn is_flooded(street: Street, era: Era) -> Bool {
     :crown => false
   }
 }
+
+pub spec fn loss(citizen: Citizen, laws: Laws, era: Era) -> Int {
+  is_lost = is_flooded(citizen.street(), era) and citizen.plan != :sail and laws.shell != :guilds
+  if is_lost { citizen.pearls / 2 } else { 0 }
+}
+
+// What's handed down.
+
+// A child starts on their elder's street, in a family of that trade, with half of what the water
+// left, rounded down.
+pub spec fn is_heir(child: Newborn, elder: Citizen, laws: Laws, era: Era) -> Bool {
+  elder.home == child.street
+    and elder.trade == child.family_trade
+    and child.inheritance == (elder.pearls - loss(elder, laws, era)) / 2
+    and child.family_name == elder.birth.family_name
+}

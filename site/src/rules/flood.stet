@@ -1,4 +1,5 @@
 // The dive: who is in danger, who drowns, who is pulled out, and what the water takes.
+import ./charter
 import ./city { Era, Household, Pearls, cohort_size }
 import ./laws { Laws }
 import ./people { Citizen, Plan }
@@ -123,6 +124,7 @@ fn by_rescue_lot(citizens: [Citizen], is_in_draw: fn(Citizen) -> Bool) -> List<H
 // A flooded house costs half its owner's savings, unless they sail off with them, or the guilds
 // that were sheltered repair it.
 pub fn loss(laws: Laws, era: Era, citizen: Citizen) -> Pearls {
+  claim result == charter.loss(citizen, laws, era)
   claim result <= citizen.pearls
 
   is_spared = not era.floods(citizen.street()) or citizen.plan == :sail or laws.shell == :guilds

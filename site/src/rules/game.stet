@@ -3,11 +3,13 @@
 import json { Json }
 
 import ./births
+import ./charter
 import ./choices { Choice }
 import ./city { Era, Household }
 import ./generation { Cohort, Generation }
 import ./laws { Laws }
 import ./life { Life }
+import ./names
 import ./outcome
 
 // Until the phase is `living`, there's nowhere to keep who you are.
@@ -26,6 +28,19 @@ pub type Game {
   // The game ends after five lives, one to each era.
   claim if @phase is :finished { @past.size == 5 } else { @past.size == Int(@era) }
   claim births.has_no_ties(@newborns)
+  claim every who, birth in @newborns { birth.family_name == names.family_names[who] }
+  // The generation that's lived is the one that was shown before the draw.
+  claim if @phase is :living(life) {
+    life.generation.era == @era
+      and every who: Household { life.generation.citizens[who].birth == @newborns[who] }
+  }
+  // Each household's child starts where its last member ended.
+  claim if @phase is not :finished and @past.last() is some(life) {
+    elders = life.generation
+    every who: Household {
+      charter.is_heir(@newborns[who], elders.citizens[who], elders.laws, elders.era)
+    }
+  }
 
 pub fn Game.new(seed: Int) -> Game {
   claim result.phase is :drafting and result.past.is_empty()
@@ -69,6 +84,14 @@ pub fn Game.play(edit self, move: Move) -> Bool {
   spec is_life_over = old @phase is :living(life) and life.generation.is_over()
   claim if old @laws() is not none and not is_life_over { @laws() == old @laws() }
   claim if old @you() is not none and not is_life_over { @you() == old @you() }
+
+  // A life joins the past only once it's over, as it was lived, and the past never changes.
+  claim if move is :go_on { result == is_life_over }
+  claim if result and move is :go_on {
+    old @phase is :living(life) and @past == old @past + [life]
+  } else {
+    @past == old @past
+  }
 
   match move {
     :seal(laws) => {

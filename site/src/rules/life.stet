@@ -14,6 +14,7 @@ pub type Life { pub readonly you: Household, pub readonly generation: Generation
 pub fn Life.new(you: Household, take generation: Generation) -> Life {
   claim result.you == you and result.generation.laws == old generation.laws
   claim result.citizen().birth == old generation.citizens[you].birth
+  claim has_same_births(result.generation, generation)
 
   wait_for_turn(edit generation, you)
   Life { you, generation }
@@ -31,6 +32,7 @@ pub fn Life.choose(edit self, choice: Choice) -> Bool {
   claim if result { choice.is_taken_by(@citizen()) }
   claim if not result { identical(self, old self) }
   claim @you == old @you and @generation.laws == before.laws
+  claim has_same_births(@generation, before)
 
   // By your next turn you've paid the price, had the pay and any share of the purse, and no more.
   claim if result {
@@ -46,11 +48,11 @@ pub fn Life.choose(edit self, choice: Choice) -> Bool {
 
 fn wait_for_turn(edit generation: Generation, you: Household) {
   claim generation.chooser() is none or generation.chooser() == you
-  claim generation.laws == old generation.laws and generation.era == old generation.era
+  claim generation.laws == old generation.laws
+  claim has_same_births(generation, old generation)
 
   // Instinct never chooses for you.
   claim has_same_choices(generation.citizens[you], old generation.citizens[you])
-  claim generation.citizens[you].birth == old generation.citizens[you].birth
 
   // Nor does it touch your pearls, though you may get your share of the purse meanwhile.
   claim generation.citizens[you].pearls
@@ -62,4 +64,10 @@ fn wait_for_turn(edit generation: Generation, you: Household) {
   while generation.chooser() != you and instinct.preferred(generation) is some(choice) {
     _ = generation.choose(choice)
   }
+}
+
+// The same people, born into the same era.
+pub spec fn has_same_births(one: Generation, other: Generation) -> Bool {
+  one.era == other.era
+    and every who: Household { one.citizens[who].birth == other.citizens[who].birth }
 }

@@ -1,4 +1,5 @@
 // How each life turned out, and how much fortune it held.
+import ./charter
 import ./city { Household, Pearls, cohort_size }
 import ./flood { Fate, Risk }
 import ./generation { Decision, Generation }
@@ -46,6 +47,10 @@ pub fn Outcome.bequest(self) -> Pearls { @savings / 2 }
 // In the order of the households.
 pub fn outcomes(generation: Generation) -> List<Outcome> {
   claim result.map(outcome => outcome.citizen) == generation.citizens
+  claim every ended in result {
+    ended.loss == charter.loss(ended.citizen, generation.laws, generation.era)
+      and ended.savings == ended.citizen.pearls - ended.loss
+  }
 
   (laws, era) = (generation.laws, generation.era)
   fates = flood.fates(laws, era, generation.citizens)
