@@ -92,6 +92,10 @@ pub spec fn places(choice: Choice, laws: Laws, era: Era) -> Int? {
   }
 }
 
+// Who chooses first.
+
+pub spec fn favors_the_rich(law: Law) -> Bool { law is :fees | :market | :stilts | :tickets }
+
 // What things pay.
 
 pub spec fn family_bonus() -> Int { 2 }
@@ -149,7 +153,24 @@ pub spec fn purse_share(citizens: [Citizen], laws: Laws, era: Era) -> Int {
   citizens.sum(citizen => paid_in(citizen, laws, era)) * 9 / 10 / 24
 }
 
+// What a home adds to a life's fortune, beyond the height of its street.
+
+pub spec fn roots() -> Int { 1 }
+
+pub spec fn upkeep() -> Int { 2 }
+
+pub spec fn home_bonus(law: Law, citizen: Citizen) -> Int {
+  match law {
+    :hearths if citizen.street() == citizen.birth.street => roots()
+    :market if citizen.street() != :rim => upkeep()
+    else => 0
+  }
+}
+
 // Where the water reaches.
+
+// How many sixths the stilts take off a risk.
+pub spec fn stilts() -> Int { 2 }
 
 pub spec fn is_flooded(street: Street, era: Era) -> Bool {
   match street {

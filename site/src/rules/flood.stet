@@ -31,6 +31,20 @@ pub fn risk(laws: Laws, era: Era, citizen: Citizen, plan: Plan) -> Risk {
   }
 }
 
+// Stilts never add to a risk, or take off more than their law says. At home they take off all of
+// that, unless the risk runs out first, or is so great that it was capped.
+pub proof fn stilts_help(laws: Laws, era: Era, citizen: Citizen, plan: Plan) {
+  require laws.housing != :stilts
+
+  spec without = risk(laws, era, citizen, plan)
+  spec cut = without - risk(Laws { ..laws, housing: :stilts }, era, citizen, plan)
+  spec is_capped = era == :deep and citizen.street() == :rim and citizen.birth.is_frail
+  claim 0 <= cut <= charter.stilts()
+  claim if plan == :stay {
+    if is_capped { cut >= 1 } else { cut == min(charter.stilts(), without) }
+  }
+}
+
 fn goes_under(laws: Laws, era: Era, citizen: Citizen) -> Bool {
   citizen.birth.roll < risk(laws, era, citizen, citizen.plan else :stay)
 }

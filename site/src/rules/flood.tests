@@ -17,6 +17,9 @@ test "risk rises with the water and weak lungs, and falls for divers and stilts"
   expect risk(by_lot, :deep, frail, :stay) == 5
   expect risk(by_lot, :founding, Citizen { ..rim, trade: :diver }, :stay) == 2
   expect risk(Laws { ..by_lot, housing: :stilts }, :founding, rim, :stay) == 1
+
+  // Without stilts this would be 6 in 6, but for the cap. So here they take off only one.
+  expect risk(Laws { ..by_lot, housing: :stilts }, :deep, frail, :stay) == 4
 }
 
 test "a risk of 3 in 6 drowns three of the six rolls" {

@@ -1,6 +1,7 @@
 // The line in which people choose, at each stage of life.
 import random
 
+import ./charter
 import ./choices { Stage }
 import ./city { Household, cohort_size }
 import ./laws { Laws, Precedence }
@@ -57,10 +58,10 @@ pub spec fn is_in_order(line: [Household], citizens: [Citizen], laws: Laws, stag
 // What the laws say of the order, written apart from the code that sorts a line.
 pub spec fn goes_before(one: Citizen, other: Citizen, laws: Laws, stage: Stage) -> Bool {
   is_sold = match stage {
-    :youth => laws.work == :fees
-    :settling => laws.housing is :market | :stilts
+    :youth => charter.favors_the_rich(laws.work)
+    :settling => charter.favors_the_rich(laws.housing)
     :prime => false
-    :dive => laws.shell == :tickets
+    :dive => charter.favors_the_rich(laws.shell)
   }
 
   if is_sold and one.pearls != other.pearls { return one.pearls > other.pearls }

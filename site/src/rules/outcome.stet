@@ -91,6 +91,8 @@ pub fn work_fortune(citizen: Citizen) -> Int {
 }
 
 pub fn home_fortune(laws: Laws, citizen: Citizen) -> Int {
+  claim result == citizen.street().level + charter.home_bonus(laws.housing, citizen)
+
   street = citizen.street()
   match laws.housing {
     :hearths if street == citizen.birth.street => street.level + roots_fortune

@@ -1,4 +1,5 @@
 // The laws and the eras in words. Every figure here is read from the rules.
+import ../rules/charter
 import ../rules/choices { Choice, shell_places, ticket_price }
 import ../rules/city { Era, Street, Trade }
 import ../rules/flood
@@ -56,7 +57,7 @@ pub fn fine_print(law: Law, era: Era) -> Text {
     :rooms => "The {rooms(law)} homes above the Rim are free, and people choose in an order drawn "
       + "by lot. The last in line get the Rim."
     :stilts => "Rents are {rents()} pearls for {rooms(law)} homes, and the richest choose first. "
-      + "The money buys stilts, which cut the risk of drowning by {flood.stilt_safety} in 6."
+      + "The money buys stilts, which cut the risk of drowning by up to {flood.stilt_safety} in 6."
     :tickets => "A ticket costs {pearls(ticket_price)}, and the richest buy first. The takings "
       + "widen the high shell to {places}."
     :guilds => "The {places} go by lot to guild members from flooded streets, and never to "
@@ -64,6 +65,45 @@ pub fn fine_print(law: Law, era: Era) -> Text {
     :urn => "The {places} go by lot to people from the flooded streets, whoever they are."
     :need => "People from the flooded streets go up in order of need: weak lungs first, then the "
       + "lowest street. Stretchers take up room, which leaves {places}."
+  }
+}
+
+// The build reads every law's fine print in every era, for the claims below.
+data Reading { figures: List<Int>, names_the_richest: Bool }
+
+const readings: List<List<Reading>> =
+  Law.all.map(law => Era.all.map(era => read_off(fine_print(law, era))))
+
+fn read_off(words: Str) -> Reading {
+  spaced = words.replace(",", " ").replace(".", " ")
+  Reading {
+    figures: spaced.words().list().filter_map(word => word.to_int()),
+    names_the_richest: words.contains("the richest"),
+  }
+}
+
+// A law's fine print has just the figures that prices, bars and wages are proved to follow. It
+// says that the richest go first exactly when the line is proved to put them there.
+pub proof fn fine_print_is_true(law: Law, era: Era) {
+  spec reading = readings[Int(law)][Int(era)]
+  claim reading.figures == promised_figures(law, era)
+  claim reading.names_the_richest == charter.favors_the_rich(law)
+}
+
+spec fn promised_figures(law: Law, era: Era) -> [Int] {
+  (guilds, streets) = ([Trade.diver, :wright, :reader], [Street.lanes, :terraces, :crown])
+  all_seats = guilds.sum(trade => charter.seats(law, trade) else 0)
+  all_homes = streets.sum(street => charter.homes(law, street) else 0)
+  match law {
+    :bloodlines => [charter.family_bonus()]
+    :fees => guilds.map(charter.fee) + [all_seats, charter.training_bonus()]
+    :exams | :purse => [all_seats]
+    :hearths => [charter.roots()]
+    :market => streets.map(charter.rent) + [all_homes, charter.upkeep()]
+    :rooms => [all_homes]
+    :stilts => streets.map(charter.rent) + [all_homes, charter.stilts(), 6]
+    :tickets => [charter.ticket(), charter.high_places(law, era)]
+    :guilds | :urn | :need => [charter.high_places(law, era)]
   }
 }
 
