@@ -3,7 +3,7 @@ import widgets/dialog
 
 import ./rules/game { Record }
 import ./rules/laws { Subject }
-import ./rules/lot
+import ./rules/lot { Lot }
 import ./session
 import ./staging
 import ./views/book { Book }
@@ -18,14 +18,17 @@ import ./views/stage { Stage }
 claim never uses Random except [lot.new_seed, lot.draw_lot]
 claim never uses lot.draw_lot except [session.draw]
 
+// The only way to be rid of a lot is to play it.
+claim never uses Lot.into_move except [session.play_lot]
+
 // No handler puts a draw in the record unless the lot fell on that newborn in the same press.
 claim before Record.add(_, move) {
-  if move is :draw(who) { lot.draw_lot returned move and Random.below returned who }
+  if move is :draw(who) { Lot.into_move returned move and Random.below returned who }
 }
 
 // A lot is taken back only in the press that played it, and so before it has been shown.
 claim before Record.take_back(_, move) {
-  lot.draw_lot returned move and session.play(move) returned true
+  Lot.into_move returned move and session.play(move) returned true
 }
 
 // The save is written only by these, so no other code can slip a move into it.

@@ -6,7 +6,7 @@ import widgets/dialog
 import ./rules/choices { Choice }
 import ./rules/game { Move, Phase, Record }
 import ./rules/laws { Law, Laws, Subject }
-import ./rules/lot
+import ./rules/lot { Lot }
 
 const save_key = "turtle"
 
@@ -53,14 +53,16 @@ pub fn seal() {
   if play(:seal(laws)) { @amendments = Map() }
 }
 
-// A lot that a reload could draw again is taken back before anyone sees it.
 pub fn draw() {
-  // If a lot falls, it's played.
-  claim any lot.draw_lot(_) returned drawn {
-    if drawn is some(move) { play(move) called }
-  }
+  fallen = lot.draw_lot(@game) else return
+  play_lot(take fallen)
+}
 
-  move = lot.draw_lot(@game) else return
+// A lot that a reload could draw again is taken back before anyone sees it.
+fn play_lot(take fallen: Lot) {
+  claim play(:draw(fallen.who)) called
+
+  move = fallen.into_move()
   if not play(move) { return }
   if would_reload_go_back() { take_back(move) } else { hold(2600ms) }
 }

@@ -2,6 +2,7 @@ import json
 import test_tabs { css, open_tab, wait }
 
 import ./playing { by_birth, by_lot, by_wealth, pick, resume, seed }
+import ./rules/births
 import ./rules/choices { Stage }
 
 with test_tabs
@@ -26,6 +27,14 @@ test "a whole game can be played by clicking, and every barred option says why" 
   }
 
   expect barred > 10 and tab.texts(css(".chapter h3")) == names
+}
+
+test "one press saves one draw, and the page shows that newborn" {
+  tab = resume([:seal(by_lot)])
+  tab.click("Draw the lot")
+  saved = json.decode<Record>(tab.stored(:local, "turtle") else "")
+  [:seal(_), :draw(who)] = saved.moves else panic("the laws and one draw are saved")
+  expect tab.texts(css("h2")) == ["You are {births.founders(seed)[who].name()}"]
 }
 
 test "a second tab can't draw the lot again" {
