@@ -20,6 +20,20 @@ test "each bar is explained from the chooser's own life" {
   expect explanation(:law(:need, :full(1)), citizen).starts_with("The only place")
 }
 
+test "the rest of the bars are explained too" {
+  citizen = Citizen { birth: Newborn {} }
+  expect explanation(:law(:guilds, :no_guild), citizen) == "A barnacle scraper has no guild."
+  expect explanation(:law(:urn, :stays_dry), citizen)
+    == "The places are kept for the flooded, and your street stays dry."
+  expect explanation(:circumstance(:no_boat), citizen) == "You didn’t build one."
+}
+
+test "the line for the high shell says who goes first" {
+  var now = Generation(Laws { ..by_lot, shell: :need }, :founding, cohort())
+  for _ in 0..3 { finish_stage(edit now) }
+  expect place_in_line(now) == "Under Weakest First, the neediest choose first. You are 1st of 24."
+}
+
 test "an option counts the places that are left, and your place in line" {
   var now = Generation(by_lot, :founding, cohort())
   expect now.choose(:trade(:diver)) and now.choose(:trade(:diver))
