@@ -134,11 +134,7 @@ pub fn Record.replay(self) -> Game {
   claim identical(result, played(@seed, @moves))
 
   var game = Game(@seed)
-  for done, move in @moves {
-    invariant identical(game, played(@seed, @moves[..done]))
-
-    game = after_move(game, move)
-  }
+  for move in @moves { game = after_move(game, move) }
 
   game
 }
