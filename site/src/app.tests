@@ -32,13 +32,13 @@ test "the lot is drawn once, and stands after a reload in the middle of it" with
   tab.set_frame_rate(2)
   for law in ["Bloodlines", "Old Hearths", "Guilds Only"] { tab.click(law) }
   tab.click("Seal the laws")
-  expect not (tab.stored(:local, "turtle") else "").contains("draw")
+  expect not (tab.stored(:unsent, "turtle") else "").contains("draw")
   tab.click("Draw the lot")
   expect tab.is_disabled("Draw the lot") and tab.is_visible("The lot is falling…")
-  saved = tab.stored(:local, "turtle") else ""
+  saved = tab.stored(:unsent, "turtle") else ""
   expect saved.contains("draw")
   tab.reload()
-  expect tab.has_text(css("h2"), "You are ") and tab.stored(:local, "turtle") == saved
+  expect tab.has_text(css("h2"), "You are ") and tab.stored(:unsent, "turtle") == saved
 }
 
 test "the guide opens and closes without losing a half-made draft" with test_tabs {

@@ -19,7 +19,7 @@ pub fn resume(moves: List<Move>) -> BrowserTab {
   tab.set_reduced_motion(true)
   tab.set_frame_rate(4)
   tab.visit("/")
-  tab.store(:local, "turtle", json.encode(Record { seed, moves }))
+  tab.store(:unsent, "turtle", json.encode(Record { seed, moves }))
   tab.reload()
   tab
 }

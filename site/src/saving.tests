@@ -1,8 +1,10 @@
 // What happens when the browser can't save the game.
+import json
 import test_tabs { BrowserTab, css, open_blank_tab, open_tab, wait }
 
-import ./playing { by_birth, by_lot, pick, resume, whole_game }
+import ./playing { by_birth, by_lot, pick, resume, seed, whole_game }
 import ./rules/choices { Stage }
+import ./rules/game { Record }
 import ./words/options
 
 with test_tabs
@@ -107,7 +109,7 @@ test "a game that has been saved goes on being saved once the rest of the storag
 
   // Chromium keeps 5 MiB for a site, of which Stet uses up to 200 bytes. What this leaves is too
   // little for the moves of two lives.
-  saved = tab.stored(:local, "turtle") else ""
+  saved = tab.stored(:unsent, "turtle") else ""
   tab.store(:local, "filler", "x".repeat(5 * 1024 * 1024 - saved.size - 256))
   for _ in 0..2 {
     tab.click("Draw the lot")
@@ -150,4 +152,27 @@ test "the player is warned for just as long as moves go unsaved" {
   expect not warns(tab)
   tab.reload()
   expect tab.texts(css("#question")) == ["At 40. How will you spend your best years?"]
+}
+
+test "a game that an earlier version saved goes on, has one draw, and can be forgotten" {
+  tab = open_blank_tab()
+  tab.store(:local, "turtle", json.encode(Record { seed, moves: [:seal(by_lot)] }))
+  tab.set_reduced_motion(true)
+  tab.set_frame_rate(4)
+  tab.visit("/")
+  tab.set_storage_full(true)
+  tab.click("Draw the lot")
+  expect heading(tab) == "The laws are sealed" and tab.is_visible(not_drawn)
+
+  tab.set_storage_full(false)
+  wait(1s)
+  tab.click("Draw the lot")
+  you = heading(tab)
+  tab.reload()
+  expect you.starts_with("You are ") and heading(tab) == you
+
+  tab.click("Start over")
+  tab.click("Forget them")
+  tab.reload()
+  expect heading(tab) == "Write the laws" and tab.stored(:local, "turtle") is none
 }

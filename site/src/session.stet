@@ -14,10 +14,11 @@ const save_key = "turtle"
 // more, and whether a lot can be saved doesn't depend on how many digits it has.
 const save_size = 1500
 
-var first_seed = lot.new_seed()
+var first_record = read_save() else Record { seed: lot.new_seed() }
 
+// Of the areas that last, only :unsent keeps its latest saves when the browser is killed.
 live record =
-  storage.slot(save_key, Record { seed: @first_seed }, to_text: padded, shows_notice: false)
+  storage.slot(save_key, @first_record, to_text: padded, area: :unsent, shows_notice: false)
 
 pub live game = @record.value.replay()
 pub live has_begun = not @record.value.moves.is_empty()
@@ -74,9 +75,13 @@ fn take_back(move: Move) {
 
 // If this city was never saved, a reload doesn't come back to it at all.
 fn would_reload_go_back() -> Bool {
-  text = Storage.get(:local, save_key) else return false
-  saved = json.try_decode<Record>(text) else return false
-  @record.has_failed and saved.seed == @record.value.seed
+  @record.has_failed and read_save()?.seed == @record.value.seed
+}
+
+// The game that a reload would open. Earlier versions saved it in :local.
+fn read_save() -> Record? {
+  text = Storage.get(:unsent, save_key) else try Storage.get(:local, save_key)
+  json.try_decode<Record>(text)
 }
 
 pub fn choose(choice: Choice) {
@@ -104,6 +109,7 @@ fn start_over() {
   hold.stop()
   @amendments = Map()
   @record.set(Record { seed: lot.new_seed() })
+  if not @record.has_failed { _ = Storage.set(:local, save_key, none) }
 }
 
 // While this runs, the picture plays out what has happened, and the words hold back the news.

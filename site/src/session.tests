@@ -32,7 +32,7 @@ test "a whole game can be played by clicking, and every barred option says why" 
 test "one press saves one draw, and the page shows that newborn" {
   tab = resume([:seal(by_lot)])
   tab.click("Draw the lot")
-  saved = json.decode<Record>(tab.stored(:local, "turtle") else "")
+  saved = json.decode<Record>(tab.stored(:unsent, "turtle") else "")
   [:seal(_), :draw(who)] = saved.moves else panic("the laws and one draw are saved")
   expect tab.texts(css("h2")) == ["You are {births.founders(seed)[who].name()}"]
 }
@@ -44,10 +44,10 @@ test "a second tab can't draw the lot again" {
 
   // The first tab draws, and the second hasn't heard by the time that it tries.
   drawn = json.encode(Record { seed, moves: [:seal(by_lot), :draw(20)] })
-  second.store(:local, "turtle", drawn, is_heard: false)
+  second.store(:unsent, "turtle", drawn, is_heard: false)
   second.click("Draw the lot")
   wait(3s)
-  expect first.stored(:local, "turtle") == drawn
+  expect first.stored(:unsent, "turtle") == drawn
   expect second.texts(css("h2")) == ["You are Vesna Winkle"]
 }
 
@@ -59,7 +59,7 @@ test "a saved game that was edited can't take a barred option or change sealed l
 
 test "a saved game that can't be read gives way to a new one" {
   tab = resume([])
-  tab.store(:local, "turtle", `{"seed": 7, "moves": [{"draw": 99}]}`)
+  tab.store(:unsent, "turtle", `{"seed": 7, "moves": [{"draw": 99}]}`)
   tab.reload()
   for law in ["Bloodlines", "Old Hearths", "Guilds Only", "Seal the laws"] { tab.click(law) }
   expect tab.texts(css("h2")) == ["The laws are sealed"]
