@@ -176,3 +176,21 @@ test "a game that an earlier version saved goes on, has one draw, and can be for
   tab.reload()
   expect heading(tab) == "Write the laws" and tab.stored(:local, "turtle") is none
 }
+
+test "starting over in a tab that has fallen behind leaves another tab's city alone" {
+  first = resume([])
+  first.set_storage_full(true)
+  seal_laws(first)
+  first.set_storage_full(false)
+
+  second = open_second_tab()
+  seal_laws(second)
+  second.click("Start over")
+  second.click("Forget them")
+  seal_laws(second)
+
+  first.click("Start over")
+  first.click("Forget them")
+  wait(1s)
+  expect heading(second) == "The laws are sealed"
+}

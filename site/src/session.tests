@@ -1,7 +1,7 @@
 import json
 import test_tabs { css, open_tab, wait }
 
-import ./playing { by_birth, by_lot, by_wealth, pick, resume, seed }
+import ./playing { by_birth, by_lot, by_wealth, pick, resume, seed, whole_game }
 import ./rules/births
 import ./rules/choices { Stage }
 
@@ -111,4 +111,29 @@ fn longest_life() -> List<Move> {
   }
 
   kinds.filter_map(moves => moves.max_by(move => json.encode(move).size))
+}
+
+test "a yes to forgetting one city doesn't forget the next, which another tab has founded" {
+  first = resume([:seal(by_lot)])
+  first.click("Start over")
+
+  second = open_tab("/")
+  second.set_reduced_motion(true)
+  second.set_frame_rate(2)
+  second.click("Start over")
+  second.click("Forget them")
+  for law in ["Bloodlines", "Old Hearths", "Guilds Only", "Seal the laws"] { second.click(law) }
+
+  first.click("Forget them")
+  wait(1s)
+  expect second.texts(css("h2")) == ["The laws are sealed"]
+}
+
+test "laws that were picked for one generation aren't sealed for the next" {
+  tab = resume([])
+  for law in ["Guild Fees", "Open Market", "Paid Places"] { tab.click(law) }
+  ahead = Record { seed, moves: copy whole_game()[..7] }
+  tab.store(:unsent, "turtle", json.encode(ahead), is_heard: false)
+  tab.click("Seal the laws")
+  expect tab.texts(css("h2")) == ["Amend the laws"]
 }
