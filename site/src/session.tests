@@ -1,5 +1,5 @@
 import json
-import test_tabs { css, open_tab, wait }
+import test_tabs { BrowserTab, css, open_tab, wait }
 
 import ./playing { by_birth, by_lot, by_wealth, pick, resume, seed, whole_game }
 import ./rules/births
@@ -132,8 +132,50 @@ test "a yes to forgetting one city doesn't forget the next, which another tab ha
 test "laws that were picked for one generation aren't sealed for the next" {
   tab = resume([])
   for law in ["Guild Fees", "Open Market", "Paid Places"] { tab.click(law) }
-  ahead = Record { seed, moves: copy whole_game()[..7] }
-  tab.store(:unsent, "turtle", json.encode(ahead), is_heard: false)
+  save_unheard(tab, Record { seed, moves: copy whole_game()[..7] })
   tab.click("Seal the laws")
   expect tab.texts(css("h2")) == ["Amend the laws"]
+}
+
+// Has another tab save a game, without this one hearing of it.
+fn save_unheard(tab: BrowserTab, elsewhere: Record) {
+  tab.store(:unsent, "turtle", json.encode(elsewhere), is_heard: false)
+}
+
+fn saved_in(tab: BrowserTab) -> Record? {
+  json.try_decode<Record>(try tab.stored(:unsent, "turtle"))
+}
+
+test "on every screen, a press changes only the game that was shown" {
+  set_time_limit(180s)
+  moves = whole_game()
+  for made in 1..=7 {
+    // Each of these is at the same step of a life, so it would accept the move.
+    next_generation = Record { seed, moves: copy moves[..made + 7] }
+    other_city = Record { seed: seed + 1, moves: copy moves[..made] }
+    for elsewhere in [next_generation, other_city] {
+      tab = resume(copy moves[..made])
+      save_unheard(tab, elsewhere)
+      tab.click(css(".actions .primary, .offers li:first-child .offer"))
+      expect saved_in(tab) == elsewhere
+      tab.close()
+    }
+  }
+}
+
+test "on every screen, a yes forgets the city that was asked about, and no other" {
+  set_time_limit(180s)
+  moves = whole_game()
+  for made in [1, 2, 6, 7, moves.size] {
+    for (city, heading) in [(seed, "Write the laws"), (seed + 1, "The laws are sealed")] {
+      tab = resume(copy moves[..made])
+      tab.click("Start over")
+      elsewhere = Record { seed: city, moves: [:seal(by_lot)] }
+      save_unheard(tab, elsewhere)
+      tab.click("Forget them")
+      expect (saved_in(tab) == elsewhere) == (city != seed)
+      expect tab.texts(css("h2")) == [heading]
+      tab.close()
+    }
+  }
 }
