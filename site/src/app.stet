@@ -22,7 +22,7 @@ claim never uses lot.draw_lot except [session.draw]
 claim never uses Lot.into_move except [session.play_lot]
 
 // No handler puts a draw in the record unless the lot fell on that newborn in the same press.
-claim before Record.add(_, move) {
+claim before Record.add(_, move, _) {
   if move is :draw(who) { Lot.into_move returned move and Random.below returned who }
 }
 
@@ -35,7 +35,7 @@ claim before Record.take_back(_, move) {
 claim never uses Storage.set except [session.play, session.take_back, session.start_over]
 
 // A game is thrown away only after the player has said yes.
-claim before session.start_over() { dialog.confirm returned true }
+claim before session.start_over(_) { dialog.confirm returned true }
 
 live drafted = Subject.all.filter_map(subject => session.drafted(subject))
 live scene = staging.scene_for(session.game, session.shown, @drafted, session.hold.running)

@@ -94,6 +94,7 @@ pub fn go_on() { _ = play(:go_on) }
 pub action ask_to_start_over() {
   skip if running
 
+  city = @record.value.seed
   detail = "This city and the lives that you’ve led in it will be forgotten."
   if await dialog.confirm(
     "Found a new city?",
@@ -101,14 +102,16 @@ pub action ask_to_start_over() {
     accept: "Forget them",
     is_destructive: true,
   ) {
-    start_over()
+    start_over(city)
   }
 }
 
-fn start_over() {
+// Another tab may have founded a new city since the question was asked, and that one is kept.
+fn start_over(forgotten_seed: Int) {
   hold.stop()
   @amendments = Map()
-  @record.set(Record { seed: lot.new_seed() })
+  seed = lot.new_seed()
+  @record.change(it => if it.seed == forgotten_seed { it = Record { seed } })
   if not @record.has_failed { _ = Storage.set(:local, save_key, none) }
 }
 
@@ -122,9 +125,10 @@ pub action hold(time: Duration) {
 pub fn prefers_stillness() -> Bool { Window.matches_media("(prefers-reduced-motion: reduce)") }
 
 fn play(move: Move) -> Bool {
-  claim any Record.add(_, added) returned _ { added == move }
+  claim any Record.add(_, added, _) returned _ { added == move }
 
-  @record.change(it => it.add(move))
+  seen = @record.value
+  @record.change(it => it.add(move, seen))
 }
 
 fn padded(saved: Record) -> Text { json.encode(saved).pad_end(save_size) }

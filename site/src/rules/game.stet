@@ -149,15 +149,20 @@ spec fn played(seed: Int, moves: [Move]) -> Game {
   after_move(played(seed, moves[..moves.size - 1]), last)
 }
 
-pub fn Record.add(edit self, move: Move) -> Bool {
+// `seen` is the game in which the player made the move. If another tab has changed it since, the
+// move is refused.
+pub fn Record.add(edit self, move: Move, seen: Record) -> Bool {
+  spec is_as_seen = old @seed == seen.seed and old @moves == seen.moves
+  claim if not is_as_seen { not result }
   claim @seed == old @seed
   claim @moves == if result { old @moves + [move] } else { old @moves }
 
   // A draw is kept exactly when the laws are sealed, and every replay then makes you that newborn.
-  claim if move is :draw(who) {
+  claim if is_as_seen and move is :draw(who) {
     result == ((old self).replay().phase is :sealed(_)) and (not result or @replay().you() == who)
   }
 
+  if @seed != seen.seed or @moves != seen.moves { return false }
   var game = @replay()
   if not game.play(move) { return false }
   @moves.push(move)

@@ -46,7 +46,7 @@ test "five lives make a game" {
 
 test "a record keeps only the moves that were allowed, and reads back" (moves: List<Move>) {
   var record = Record { seed: 7 }
-  for move in moves { _ = record.add(move) }
+  for move in moves { _ = record.add(move, copy record) }
   expect record.replay() == Record { seed: 7, moves }.replay()
   expect json.try_decode<Record>(json.encode(record)) == record
 }
