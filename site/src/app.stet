@@ -32,7 +32,12 @@ claim before Record.take_back(_, move) {
 }
 
 // The save is written only by these, so no other code can slip a move into it.
-claim never uses Storage.set except [session.play, session.take_back, session.start_over]
+claim never uses Storage.set except [
+  session.amend,
+  session.play,
+  session.take_back,
+  session.start_over,
+]
 
 // A game is thrown away only after the player has said yes.
 claim before session.start_over(_) { dialog.confirm returned true }

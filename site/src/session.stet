@@ -34,12 +34,9 @@ pub live shown: Phase = match @game.phase {
   phase => phase
 }
 
-// The laws that have been ticked since the last were sealed.
-var amendments = Map<Subject, Law>()
-
 // The old laws stand until they're amended.
 pub fn drafted(subject: Subject) -> Law? {
-  if @amendments.get(subject) is some(law) { return law }
+  if @record.value.amendments.first_where(law => law.subject == subject) is some(law) { return law }
   @game.past.last().map(life => life.generation.laws.on(subject))
 }
 
@@ -47,11 +44,14 @@ pub fn draft() -> Laws? {
   Laws { work: try drafted(:work), housing: try drafted(:housing), shell: try drafted(:shell) }
 }
 
-pub fn amend(law: Law) { @amendments[law.subject] = law }
+pub fn amend(law: Law) {
+  seen = @record.value
+  @record.change(it => it.amend(law, seen))
+}
 
 pub fn seal() {
   laws = draft() else return
-  if play(:seal(laws)) { @amendments = Map() }
+  _ = play(:seal(laws))
 }
 
 pub fn draw() {
@@ -109,7 +109,6 @@ pub action ask_to_start_over() {
 // Another tab may have founded a new city since the question was asked, and that one is kept.
 fn start_over(forgotten_seed: Int) {
   hold.stop()
-  @amendments = Map()
   seed = lot.new_seed()
   @record.change(it => if it.seed == forgotten_seed { it = Record { seed } })
   if not @record.has_failed { _ = Storage.set(:local, save_key, none) }

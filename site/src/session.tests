@@ -94,6 +94,7 @@ test "the longest game takes no more room than a new one" {
   longest = Record {
     seed: 999_999_999,
     moves: List.filled(5, longest_life()).flat_map(moves => moves),
+    amendments: [:bloodlines, :hearths, :tickets],
   }
 
   expect padded(longest).size == padded(Record { seed: 0 }).size
@@ -161,6 +162,14 @@ test "on every screen, a press changes only the game that was shown" {
       tab.close()
     }
   }
+}
+
+test "nor does a tick land on a ballot that wasn't shown" {
+  tab = resume([])
+  ahead = Record { seed, moves: copy whole_game()[..7] }
+  save_unheard(tab, ahead)
+  tab.click("Guild Fees")
+  expect saved_in(tab) == ahead and tab.is_checked("Bloodlines")
 }
 
 test "on every screen, a yes forgets the city that was asked about, and no other" {

@@ -7,7 +7,7 @@ import ./charter
 import ./choices { Choice }
 import ./city { Era, Household }
 import ./generation { Cohort, Generation }
-import ./laws { Laws }
+import ./laws { Law, Laws }
 import ./life { Life }
 import ./names
 import ./outcome
@@ -127,7 +127,13 @@ fn Game.go_on(edit self) -> Bool {
 
 // All that's saved of a game. It's played again from the start, so a record that was edited by hand
 // still can't break a law.
-pub data Record { seed: Int, moves: List<Move> = [] }
+pub data Record {
+  seed: Int,
+  moves: List<Move> = [],
+  // The laws that have been ticked since the last move, and not yet sealed.
+  amendments: List<Law> = [],
+}
+
 pub Record is Json
 
 pub fn Record.replay(self) -> Game {
@@ -156,17 +162,32 @@ pub fn Record.add(edit self, move: Move, seen: Record) -> Bool {
   claim if not is_as_seen { not result }
   claim @seed == old @seed
   claim @moves == if result { old @moves + [move] } else { old @moves }
+  claim @amendments == if result { [] } else { old @amendments }
 
   // A draw is kept exactly when the laws are sealed, and every replay then makes you that newborn.
   claim if is_as_seen and move is :draw(who) {
     result == ((old self).replay().phase is :sealed(_)) and (not result or @replay().you() == who)
   }
 
-  if @seed != seen.seed or @moves != seen.moves { return false }
+  if not @has_same_game(seen) { return false }
   var game = @replay()
   if not game.play(move) { return false }
   @moves.push(move)
+  @amendments.clear()
   true
+}
+
+// Ticks a law, in place of any other on its subject.
+pub fn Record.amend(edit self, law: Law, seen: Record) {
+  claim @seed == old @seed and @moves == old @moves
+
+  if not @has_same_game(seen) { return }
+  @amendments.retain(other => other.subject != law.subject)
+  @amendments.push(law)
+}
+
+fn Record.has_same_game(self, other: Record) -> Bool {
+  @seed == other.seed and @moves == other.moves
 }
 
 // Undoes the last move, if it's this one.
