@@ -4,12 +4,17 @@ import ../playing { by_birth, pick, resume }
 
 with test_tabs
 
-// The color at a point of the picture, in its own units.
-fn color_at(tab: BrowserTab, x: F64, y: F64) -> TestColor {
-  wait(600ms)
+// Turns a point of the picture, in its own units, into pixels.
+fn on_canvas(tab: BrowserTab, x: F64, y: F64) -> Point {
   box = tab.bounding_box(css("#turtle"))
   frame = Frame(box.width, box.height)
-  tab.color_at(css("#turtle"), (x - frame.left) * frame.scale, (y - frame.top) * frame.scale)
+  Point { x: (x - frame.left) * frame.scale, y: (y - frame.top) * frame.scale }
+}
+
+fn color_at(tab: BrowserTab, x: F64, y: F64) -> TestColor {
+  wait(600ms)
+  at = on_canvas(tab, x, y)
+  tab.color_at(css("#turtle"), at.x, at.y)
 }
 
 fn is_gold(color: TestColor) -> Bool { color == TestColor { r: 255, g: 207, b: 92, a: 255 } }
@@ -43,4 +48,31 @@ test "the sea rises in the dive, and those who climbed stand on the high shell" 
   // With two streets flooded the surface is at 480, where it was at 562. Above it is the sunset.
   (above, below) = (color_at(tab, 990.0, 450.0), color_at(tab, 990.0, 495.0))
   expect above.r > above.b and below.b > below.r + 40
+}
+
+// Whether there's a caption under the feet of whoever stands at this place.
+fn has_caption(tab: BrowserTab, place: Point) -> Bool {
+  color_at(tab, place.x.clamp(162.0, 838.0), place.y + 7.5)
+    == TestColor { r: 251, g: 243, b: 226, a: 255 }
+}
+
+// Pia Highwater's cradle is the first of three on the Crown.
+const pia = Point { x: 286.0, y: 295.0 }
+
+test "the keyboard can find out who is in a cradle" {
+  tab = resume([])
+  expect not has_caption(tab, pia)
+  tab.press_in("How it works", "shift+tab")
+  expect has_caption(tab, pia)
+  tab.press("tab")
+  expect not has_caption(tab, pia)
+}
+
+test "a tapped cradle keeps its caption once the finger is out of the way" {
+  tab = resume([])
+  at = on_canvas(tab, pia.x, pia.y - 20.0)
+  tab.finger_down(css("#turtle"), at.x, at.y)
+  expect has_caption(tab, pia)
+  tab.finger_up()
+  expect has_caption(tab, pia)
 }
