@@ -1,6 +1,7 @@
 import test_tabs { BrowserTab, TestColor, css, wait }
 
-import ../playing { by_birth, pick, resume }
+import ../playing { by_birth, pick, resume, seed, whole_game }
+import ../rules/game { Move, Record }
 
 with test_tabs
 
@@ -75,4 +76,60 @@ test "a tapped cradle keeps its caption once the finger is out of the way" {
   expect has_caption(tab, pia)
   tab.finger_up()
   expect has_caption(tab, pia)
+}
+
+// The cradles, a life at its last choice, the sea after the dive, and the heirs' cradles.
+const screens = [0, 5, 6, 7]
+
+// Where each person stands after these moves, by their caption.
+fn people_after(moves: List<Move>) -> Map<Text, Point> {
+  game = Record { seed, moves }.replay()
+  scene = staging.scene_for(game, game.phase, [], false)
+  picture = Picture(scene)
+  var found = Map<Text, Point>()
+  for who, place in picture.places {
+    found[scene.figures[who].caption] = Point { ..place, y: place.y + picture.depth / 2.0 }
+  }
+
+  found
+}
+
+test "on every screen, the arrow keys caption all 24 people, and stop at the ends" {
+  set_time_limit(180s)
+  for made in screens {
+    moves = whole_game()[..made]
+    tab = resume(copy moves)
+    var unread = people_after(copy moves), caption = ""
+    tab.press_in("How it works", "shift+tab")
+    tab.press("left")
+    for _ in 0..24 {
+      caption = tab.attribute(css("#turtle"), "aria-valuetext") else ""
+      expect unread.swap_remove(caption) is some(place) and has_caption(tab, place)
+      tab.press("right")
+    }
+
+    expect tab.attribute(css("#turtle"), "aria-valuetext") == caption
+    tab.close()
+  }
+}
+
+test "on every screen, the mouse and a tap caption people from the top of the shell to the foot" {
+  set_time_limit(180s)
+  for made in screens {
+    moves = whole_game()[..made]
+    tab = resume(copy moves)
+    places = people_after(copy moves).values()
+    for who in [0, 8, 15, 23] {
+      place = places[who]
+      at = on_canvas(tab, place.x, place.y - 20.0)
+      tab.point_at(css("#turtle"), at.x, at.y)
+      expect has_caption(tab, place)
+      tab.hover(css("h2"))
+      tab.finger_down(css("#turtle"), at.x, at.y)
+      tab.finger_up()
+      expect has_caption(tab, place)
+    }
+
+    tab.close()
+  }
 }
