@@ -32,6 +32,7 @@ body { background: var(--paper); color: var(--ink) }
 
 .stage { position: sticky; top: 0; height: 100dvh; background: #0d1636; color: var(--paper) }
 .stage > canvas { display: block; width: 100%; height: 100% }
+.stage > canvas:focus-visible { outline: 3px solid var(--gold); outline-offset: -3px }
 
 .stage > header {
   position: absolute;

@@ -25,6 +25,15 @@ pub data Scene {
 // `places` has where each figure is on the turtle.
 pub data Picture { light: Light, depth: F64, places: List<Point>, time: F64 = 0.0 }
 
+// A point in the frame's units, or how far the arrow keys have gone along the reading order.
+pub type Attention = pointer(Point) | keys(turn: Int)
+
+// The figures from the top down. Those in one row already run from left to right.
+pub fn Scene.reading_order(self) -> List<Int> {
+  places = Picture(self).places
+  List.filled_by(places.size, who => who).sorted_by(who => places[who].y.to_int_clamped(0, 9999))
+}
+
 fn Scene.depth(self) -> F64 {
   if @has_dived { sea_level - flood_line(@era) } else { 0.0 }
 }
@@ -55,8 +64,8 @@ fn Picture.sunk(self) -> F64 { @depth / 2.0 + 2.5 * (@time * 0.7).sin() }
 
 fn Picture.surface(self) -> F64 { sea_level - @depth / 2.0 }
 
-// `pointer` is in the frame's units. Whoever it's on gets a caption.
-pub fn paint_scene(pen: Pen, frame: Frame, scene: Scene, picture: Picture, pointer: Point?) {
+// Whoever has the attention gets a caption.
+pub fn paint_scene(pen: Pen, frame: Frame, scene: Scene, picture: Picture, attention: Attention?) {
   (light, time, surface) = (picture.light, picture.time, picture.surface())
   pen.scale(frame.scale, frame.scale)
   pen.translate(-frame.left, -frame.top)
@@ -74,7 +83,15 @@ pub fn paint_scene(pen: Pen, frame: Frame, scene: Scene, picture: Picture, point
     if not scene.figures.is_empty() { paint_street_names(pen, frame) }
     paint_figures(pen, scene, picture, afloat: true)
     paint_marker(pen, frame, scene, picture)
-    if pointer is some(at) { paint_caption(pen, frame, scene, picture, at) }
+    who = match attention {
+      some(:pointer(at)) => picture.figure_at(at)
+      some(:keys(turn)) => scene.reading_order().get(turn)
+      none => none
+    }
+
+    if who is some(found) {
+      paint_caption(pen, frame, scene.figures[found].caption, picture.places[found])
+    }
   })
 }
 
@@ -103,16 +120,16 @@ fn paint_marker(pen: Pen, frame: Frame, scene: Scene, picture: Picture) {
   plaque(pen, words, Point { x: place.x, y: tip - 9.0 - size * 0.68 }, size, gold, ink)
 }
 
-fn paint_caption(pen: Pen, frame: Frame, scene: Scene, picture: Picture, pointer: Point) {
-  feet = Point { x: pointer.x, y: pointer.y - picture.sunk() + 20.0 }
-  place =
-    picture.places.min_by(place => place.distance_to(feet).to_int_clamped(0, 9999)) else return
-  who = picture.places.find(place) else return
-  if place.distance_to(feet) > 36.0 { return }
+fn Picture.figure_at(self, pointer: Point) -> Int? {
+  feet = Point { x: pointer.x, y: pointer.y - @sunk() + 20.0 }
+  place = try @places.min_by(place => place.distance_to(feet).to_int_clamped(0, 9999))
+  if place.distance_to(feet) > 36.0 { none } else { @places.find(place) }
+}
 
+fn paint_caption(pen: Pen, frame: Frame, caption: Str, place: Point) {
   size = frame.text_size() * 1.2
   x = place.x.clamp(size * 9.0, layout.width - size * 9.0)
-  plaque(pen, scene.figures[who].caption, Point { x, y: place.y + size }, size, paper, ink)
+  plaque(pen, caption, Point { x, y: place.y + size }, size, paper, ink)
 }
 
 fn paint_flood_line(pen: Pen, frame: Frame, era: Era) {

@@ -21,6 +21,10 @@ pub view Guide(on.close) {
         "Each household’s next child starts where the last left off, with half of the savings."
       </li>
     </ul>
+    <p>
+      "To see who someone on the turtle is, point at them or tap them. Or tab to the picture, and "
+      "use the left and right arrow keys."
+    </p>
     <h3>"Fortune"</h3>
     <p>"Fortune is the city’s rough measure of how well a life went. It adds up:"</p>
     <ul>

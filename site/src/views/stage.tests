@@ -1,5 +1,6 @@
 import test_tabs { BrowserTab, TestColor, css, wait }
 
+import ../paint/brush { Point }
 import ../playing { by_birth, pick, resume, seed, whole_game }
 import ../rules/game { Move, Record }
 
