@@ -1,3 +1,6 @@
+import ../rules/people { Citizen, Newborn }
+import ../rules/samples { by_lot }
+
 // The figures are proved. This pins the words around them, which say what each figure is.
 test "each law's fine print, as it reads at the founding" {
   expect Law.all.map(law => fine_print(law, :founding)) == [
@@ -25,4 +28,14 @@ test "each law's fine print, as it reads at the founding" {
     "People from the flooded streets go up in order of need: weak lungs first, then the lowest "
       + "street. Stretchers take up room, which leaves 5 places.",
   ]
+}
+
+test "the Common Purse keeps back no more than its fine print says" {
+  // Each earns 3 pearls and pools 2, so 48 go in, of which a tenth is 5 at most.
+  scrapers = List.filled(24, Citizen { birth: Newborn {}, trade: :scraper })
+  kept_back = 48 - 24 * wages.common_share(scrapers, by_lot, :founding)
+
+  // The first figure counts the seats.
+  besides_a_tenth = read_off(fine_print(:purse, :founding)).figures[1..].sum()
+  expect kept_back <= 5 + besides_a_tenth
 }
