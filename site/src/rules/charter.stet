@@ -153,6 +153,9 @@ pub spec fn purse_share(citizens: [Citizen], laws: Laws, era: Era) -> Int {
   citizens.sum(citizen => paid_in(citizen, laws, era)) * 9 / 10 / 24
 }
 
+// Besides a tenth, the purse may keep this many pearls, which are too few to go round.
+pub spec fn odd_pearls() -> Int { 23 }
+
 // What a home adds to a life's fortune, beyond the height of its street.
 
 pub spec fn roots() -> Int { 1 }

@@ -43,8 +43,12 @@ pub fn common_share(citizens: [Citizen], laws: Laws, era: Era) -> Pearls {
   claim result == charter.purse_share(citizens, laws, era)
 
   // The purse never pays out more than it took in, and under any other law it pays nothing.
-  claim result * cohort_size <= citizens.sum(citizen => charter.paid_in(citizen, laws, era))
+  spec paid_in = citizens.sum(citizen => charter.paid_in(citizen, laws, era))
+  claim result * cohort_size <= paid_in
   claim if laws.work != :purse { result == 0 }
+
+  // It keeps no more than a tenth, rounded up, and the odd pearls that its fine print states.
+  claim paid_in - result * cohort_size <= (paid_in + 9) / 10 + charter.odd_pearls()
 
   var pool = 0
   for citizen in citizens {

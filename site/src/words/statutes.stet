@@ -97,7 +97,8 @@ spec fn promised_figures(law: Law, era: Era) -> [Int] {
   match law {
     :bloodlines => [charter.family_bonus()]
     :fees => guilds.map(charter.fee) + [all_seats, charter.training_bonus()]
-    :exams | :purse => [all_seats]
+    :exams => [all_seats]
+    :purse => [all_seats, charter.odd_pearls()]
     :hearths => [charter.roots()]
     :market => streets.map(charter.rent) + [all_homes, charter.upkeep()]
     :rooms => [all_homes]
