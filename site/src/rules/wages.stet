@@ -38,7 +38,8 @@ pub fn earnings(choice: Choice, laws: Laws, era: Era, citizen: Citizen) -> Pearl
   }
 }
 
-// What everyone draws from the Common Purse once all have found work. Its keepers take a tenth.
+// What everyone draws from the Common Purse once all have found work. Its keepers take a tenth, and
+// whatever won't divide into whole pearls.
 pub fn common_share(citizens: [Citizen], laws: Laws, era: Era) -> Pearls {
   claim result == charter.purse_share(citizens, laws, era)
 

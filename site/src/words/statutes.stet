@@ -1,7 +1,7 @@
 // The laws and the eras in words. Every figure here is read from the rules.
 import ../rules/charter
 import ../rules/choices { Choice, shell_places, ticket_price }
-import ../rules/city { Era, Street, Trade }
+import ../rules/city { Era, Street, Trade, cohort_size }
 import ../rules/flood
 import ../rules/laws { Law }
 import ../rules/outcome
@@ -48,7 +48,8 @@ pub fn fine_print(law: Law, era: Era) -> Text {
     :exams => "The guilds’ {seats(law)} seats go by lot, each to someone born with the gift for "
       + "that trade. Birth and money count for nothing."
     :purse => "The guilds’ {seats(law)} seats go by lot. Two thirds of every wage is pooled and "
-      + "shared out equally, less a tenth for the purse’s keepers."
+      + "shared out equally. The purse’s keepers take a tenth, and up to {cohort_size - 1} more "
+      + "pearls that won’t go round."
     :hearths => "Nobody pays rent, but the only move allowed is down to the Rim. Staying among "
       + "kin adds {outcome.roots_fortune} to a life’s fortune."
     :market => "Rents are {rents()} pearls, and the richest choose first. Landlords offer "

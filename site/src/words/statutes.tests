@@ -10,8 +10,8 @@ test "each law's fine print, as it reads at the founding" {
       + "all, and for training that adds 4 to a wage.",
     "The guilds’ 12 seats go by lot, each to someone born with the gift for that trade. Birth and "
       + "money count for nothing.",
-    "The guilds’ 12 seats go by lot. Two thirds of every wage is pooled and shared out equally, "
-      + "less a tenth for the purse’s keepers.",
+    "The guilds’ 12 seats go by lot. Two thirds of every wage is pooled and shared out equally. "
+      + "The purse’s keepers take a tenth, and up to 23 more pearls that won’t go round.",
     "Nobody pays rent, but the only move allowed is down to the Rim. Staying among kin adds 1 to "
       + "a life’s fortune.",
     "Rents are 2, 5 or 9 pearls, and the richest choose first. Landlords offer 21 homes above the "
