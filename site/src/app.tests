@@ -62,3 +62,12 @@ test "every screen fits a phone" with test_tabs {
     tab.close()
   }
 }
+
+test "starting over from a later ballot puts the keyboard on the new city's heading"
+    with test_tabs {
+  tab = resume(copy whole_game()[..7])
+  tab.press_in("Start over", "enter")
+  tab.press_in("Forget them", "enter")
+  wait(1s)
+  expect tab.texts(css("h2")) == ["Write the laws"] and tab.is_focused(css("h2"))
+}
