@@ -1,6 +1,7 @@
+import json
 import test_tabs { css, open_tab, wait }
 
-import ./playing { resume, whole_game }
+import ./playing { resume, seed, whole_game }
 
 test "the page opens on the turtle at night" with test_tabs {
   tab = open_tab("/")
@@ -70,4 +71,22 @@ test "starting over from a later ballot puts the keyboard on the new city's head
   tab.press_in("Forget them", "enter")
   wait(1s)
   expect tab.texts(css("h2")) == ["Write the laws"] and tab.is_focused(css("h2"))
+}
+
+test "each screen starts afresh when another generation takes its place" with test_tabs {
+  set_time_limit(120s)
+  moves = whole_game()
+  for made in [0, 1, 2, 6] {
+    tab = resume(copy moves[..made])
+    if made == 6 { tab.click("Best on average") }
+    tab.focus("How it works")
+    tab.store(:unsent, "turtle", json.encode(Record { seed, moves: copy moves[..made + 7] }))
+    wait(1s)
+    expect tab.is_focused(css("h2"))
+
+    shown = tab.texts(css("main"))
+    tab.reload()
+    expect tab.texts(css("main")) == shown
+    tab.close()
+  }
 }
