@@ -61,7 +61,7 @@ view Page() {
     </div>
     <main>
       if session.is_unsaved { <Unsaved/> }
-      <Screen/>
+      <Screen key={session.game.era}/>
     </main>
     if @is_guide_open { <Guide on.close={@is_guide_open = false}/> }
     <dialog.ConfirmDialog/>
