@@ -45,3 +45,20 @@ test "a new city is founded only after a yes" {
   tab.reload()
   expect tab.texts(css("h2")) == ["Write the laws"]
 }
+
+// Whether any fortune is drawn over its owner's name.
+fn hides_a_name(tab: BrowserTab, people: Str) -> Bool {
+  names = tab.bounding_boxes(css("{people} span"))
+  for who, fortune in tab.bounding_boxes(css("{people} b")) {
+    if fortune.y + fortune.height > names[who].y + 1.0 { return true }
+  }
+
+  false
+}
+
+test "on paper, the fortune of someone who drowned doesn't cover their name" {
+  tab = resume(whole_game())
+  tab.resize(720, 1000)
+  tab.set_printing(true)
+  expect tab.count(css(".gallery .drowned")) == 9 and not hides_a_name(tab, ".gallery .drowned")
+}
