@@ -62,3 +62,18 @@ test "on paper, the fortune of someone who drowned doesn't cover their name" {
   tab.set_printing(true)
   expect tab.count(css(".gallery .drowned")) == 9 and not hides_a_name(tab, ".gallery .drowned")
 }
+
+test "at any width, each of the 120 fortunes stays on its portrait" {
+  set_time_limit(120s)
+  tab = resume(whole_game())
+  for width in [280, 320, 390, 481, 720, 833, 1280] {
+    tab.resize(width, 800)
+    portraits = tab.bounding_boxes(css(".gallery .portrait"))
+    expect portraits.size == 120
+    for who, fortune in tab.bounding_boxes(css(".gallery b")) {
+      portrait = portraits[who]
+      expect portrait.y <= fortune.y
+      expect fortune.y + fortune.height <= portrait.y + portrait.height + 1.0
+    }
+  }
+}
