@@ -348,8 +348,9 @@ main > section { display: grid; gap: 0.45rem; margin-top: 0.3rem }
 .gallery li { margin: 0; text-align: center }
 
 .gallery button {
-  position: relative;
-  display: block;
+  display: grid;
+  grid-template-columns: minmax(0, 1fr);
+  gap: 0;
   width: 100%;
   padding: 0;
   text-align: center;
@@ -369,10 +370,11 @@ main > section { display: grid; gap: 0.45rem; margin-top: 0.3rem }
 .gallery .you span { color: var(--wax); font-weight: 700 }
 .gallery .drowned span::after { content: " †" }
 
+/* The fortune sits in the portrait's corner, however many lines the name takes. */
+.gallery button > :is(.portrait, b) { grid-area: 1 / 1 }
+
 .gallery b {
-  position: absolute;
-  right: 0;
-  bottom: 1.17rem;
+  place-self: end;
   min-width: 1.3rem;
   border-radius: 6px 0;
   background: var(--ink);
