@@ -26,9 +26,12 @@ claim before Record.add(_, move, _) {
   if move is :draw(who) { Lot.into_move returned move and Random.below returned who }
 }
 
-// A lot is taken back only in the press that played it, and so before it has been shown.
+// A lot is taken back only in the press that played it, and so before it has been shown. The only
+// reason is that a reload would lose it.
 claim before Record.take_back(_, move) {
-  Lot.into_move returned move and session.play(move) returned true
+  Lot.into_move returned move
+    and session.play(move) returned true
+    and session.would_reload_go_back returned true
 }
 
 // The save is written only by these, so no other code can slip a move into it.

@@ -75,6 +75,8 @@ fn take_back(move: Move) {
 
 // If this city was never saved, a reload doesn't come back to it at all.
 fn would_reload_go_back() -> Bool {
+  claim if result { @record.has_failed }
+
   @record.has_failed and read_save()?.seed == @record.value.seed
 }
 
