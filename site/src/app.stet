@@ -26,6 +26,11 @@ claim before Record.add(_, move, _) {
   if move is :draw(who) { Lot.into_move returned move and Random.below returned who }
 }
 
+// The laws that are sealed are those of the draft.
+claim before Record.add(_, move, _) {
+  if move is :seal(laws) { session.draft returned some(laws) }
+}
+
 // A lot is taken back only in the press that played it, and so before it has been shown. The only
 // reason is that a reload would lose it.
 claim before Record.take_back(_, move) {

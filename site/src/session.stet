@@ -87,6 +87,8 @@ fn read_save() -> Record? {
 }
 
 pub fn choose(choice: Choice) {
+  claim play(:choose(choice)) called
+
   if not play(:choose(choice)) { return }
   if choice is :plan(_) { hold(3200ms) } else { Window.focus("question") }
 }

@@ -6,7 +6,7 @@ import ./births
 import ./charter
 import ./choices { Choice }
 import ./city { Era, Household }
-import ./generation { Cohort, Generation }
+import ./generation { Cohort, Generation, has_same_choices }
 import ./laws { Law, Laws }
 import ./life { Life }
 import ./names
@@ -76,6 +76,17 @@ pub fn Game.play(edit self, move: Move) -> Bool {
 
   claim if result and move is :draw(who) {
     @phase is :living(life) and life.citizen().birth == @newborns[who]
+  }
+
+  // A choice is made exactly when it's open to you, and it's the one that you picked.
+  claim if move is :choose(choice) {
+    result == (old @phase is :living(life) and life.generation.is_open(choice))
+  }
+
+  claim if result and move is :choose(choice) {
+    old @phase is :living(before)
+      and @phase is :living(after)
+      and has_same_choices(after.citizen(), choice.made_by(before.citizen()))
   }
 
   claim if old @you() is none and @you() is not none { move is :draw(_) }
@@ -150,6 +161,8 @@ fn after_move(take game: Game, move: Move) -> Game {
   game
 }
 
+fn accepts(take game: Game, move: Move) -> Bool { game.play(move) }
+
 spec fn played(seed: Int, moves: [Move]) -> Game {
   last = moves.last() else return Game(seed)
   after_move(played(seed, moves[..moves.size - 1]), last)
@@ -159,7 +172,7 @@ spec fn played(seed: Int, moves: [Move]) -> Game {
 // move is refused.
 pub fn Record.add(edit self, move: Move, seen: Record) -> Bool {
   spec is_as_seen = old @seed == seen.seed and old @moves == seen.moves
-  claim if not is_as_seen { not result }
+  claim result == (is_as_seen and accepts((old self).replay(), move))
   claim @seed == old @seed
   claim @moves == if result { old @moves + [move] } else { old @moves }
   claim @amendments == if result { [] } else { old @amendments }
@@ -170,8 +183,7 @@ pub fn Record.add(edit self, move: Move, seen: Record) -> Bool {
   }
 
   if not @has_same_game(seen) { return false }
-  var game = @replay()
-  if not game.play(move) { return false }
+  if not accepts(@replay(), move) { return false }
   @moves.push(move)
   @amendments.clear()
   true

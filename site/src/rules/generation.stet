@@ -96,7 +96,12 @@ pub fn Generation.choose(edit self, choice: Choice) -> Bool {
   claim if not result { identical(self, old self) }
   claim @laws == old @laws and @era == old @era
 
-  // Nobody's choice is made for them, and nobody becomes someone else.
+  // The chooser's other choices stand, nobody's choice is made for them, and nobody becomes someone
+  // else.
+  claim if result and old @chooser() is some(who) {
+    has_same_choices(@citizens[who], choice.made_by(old @citizens[who]))
+  }
+
   claim every who: Household {
     old @chooser() == who or has_same_choices(@citizens[who], old @citizens[who])
   }

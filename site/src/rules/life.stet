@@ -30,6 +30,10 @@ pub fn Life.choose(edit self, choice: Choice) -> Bool {
       and choice.stage() == before.stage
       and before.bar(@you, choice) is none)
   claim if result { choice.is_taken_by(@citizen()) }
+  claim if result {
+    has_same_choices(@citizen(), choice.made_by(before.citizens[@you]))
+  }
+
   claim if not result { identical(self, old self) }
   claim @you == old @you and @generation.laws == before.laws
   claim has_same_births(@generation, before)

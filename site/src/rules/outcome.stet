@@ -47,6 +47,8 @@ pub fn Outcome.bequest(self) -> Pearls { @savings / 2 }
 // In the order of the households.
 pub fn outcomes(generation: Generation) -> List<Outcome> {
   claim result.map(outcome => outcome.citizen) == generation.citizens
+  claim result.map(outcome => outcome.fate)
+    == flood.fates(generation.laws, generation.era, generation.citizens)
   claim every ended in result {
     ended.loss == charter.loss(ended.citizen, generation.laws, generation.era)
       and ended.savings == ended.citizen.pearls - ended.loss
