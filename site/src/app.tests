@@ -1,7 +1,7 @@
 import json
 import test_tabs { css, open_tab, wait }
 
-import ./playing { resume, seed, whole_game }
+import ./playing { record_of, resume, seed, whole_game }
 
 test "the page opens on the turtle at night" with test_tabs {
   tab = open_tab("/")
@@ -80,7 +80,7 @@ test "each screen starts afresh when another generation takes its place" with te
     tab = resume(copy moves[..made])
     if made == 6 { tab.click("Best on average") }
     tab.focus("How it works")
-    tab.store(:unsent, "turtle", json.encode(Record { seed, moves: copy moves[..made + 7] }))
+    tab.store(:unsent, "turtle", json.encode(record_of(copy moves[..made + 7])))
     wait(1s)
     expect tab.is_focused(css("h2"))
 

@@ -1,10 +1,10 @@
 // Helpers for the page tests.
-import json
+import json { Json }
 import test_tabs { BrowserTab, css, open_blank_tab }
 
 import ./rules/game { Game, Move, Record }
 import ./rules/instinct
-import ./rules/laws { Laws }
+import ./rules/laws { Law, Laws }
 
 pub const by_lot = Laws { work: :purse, housing: :rooms, shell: :urn }
 pub const by_wealth = Laws { work: :fees, housing: :market, shell: :tickets }
@@ -13,13 +13,22 @@ pub const by_birth = Laws { work: :bloodlines, housing: :hearths, shell: :guilds
 // The same people are born in every test.
 pub const seed = 7
 
+data HandWritten { seed: Int, moves: List<Move>, amendments: List<Law> }
+HandWritten is Json
+
+// Any moves at all, read as from a save that was written by hand.
+pub fn record_of(moves: List<Move>, city: Int = seed, amendments: List<Law> = []) -> Record {
+  text = json.encode(HandWritten { seed: city, moves, amendments })
+  json.try_decode<Record>(text) else panic("it has a record's fields")
+}
+
 // Opens a game in which these moves have been made, with no animation to wait for.
 pub fn resume(moves: List<Move>) -> BrowserTab {
   tab = open_blank_tab()
   tab.set_reduced_motion(true)
   tab.set_frame_rate(4)
   tab.visit("/")
-  tab.store(:unsent, "turtle", json.encode(Record { seed, moves }))
+  tab.store(:unsent, "turtle", json.encode(record_of(moves)))
   tab.reload()
   tab
 }

@@ -2,7 +2,7 @@
 import json
 import test_tabs { BrowserTab, css, open_blank_tab, open_tab, wait }
 
-import ./playing { by_birth, by_lot, pick, resume, seed, whole_game }
+import ./playing { by_birth, by_lot, pick, record_of, resume, seed, whole_game }
 import ./rules/choices { Stage }
 import ./rules/game { Record }
 import ./words/options
@@ -156,7 +156,7 @@ test "the player is warned for just as long as moves go unsaved" {
 
 test "a game that an earlier version saved goes on, has one draw, and can be forgotten" {
   tab = open_blank_tab()
-  tab.store(:local, "turtle", json.encode(Record { seed, moves: [:seal(by_lot)] }))
+  tab.store(:local, "turtle", json.encode(record_of([:seal(by_lot)])))
   tab.set_reduced_motion(true)
   tab.set_frame_rate(4)
   tab.visit("/")

@@ -14,7 +14,7 @@ const save_key = "turtle"
 // more, and whether a lot can be saved doesn't depend on how many digits it has.
 const save_size = 1500
 
-var first_record = read_save() else Record { seed: lot.new_seed() }
+var first_record = read_save() else Record(lot.new_seed())
 
 // Of the areas that last, only :unsent keeps its latest saves when the browser is killed.
 live record =
@@ -114,7 +114,7 @@ pub action ask_to_start_over() {
 fn start_over(forgotten_seed: Int) {
   hold.stop()
   seed = lot.new_seed()
-  @record.change(it => if it.seed == forgotten_seed { it = Record { seed } })
+  @record.change(it => if it.seed == forgotten_seed { it = Record(seed) })
   if not @record.has_failed { _ = Storage.set(:local, save_key, none) }
 }
 

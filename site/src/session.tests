@@ -1,7 +1,7 @@
 import json
 import test_tabs { BrowserTab, css, open_tab, wait }
 
-import ./playing { by_birth, by_lot, by_wealth, pick, resume, seed, whole_game }
+import ./playing { by_birth, by_lot, by_wealth, pick, record_of, resume, seed, whole_game }
 import ./rules/births
 import ./rules/choices { Stage }
 
@@ -43,7 +43,7 @@ test "a second tab can't draw the lot again" {
   second.set_frame_rate(2)
 
   // The first tab draws, and the second hasn't heard by the time that it tries.
-  drawn = json.encode(Record { seed, moves: [:seal(by_lot), :draw(20)] })
+  drawn = json.encode(record_of([:seal(by_lot), :draw(20)]))
   second.store(:unsent, "turtle", drawn, is_heard: false)
   second.click("Draw the lot")
   wait(3s)
@@ -91,13 +91,13 @@ test "random clicks and reloads break nothing" {
 }
 
 test "the longest game takes no more room than a new one" {
-  longest = Record {
-    seed: 999_999_999,
-    moves: List.filled(5, longest_life()).flat_map(moves => moves),
+  longest = record_of(
+    List.filled(5, longest_life()).flat_map(moves => moves),
+    city: 999_999_999,
     amendments: [:bloodlines, :hearths, :tickets],
-  }
+  )
 
-  expect padded(longest).size == padded(Record { seed: 0 }).size
+  expect padded(longest).size == padded(Record(0)).size
   expect json.try_decode<Record>(padded(longest)) == longest
 }
 
@@ -133,7 +133,7 @@ test "a yes to forgetting one city doesn't forget the next, which another tab ha
 test "laws that were picked for one generation aren't sealed for the next" {
   tab = resume([])
   for law in ["Guild Fees", "Open Market", "Paid Places"] { tab.click(law) }
-  save_unheard(tab, Record { seed, moves: copy whole_game()[..7] })
+  save_unheard(tab, record_of(copy whole_game()[..7]))
   tab.click("Seal the laws")
   expect tab.texts(css("h2")) == ["Amend the laws"]
 }
@@ -152,8 +152,8 @@ test "on every screen, a press changes only the game that was shown" {
   moves = whole_game()
   for made in 1..=7 {
     // Each of these is at the same step of a life, so it would accept the move.
-    next_generation = Record { seed, moves: copy moves[..made + 7] }
-    other_city = Record { seed: seed + 1, moves: copy moves[..made] }
+    next_generation = record_of(copy moves[..made + 7])
+    other_city = record_of(copy moves[..made], city: seed + 1)
     for elsewhere in [next_generation, other_city] {
       tab = resume(copy moves[..made])
       save_unheard(tab, elsewhere)
@@ -166,7 +166,7 @@ test "on every screen, a press changes only the game that was shown" {
 
 test "nor does a tick land on a ballot that wasn't shown" {
   tab = resume([])
-  ahead = Record { seed, moves: copy whole_game()[..7] }
+  ahead = record_of(copy whole_game()[..7])
   save_unheard(tab, ahead)
   tab.click("Guild Fees")
   expect saved_in(tab) == ahead and tab.is_checked("Bloodlines")
@@ -179,7 +179,7 @@ test "on every screen, a yes forgets the city that was asked about, and no other
     for (city, heading) in [(seed, "Write the laws"), (seed + 1, "The laws are sealed")] {
       tab = resume(copy moves[..made])
       tab.click("Start over")
-      elsewhere = Record { seed: city, moves: [:seal(by_lot)] }
+      elsewhere = record_of([:seal(by_lot)], city: city)
       save_unheard(tab, elsewhere)
       tab.click("Forget them")
       expect (saved_in(tab) == elsewhere) == (city != seed)

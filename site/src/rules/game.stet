@@ -138,14 +138,21 @@ fn Game.go_on(edit self) -> Bool {
 
 // All that's saved of a game. It's played again from the start, so a record that was edited by hand
 // still can't break a law.
-pub data Record {
-  seed: Int,
-  moves: List<Move> = [],
+pub type Record {
+  pub readonly seed: Int,
+  // Only `add` puts a move here, so the page's claims about `add` cover every move.
+  pub readonly moves: List<Move> = [],
   // The laws that have been ticked since the last move, and not yet sealed.
-  amendments: List<Law> = [],
+  pub readonly amendments: List<Law> = [],
 }
 
 pub Record is Json
+
+pub fn Record.new(seed: Int) -> Record {
+  claim result.seed == seed and result.moves.is_empty()
+
+  Record { seed }
+}
 
 pub fn Record.replay(self) -> Game {
   claim identical(result, played(@seed, @moves))

@@ -1,7 +1,7 @@
 import test_tabs { BrowserTab, TestColor, css, wait }
 
 import ../paint/brush { Point }
-import ../playing { by_birth, pick, resume, seed, whole_game }
+import ../playing { by_birth, pick, record_of, resume, seed, whole_game }
 import ../rules/game { Move, Record }
 
 with test_tabs
@@ -84,7 +84,7 @@ const screens = [0, 5, 6, 7]
 
 // Where each person stands after these moves, by their caption.
 fn people_after(moves: List<Move>) -> Map<Text, Point> {
-  game = Record { seed, moves }.replay()
+  game = record_of(moves).replay()
   scene = staging.scene_for(game, game.phase, [], false)
   picture = Picture(scene)
   var found = Map<Text, Point>()
