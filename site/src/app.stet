@@ -39,7 +39,7 @@ claim before Record.take_back(_, move) {
     and session.would_reload_go_back returned true
 }
 
-// The save is written only by these, so no other code can slip a move into it.
+// The save is written only by these.
 claim never uses Storage.set except [
   session.amend,
   session.play,

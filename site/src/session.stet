@@ -1,4 +1,4 @@
-// The game that's being played, which is saved in the browser after every move.
+// The game that's being played, which is saved in the browser after every tick and move.
 import json
 import storage
 import widgets/dialog
