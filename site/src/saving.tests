@@ -4,7 +4,6 @@ import test_tabs { BrowserTab, css, open_blank_tab, open_tab, wait }
 
 import ./playing { by_birth, by_lot, pick, record_of, resume, seed, whole_game }
 import ./rules/choices { Stage }
-import ./rules/game { Record }
 import ./words/options
 
 with test_tabs
