@@ -13,6 +13,31 @@ pub const by_birth = Laws { work: :bloodlines, housing: :hearths, shell: :guilds
 // The same people are born in every test.
 pub const seed = 7
 
+// Newborn 20 of the Founding scrapes and toils on the Rim, and stays at home.
+pub fn vesnas_life(laws: Laws) -> List<Move> {
+  [
+    :seal(laws),
+    :draw(20),
+    :choose(:trade(:scraper)),
+    :choose(:home(:rim)),
+    :choose(:pursuit(:toil)),
+    :choose(:plan(:stay)),
+  ]
+}
+
+// Vesna's life, and then a shellwright's in the Fat Years.
+pub fn two_lives() -> List<Move> {
+  vesnas_life(by_birth) + [
+    Move.go_on,
+    :seal(by_lot),
+    :draw(0),
+    :choose(:trade(:wright)),
+    :choose(:home(:rim)),
+    :choose(:pursuit(:feast)),
+    :choose(:plan(:stay)),
+  ]
+}
+
 data HandWritten { seed: Int, moves: List<Move>, amendments: List<Law> }
 HandWritten is Json
 

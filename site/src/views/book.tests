@@ -1,6 +1,7 @@
 import test_tabs { BrowserTab, css, wait }
 
 import ../playing { resume, whole_game }
+import ../rules/stories { told_games }
 
 with test_tabs
 
@@ -23,6 +24,23 @@ test "the book sets five biographies beside all 120 portraits, and its totals ad
     "{tab.count(css(".gallery .you.drowned"))} of 5",
     "{tab.count(css(".gallery .drowned"))} of 120",
   ]
+}
+
+// The page runs the rules as JavaScript, which their own tests don't.
+test "the book of a saved game shows the names, fates and fortunes that it always did" {
+  for told in told_games() {
+    tab = resume([])
+    tab.store(:unsent, "turtle", told.save)
+    tab.reload()
+    for person, line in told.story {
+      [name, _, _, fate, fortune] = line.split_text(" | ").list() else panic("it has five parts")
+      ending = if fate == "drowned" { ", drowned" } else { "" }
+      chapter = ".chapter:nth-of-type({person / 24 + 1})"
+      expect tab.count(css("{chapter} [aria-label='{name}, fortune {fortune}{ending}']")) == 1
+    }
+
+    tab.close()
+  }
 }
 
 test "the register can find one person among them all" {

@@ -1,6 +1,6 @@
 import test_tabs { BrowserTab, css, role, wait }
 
-import ../playing { by_birth, pick, resume }
+import ../playing { by_birth, pick, resume, two_lives }
 import ../rules/city { Street }
 import ../rules/game { Move }
 import ../rules/laws { Laws }
@@ -66,6 +66,13 @@ test "a face opens that person's life" {
   expect tab.texts(css("dialog .ledger dd")) == ["3", "4", "2", "4", "8", "4", "25"]
   tab.press("escape")
   expect tab.count(role(:dialog)) == 0
+}
+
+test "in a saved game, Bryn Marlin is still a tide-reader whose wish came true" {
+  tab = resume(two_lives())
+  tab.click("Bryn Marlin, fortune 23")
+  expect tab.has_text(role(:dialog), "she became a tide-reader")
+  expect tab.has_text(role(:dialog), "Her wish came true")
 }
 
 test "the ending is held back while the turtle dives" {
