@@ -37,6 +37,52 @@ test "one press saves one draw, and the page shows that newborn" {
   expect tab.texts(css("h2")) == ["You are {births.founders(seed)[who].name()}"]
 }
 
+// The sixteen options, by the words on their buttons.
+const named_options: List<(Text, Choice)> = [
+  ("Become a barnacle scraper", :trade(:scraper)),
+  ("Become a pearl diver", :trade(:diver)),
+  ("Become a shellwright", :trade(:wright)),
+  ("Become a tide-reader", :trade(:reader)),
+  ("Live on the Rim", :home(:rim)),
+  ("Live on the Lanes", :home(:lanes)),
+  ("Live on the Terraces", :home(:terraces)),
+  ("Live on the Crown", :home(:crown)),
+  ("Work double tides", :pursuit(:toil)),
+  ("Keep an open table", :pursuit(:feast)),
+  ("Build a boat", :pursuit(:boat)),
+  ("Voyage to the horizon", :pursuit(:voyage)),
+  ("Stay at home", :plan(:stay)),
+  ("Climb to the high shell", :plan(:climb)),
+  ("Ride it out by boat", :plan(:sail)),
+  ("Row with the rescuers", :plan(:row)),
+]
+
+test "a press on any option makes the choice that it names, and no other move" {
+  set_time_limit(180s)
+  expect named_options.map(option => option.1) == Stage.all.flat_map(stage => stage.choices())
+
+  // Pia can afford everything, so a stray choice wouldn't be hidden by being barred.
+  rich_life: List<Move> = [
+    :seal(by_wealth),
+    :draw(0),
+    :choose(:trade(:reader)),
+    :choose(:home(:rim)),
+    :choose(:pursuit(:boat)),
+  ]
+
+  for (title, choice) in named_options {
+    earlier = rich_life[..2 + Int(choice.stage())]
+    tab = resume(copy earlier)
+    tab.set_reduced_motion(false)
+    pick(tab, title)
+
+    // This outlasts the dive, in case a move is made once that's over.
+    wait(4s)
+    expect saved_in(tab) == record_of(earlier + [Move.choose(choice)])
+    tab.close()
+  }
+}
+
 test "a second tab can't draw the lot again" {
   first = resume([:seal(by_lot)])
   second = open_tab("/")

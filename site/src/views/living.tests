@@ -60,6 +60,15 @@ test "the laws of birth bind the rich too" {
   expect tab.texts(css(".offer:has(.granted) strong")) == ["Row with the rescuers"]
 }
 
+test "whoever builds a boat still has their last choice to make" {
+  tab = resume([:seal(by_birth), :draw(pia)])
+  for title in ["Become a tide-reader", "Live on the Crown", "Build a boat"] { pick(tab, title) }
+  expect tab.texts(css("#question")) == ["At 55. The turtle draws breath. Where will you be?"]
+  expect tab.texts(css(".figures dd"))[0] == "23"
+  expect tab.texts(css(".offer:enabled strong"))
+    == ["Stay at home", "Ride it out by boat", "Row with the rescuers"]
+}
+
 test "a double click makes one choice" {
   tab = resume([:seal(by_lot), :draw(vesna)])
   tab.double_click(css(".offers li:first-child .offer"))
