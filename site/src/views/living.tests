@@ -1,6 +1,6 @@
 import test_tabs { css }
 
-import ../playing { by_birth, by_lot, by_wealth, pick, resume }
+import ../playing { by_birth, by_lot, by_wealth, pick, resume, vesnas_life }
 
 with test_tabs
 
@@ -28,7 +28,7 @@ test "a poor child is told what bars each option, all through life" {
   ]
   pick(tab, "Work double tides")
   expect tab.texts(css(".figures dd")) == ["7", "barnacle scraper", "the Rim"]
-  expect tab.texts(css(".effects"))[0] == "5 in 6 chance of drowning · the water takes 3 pearls"
+  expect tab.texts(css(".effects"))[0] == "5 in 6 chance of going under · the water takes 3 pearls"
   expect tab.texts(css(".bar b")).has("Barred by having no boat.")
 }
 
@@ -67,6 +67,14 @@ test "whoever builds a boat still has their last choice to make" {
   expect tab.texts(css(".figures dd"))[0] == "23"
   expect tab.texts(css(".offer:enabled strong"))
     == ["Stay at home", "Ride it out by boat", "Row with the rescuers"]
+}
+
+const warning = "Whoever goes under drowns, unless a rescuer pulls them out."
+
+test "the last choice gives the odds of going under, and says what comes of that" {
+  tab = resume(copy vesnas_life(by_birth)[..5])
+  expect tab.texts(css(".effects")) == ["5 in 6 chance of going under"]
+  expect tab.is_visible(warning)
 }
 
 test "a double click makes one choice" {

@@ -28,7 +28,7 @@ test "a biography tells what was chosen, what was barred and how it ended" {
       + "tide-readers’ guild. At 25 she settled on the Rim, where she was born. The law of Old "
       + "Hearths kept her from the Lanes. Her best years went in working double tides.",
     "When the turtle dived, she stayed at home. The law of Guilds Only kept her from the high "
-      + "shell. She had a 5 in 6 chance of drowning, and the sea took her. "
+      + "shell. She had a 5 in 6 chance of going under, and the sea took her. "
       + "Her wish never came true, and she left 4 pearls to the next Winkle child.",
   ]
   expect tab.texts(css(".ledger dd")) == ["0", "1", "0", "0", "0", "0", "1"]

@@ -50,8 +50,11 @@ test "the water takes half of what's left after the ticket" {
   expect citizen.pearls == 17
   expect effects(now, citizen, :plan(:climb))
     == ["costs 7 pearls", "safe", "the water takes 5 pearls", "8 of 8 left"]
-  expect effects(now, citizen, :plan(:row))
-    == ["4 in 6 chance of drowning", "the water takes 8 pearls", "+2 fortune if you save someone"]
+  expect effects(now, citizen, :plan(:row)) == [
+    "4 in 6 chance of going under",
+    "the water takes 8 pearls",
+    "+2 fortune if you save someone",
+  ]
 }
 
 // The first number in the effect that has these words, or 0 if none has them.
@@ -87,7 +90,7 @@ test "a life turns out as each of its options said" (
     == [ended.ledger.work, ended.ledger.home, ended.ledger.prime]
   expect ended.ledger.wish == 4 * wishes
   expect told[1].has("will flood") == (ended.citizen.street().level < era.depth)
-  expect ended.risk == figure(told[3], "chance of drowning")
+  expect ended.risk == figure(told[3], "chance of going under")
   expect ended.loss == figure(told[3], "the water takes")
   if told[3].has("safe") { expect ended.fate == :lived }
 }

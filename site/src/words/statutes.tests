@@ -19,7 +19,7 @@ test "each law's fine print, as it reads at the founding" {
     "The 15 homes above the Rim are free, and people choose in an order drawn by lot. The last in "
       + "line get the Rim.",
     "Rents are 2, 5 or 9 pearls for 15 homes, and the richest choose first. The money buys "
-      + "stilts, which cut the risk of drowning by up to 2 in 6.",
+      + "stilts, which cut the risk of going under by up to 2 in 6.",
     "A ticket costs 7 pearls, and the richest buy first. The takings widen the high shell to 8 "
       + "places.",
     "The 7 places go by lot to guild members from flooded streets, and never to scrapers. The "
