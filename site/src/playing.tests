@@ -60,10 +60,14 @@ pub fn resume(moves: List<Move>) -> BrowserTab {
 
 pub fn pick(tab: BrowserTab, title: Str) { tab.click(css(".offer strong", text: title)) }
 
-// Five lives, each led as its own instinct would lead it.
 pub fn whole_game() -> List<Move> {
+  led_by_instinct([(by_birth, 20), (by_lot, 0), (by_wealth, 23), (by_lot, 9), (by_birth, 4)])
+}
+
+// These lives in turn, each led as its own instinct would lead it.
+pub fn led_by_instinct(lives: [(Laws, Int)]) -> List<Move> {
   var (game, moves) = (Game(seed), List<Move>())
-  for (laws, you) in [(by_birth, 20), (by_lot, 0), (by_wealth, 23), (by_lot, 9), (by_birth, 4)] {
+  for (laws, you) in lives {
     var move = Move.seal(laws)
     loop {
       expect game.play(move)

@@ -1,6 +1,6 @@
 import test_tabs { css }
 
-import ../playing { by_birth, by_lot, by_wealth, pick, resume, vesnas_life }
+import ../playing { by_birth, by_lot, by_wealth, led_by_instinct, pick, resume, vesnas_life }
 
 with test_tabs
 
@@ -75,6 +75,25 @@ test "the last choice gives the odds of going under, and says what comes of that
   tab = resume(copy vesnas_life(by_birth)[..5])
   expect tab.texts(css(".effects")) == ["5 in 6 chance of going under"]
   expect tab.is_visible(warning)
+}
+
+test "a screen warns of drowning exactly when an open option has a risk" {
+  set_time_limit(180s)
+  var warned_at_last = Set<Bool>()
+
+  // Between them they're frail and sound, on streets that flood and streets that don't.
+  for you in 0..24 {
+    moves = led_by_instinct([(by_lot, you)])
+    for made in (if you == vesna { 2 } else { 5 })..=5 {
+      tab = resume(copy moves[..made])
+      has_risk = tab.texts(css(".offer:enabled")).any(option => option.contains(" in 6 chance"))
+      expect tab.is_visible(warning) == has_risk
+      if made == 5 { warned_at_last.add(has_risk) }
+      tab.close()
+    }
+  }
+
+  expect warned_at_last.size == 2
 }
 
 test "a double click makes one choice" {
