@@ -47,6 +47,8 @@ test "the guide opens and closes without losing a half-made draft" with test_tab
   tab.click("Common Purse")
   tab.click("How it works")
   expect tab.has_text(css("dialog"), "8 for living through the dive, and 2 for saving someone")
+  expect tab.has_text(css("dialog"), "likelier that they go under")
+  expect tab.has_text(css("dialog"), "Whoever goes under drowns, unless a rescuer pulls them out.")
   expect tab.has_text(css("dialog"), "too few, a lot decides who is saved")
   expect tab.has_text(css("dialog"), "to spare, a lot decides which of them make a rescue")
   tab.click("Close")

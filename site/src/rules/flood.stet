@@ -6,7 +6,7 @@ import ./people { Citizen, Plan }
 
 pub const stilt_safety = 2
 
-// A chance of drowning, in sixths.
+// A chance of going under, in sixths. Whoever goes under may still be rescued.
 pub type Risk = Int where 0 <= it <= 5
 
 pub type Fate = lived | rescued(by: Household) | drowned

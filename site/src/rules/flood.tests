@@ -22,7 +22,7 @@ test "risk rises with the water and weak lungs, and falls for divers and stilts"
   expect risk(Laws { ..by_lot, housing: :stilts }, :deep, frail, :stay) == 4
 }
 
-test "a risk of 3 in 6 drowns three of the six rolls" {
+test "with no rescuers, a risk of 3 in 6 drowns three of the six rolls" {
   citizens = List.filled_by(24, who => on_the_rim(roll: who % 6))
   expect fates(by_lot, :founding, citizens).count(fate => fate == :drowned) == 12
 }

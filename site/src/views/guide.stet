@@ -43,8 +43,9 @@ pub view Guide(on.close) {
     <h3>"The dive"</h3>
     <p>
       "Those who stay below the flood seal their doors and hope. Deep water and weak lungs make it "
-      "likelier that they drown, and pearl divers fare a little better. Each rescuer who stays "
-      "afloat pulls one person out. A flooded house costs half of its owner’s pearls."
+      "likelier that they go under, and pearl divers fare a little better. Whoever goes under "
+      "drowns, unless a rescuer pulls them out. Each rescuer who stays afloat pulls one person "
+      "out. A flooded house costs half of its owner’s pearls."
     </p>
     <p>
       "When rescuers are too few, a lot decides who is saved, and everyone in the water has the "

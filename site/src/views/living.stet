@@ -20,6 +20,7 @@ pub view Living(life: Life) {
   <section class="turn" aria-labelledby="question">
     <h3 id="question" tabindex="-1">"At {now.stage.age}. {options.question(now.stage)}"</h3>
     if options.place_in_line(now) is some(place) { <p class="omen line">{place}</p> }
+    if options.warning(now) is some(warning) { <p class="omen">{warning}</p> }
     <ul class="offers">
       for offer in now.offers(life.you) key offer.choice {
         <li><Option life={life} offer={offer}/></li>

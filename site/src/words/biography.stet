@@ -112,7 +112,7 @@ fn goal(choice: Choice) -> Text {
 
 fn fate(ended: Outcome, all: [Outcome], era: Era) -> Text {
   Pronouns { they, them, their } = pronouns(ended.citizen.birth.is_girl)
-  odds = "{capitalized(they)} had a {ended.risk} in 6 chance of drowning"
+  odds = "{capitalized(they)} had a {ended.risk} in 6 chance of going under"
   if ended.saved is some(saved) {
     return "{odds}, and came back with {all[saved].citizen.birth.name()} alive in the boat."
   }
@@ -123,7 +123,7 @@ fn fate(ended: Outcome, all: [Outcome], era: Era) -> Text {
       "{capitalized(they)} went under, and {all[rower].citizen.birth.name()} pulled {them} out."
     :lived if ended.risk > 0 => "{odds}, and lived."
     :lived if era.floods(ended.citizen.street()) =>
-      "{capitalized(their)} street went under, but {they} was safe."
+      "{capitalized(their)} street flooded, but {they} was safe."
     :lived => "The water never reached {their} door."
   }
 }

@@ -138,7 +138,15 @@ fn perils(now: Generation, after: Citizen, choice: Choice) -> List<Text> {
 
 fn danger(now: Generation, citizen: Citizen, plan: Plan) -> Text {
   risk = flood.risk(now.laws, now.era, citizen, plan)
-  if risk == 0 { "safe" } else { "{risk} in 6 chance of drowning" }
+  if risk == 0 { "safe" } else { "{risk} in 6 chance of going under" }
+}
+
+// Says what comes of going under. It's none unless an option that's open to the chooser risks it.
+pub fn warning(now: Generation) -> Text? {
+  citizen = now.citizens[try now.chooser()]
+  open = Plan.all.filter(plan => now.is_open(:plan(plan)))
+  if open.all(plan => flood.risk(now.laws, now.era, citizen, plan) == 0) { return none }
+  "Whoever goes under drowns, unless a rescuer pulls them out."
 }
 
 pub fn grants_wish(citizen: Citizen, choice: Choice) -> Bool {

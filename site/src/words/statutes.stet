@@ -58,7 +58,8 @@ pub fn fine_print(law: Law, era: Era) -> Text {
     :rooms => "The {rooms(law)} homes above the Rim are free, and people choose in an order drawn "
       + "by lot. The last in line get the Rim."
     :stilts => "Rents are {rents()} pearls for {rooms(law)} homes, and the richest choose first. "
-      + "The money buys stilts, which cut the risk of drowning by up to {flood.stilt_safety} in 6."
+      + "The money buys stilts, which cut the risk of going under by up to "
+      + "{flood.stilt_safety} in 6."
     :tickets => "A ticket costs {pearls(ticket_price)}, and the richest buy first. The takings "
       + "widen the high shell to {places}."
     :guilds => "The {places} go by lot to guild members from flooded streets, and never to "
