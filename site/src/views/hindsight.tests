@@ -1,22 +1,15 @@
-import test_tabs { css }
+import test_tabs { BrowserTab, css }
 
-import ../playing { by_birth, resume, seed }
+import ../playing { by_birth, resume, seed, two_lives, vesnas_life }
 import ../rules/births
 import ../rules/game { Move }
 import ../rules/generation { Generation }
-import ../rules/laws { Subject }
+import ../rules/laws { Laws, Subject }
 
 with test_tabs
 
 // These are the choices that Vesna Winkle would have made by herself.
-const lived: List<Move> = [
-  :seal(by_birth),
-  :draw(20),
-  :choose(:trade(:scraper)),
-  :choose(:home(:rim)),
-  :choose(:pursuit(:toil)),
-  :choose(:plan(:stay)),
-]
+const lived: List<Move> = vesnas_life(by_birth)
 
 fn expected_trials() -> List<Trial> {
   trials.all_trials(Life(20, Generation(by_birth, :founding, births.founders(seed))))
@@ -64,4 +57,64 @@ test "the arrow keys go from dot to dot, and stop at the ends" {
   expect tab.texts(css(".comparison li")) == best
   tab.press_in(css("#chart"), "left")
   expect tab.texts(css(".comparison li")) != best
+}
+
+fn trials_after(moves: [Move]) -> List<Trial> {
+  :living(life) = playing.record_of(copy moves).replay().phase else panic("a life was drawn")
+  trials.all_trials(life)
+}
+
+// The pixel that's nearest to these laws' dot, since a browser gives a click in whole pixels.
+fn dot_of(tab: BrowserTab, all: [Trial], set: Laws) -> Point {
+  box = tab.bounding_box(css("#chart"))
+  trial = all.first_where(trial => trial.laws == set) else panic("every set is tried")
+  dot = Chart(all, box.width, box.height).dot(trial)
+  Point { x: (box.x + dot.x).round() - box.x, y: (box.y + dot.y).round() - box.y }
+}
+
+fn click_at(tab: BrowserTab, at: Point) {
+  tab.point_at(css("#chart"), at.x, at.y)
+  tab.pointer_down()
+  tab.pointer_up()
+}
+
+// The laws on show, and then anything that's said of their dot.
+fn on_show(tab: BrowserTab) -> List<Text> {
+  tab.texts(css(".comparison :is(li, .sharing:not(:empty))"))
+}
+
+test "a click on your dot shows your laws first, and takes turns with the set that ties" {
+  sealed = Laws { work: :bloodlines, housing: :stilts, shell: :need }
+  tab = resume(vesnas_life(sealed))
+  dot = dot_of(tab, trials_after(vesnas_life(sealed)), sealed)
+  mine: List<Text> = [
+    "Bloodlines",
+    "Stilt Levy",
+    "Weakest First",
+    "1 of 2 sets of laws on this dot",
+  ]
+  expect tab.texts(css(".comparison dd"))[..2] == ["14.6", "9.0"] and on_show(tab) == mine
+  click_at(tab, dot)
+  expect on_show(tab)
+    == ["Bloodlines", "Stilt Levy", "Places by Lot", "2 of 2 sets of laws on this dot"]
+  click_at(tab, dot)
+  expect on_show(tab) == mine
+  tab.click("Best on average")
+  click_at(tab, dot)
+  expect on_show(tab) == mine
+}
+
+test "taps go round the three sets on a dot in the ballot's order" {
+  tab = resume(two_lives())
+  all = trials_after(two_lives())
+  dot = dot_of(tab, all, Laws { work: :purse, housing: :hearths, shell: :tickets })
+  for (shell, turn) in [
+    ("Paid Places", 1), ("Places by Lot", 2), ("Weakest First", 3), ("Paid Places", 1),
+  ] {
+    tab.finger_down(css("#chart"), dot.x, dot.y)
+    tab.finger_up()
+    expect on_show(tab)
+      == ["Common Purse", "Old Hearths", shell, "{turn} of 3 sets of laws on this dot"]
+    expect tab.texts(css(".comparison dd"))[..2] == ["18.5", "13.0"]
+  }
 }
