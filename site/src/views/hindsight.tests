@@ -1,6 +1,6 @@
 import test_tabs { BrowserTab, css }
 
-import ../playing { by_birth, resume, seed, two_lives, vesnas_life }
+import ../playing { by_birth, by_lot, resume, seed, two_lives, vesnas_life }
 import ../rules/births
 import ../rules/game { Move }
 import ../rules/generation { Generation }
@@ -117,4 +117,66 @@ test "taps go round the three sets on a dot in the ballot's order" {
       == ["Common Purse", "Old Hearths", shell, "{turn} of 3 sets of laws on this dot"]
     expect tab.texts(css(".comparison dd"))[..2] == ["18.5", "13.0"]
   }
+}
+
+// The sets on each dot, as the rule words it: yours first, and the rest in the ballot's order.
+fn sets_by_dot(all: [Trial], yours: Laws) -> List<List<Laws>> {
+  var dots = Map<(Int, Int), List<Laws>>()
+  for set in [yours] + laws.all_laws().filter(set => set != yours) {
+    trial = all.first_where(trial => trial.laws == set) else panic("every set is tried")
+    dots.get_or_insert((trial.tally.fortune, trial.tally.worst_off_fortune), []).push(set)
+  }
+
+  dots.values()
+}
+
+// What should be on show for one of a dot's sets.
+fn described(sets: [Laws], turn: Int) -> List<Text> {
+  var words = Subject.all.map(subject => Text(sets[turn].on(subject).title))
+  if sets.size > 1 {
+    words.push("{turn + 1} of {sets.size} sets of laws on this dot")
+  }
+
+  words
+}
+
+test "clicks alone reach all 64 sets, and go round each dot in order, even on a phone" {
+  set_time_limit(180s)
+  all = trials_after(two_lives())
+  dots = sets_by_dot(all, by_lot)
+  expect dots.size == 47 and dots.sum(sets => sets.size) == 64
+  for width in [320, 1280] {
+    tab = resume(two_lives())
+    tab.resize(width, 800)
+
+    // Your own dot comes last, since the chart opens on it.
+    for sets in reverse dots {
+      for clicks in 0..=sets.size {
+        click_at(tab, dot_of(tab, all, sets[0]))
+        expect on_show(tab) == described(sets, clicks % sets.size)
+      }
+    }
+
+    tab.close()
+  }
+}
+
+test "the arrow keys reach all 64 sets, and they and the buttons say when a dot is shared" {
+  set_time_limit(120s)
+  every_set = sets_by_dot(trials_after(two_lives()), by_lot)
+    .flat_map(sets => List.filled_by(sets.size, turn => described(sets, turn)))
+  tab = resume(two_lives())
+  for button in ["Best for the worst off", "Best on average", "Yours"] {
+    tab.click(button)
+    expect every_set.has(on_show(tab))
+  }
+
+  for _ in 0..64 { tab.press_in(css("#chart"), "left") }
+  var reached = List<List<Text>>()
+  for _ in 0..64 {
+    reached.push(on_show(tab))
+    tab.press("right")
+  }
+
+  expect reached.sorted() == every_set.sorted()
 }
