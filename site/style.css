@@ -414,12 +414,18 @@ dialog .eyebrow + h2 { margin-top: 0.1rem }
   border-radius: var(--radius);
   background: var(--paper-light);
   cursor: crosshair;
+  /* A second tap shows a dot's next set of laws, so it mustn't zoom the page. */
+  touch-action: manipulation;
 }
 
 .hindsight .segmented { display: flex; width: 100% }
 .hindsight .segmented button { flex: auto; padding-inline: 0.4rem; font-size: 0.9rem }
 .comparison { display: grid; gap: 0.45rem; text-align: center }
 .comparison .law-tags { justify-content: center }
+
+/* This line keeps its room when it's empty, so that the chart stays still between clicks. */
+.sharing { min-height: 1.35em }
+
 .verdict b { color: var(--wax) }
 .note { font-size: 0.88rem }
 

@@ -27,6 +27,19 @@ pub fn Trial.score(self, measure: Measure) -> Int {
   }
 }
 
+fn Trial.scores(self) -> (Int, Int) { (@score(:average), @score(:worst_off)) }
+
+// From the worst on average to the best. Of those that tie on both measures yours is first, and the
+// rest keep their order.
+pub fn in_order(trials: [Trial], yours: Laws) -> List<Trial> {
+  trials.sorted_by(one => (one.scores(), one.laws != yours))
+}
+
+// Those that tie with this one on both measures, and so share its dot on the chart. It's among them.
+pub fn tied_with(trials: [Trial], one: Trial) -> List<Trial> {
+  trials.filter(other => other.scores() == one.scores())
+}
+
 // Counts from 1, and trials that tie share a rank.
 pub fn rank(trials: [Trial], one: Trial, measure: Measure) -> Int {
   claim (result == 1) == every other in trials { other.score(measure) <= one.score(measure) }

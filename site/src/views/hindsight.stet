@@ -9,8 +9,7 @@ import ../words/options { ordinal }
 import ./parts { LawTags, Totals }
 
 pub view Hindsight(life: Life) {
-  live all =
-    trials.all_trials(life).sorted_by(trial => (trial.score(:average), trial.score(:worst_off)))
+  live all = trials.in_order(trials.all_trials(life), life.generation.laws)
   live yours = trials.trial(life, life.generation.laws)
   var picked: Trial? = none
   live shown = @picked else @yours
@@ -20,7 +19,9 @@ pub view Hindsight(life: Life) {
 
   fn pick_at(event: PointerEvent) {
     at = Point { x: event.x, y: event.y }
-    @picked = Chart(@all, event.width, event.height).nearest(@all, at)
+    nearest = Chart(@all, event.width, event.height).nearest(@all, at) else return
+    tied = trials.tied_with(@all, nearest)
+    @picked = if tied.find(@shown) is some(turn) { tied[(turn + 1) % tied.size] } else { tied[0] }
   }
 
   task paint {
@@ -64,7 +65,11 @@ pub view Hindsight(life: Life) {
         <button aria-pressed={@picked == best} on.click={@picked = best}>{title(measure)}</button>
       }
     </div>
-    <Comparison trial={@shown} name={life.citizen().birth.given_name}/>
+    <Comparison
+      trial={@shown}
+      tied={trials.tied_with(@all, @shown)}
+      name={life.citizen().birth.given_name}
+    />
     <p class="omen note">
       "Pick any dot. Each replays the same newborns with the same luck, and lets "
       "{life.citizen().birth.given_name} choose without you, so it may differ from the life you led."
@@ -77,11 +82,16 @@ table title(measure: Measure) -> Str {
   :worst_off => "Best for the worst off"
 }
 
-view Comparison(trial: Trial, name: Str) {
+view Comparison(trial: Trial, tied: [Trial], name: Str) {
   ending = if trial.your_fate == :drowned { "drowned" } else { "lived" }
 
   <div class="comparison" aria-live="polite">
     <LawTags laws={trial.laws}/>
+    <p class="omen note sharing">
+      if tied.size > 1 and tied.find(trial) is some(turn) {
+        "{turn + 1} of {tied.size} sets of laws on this dot"
+      }
+    </p>
     <Totals tally={trial.tally}/>
     <p>"Under these, {name} would have {ending}, with a fortune of {trial.your_fortune}."</p>
   </div>

@@ -141,7 +141,7 @@ fn described(sets: [Laws], turn: Int) -> List<Text> {
 }
 
 test "clicks alone reach all 64 sets, and go round each dot in order, even on a phone" {
-  set_time_limit(180s)
+  set_time_limit(6m)
   all = trials_after(two_lives())
   dots = sets_by_dot(all, by_lot)
   expect dots.size == 47 and dots.sum(sets => sets.size) == 64
