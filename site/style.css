@@ -177,7 +177,7 @@ html { scroll-padding-block: 0 5rem }
 
 .charter {
   position: relative;
-  padding: 1rem 1.1rem 1.3rem;
+  padding: 1rem 1.1rem 1.6rem;
   border: 4px double var(--rule);
   background: var(--paper-light);
 }
@@ -209,6 +209,9 @@ html { scroll-padding-block: 0 5rem }
   font-style: italic;
   rotate: -12deg;
 }
+
+/* The seal hangs beside these words, so they wrap before they reach it. */
+.charter + section > :is(h3, .omen) { margin-right: 7.5rem; text-wrap: balance }
 
 @media (prefers-reduced-motion: no-preference) {
   .wax { animation: stamp 0.35s ease-in }
