@@ -1,7 +1,7 @@
 import test_tabs { BrowserTab, TestColor, css, wait }
 
 import ../paint/brush { Point }
-import ../playing { by_birth, pick, record_of, resume, seed, whole_game }
+import ../playing { by_birth, pick, record_of, resume, seed, vesnas_life, whole_game }
 import ../rules/game { Move, Record }
 
 with test_tabs
@@ -133,4 +133,51 @@ test "on every screen, the mouse and a tap caption people from the top of the sh
 
     tab.close()
   }
+}
+
+// The dark plate behind a street's name, through which a little of the town shows.
+fn is_name_plate(color: TestColor) -> Bool {
+  36 <= color.r <= 68 and 26 <= color.g <= 57 and 19 <= color.b <= 45
+}
+
+// The pixels of one color in a row of the picture, across the middle of the shell.
+fn pixels_along(tab: BrowserTab, y: F64, is_wanted: fn(TestColor) -> Bool) -> List<Int> {
+  (from, to) = (on_canvas(tab, 250.0, y), on_canvas(tab, 630.0, y))
+  var found = List<Int>()
+  for x in from.x.to_int_clamped(0, 9999)..to.x.to_int_clamped(0, 9999) {
+    if is_wanted(tab.color_at(css("#turtle"), F64(x), from.y)) { found.push(x) }
+  }
+
+  found
+}
+
+fn at_width(moves: [Move], width: Int) -> BrowserTab {
+  tab = resume(copy moves)
+  tab.resize(width, 800, pixel_ratio: 2.0)
+  wait(600ms)
+  tab
+}
+
+test "Vesna's marker and the name of the Lanes stand apart" {
+  set_time_limit(120s)
+  for (made, width) in [(3, 360), (5, 1280)] {
+    tab = at_width(vesnas_life(by_birth)[..made], width)
+
+    // Both cross the row at 467 down.
+    (name, marker) = (pixels_along(tab, 467.0, is_name_plate), pixels_along(tab, 467.0, is_gold))
+    expect name.size > 20 and marker.size > 10
+    expect name.all(x => x < marker[0] - 1 or x > marker[marker.size - 1] + 1)
+    tab.close()
+  }
+}
+
+test "on a small phone, the flood line passes below the name of the Terraces" {
+  set_time_limit(120s)
+  tab = at_width([:seal(by_birth)], 320)
+
+  // The line's first dash is at the left edge, against the night sky.
+  var line_y = 375.0
+  while color_at(tab, 4.0, line_y).g < 128 { line_y += 1.0 }
+  expect pixels_along(tab, line_y, is_name_plate).is_empty()
+  expect pixels_along(tab, line_y - 12.0, is_name_plate).size > 40
 }
