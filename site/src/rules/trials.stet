@@ -35,7 +35,7 @@ pub fn in_order(trials: [Trial], yours: Laws) -> List<Trial> {
   trials.sorted_by(one => (one.scores(), one.laws != yours))
 }
 
-// Those that tie with this one on both measures, and so share its dot on the chart. It's among them.
+// This one, and any that tie with it on both measures and so share its dot on the chart.
 pub fn tied_with(trials: [Trial], one: Trial) -> List<Trial> {
   trials.filter(other => other.scores() == one.scores())
 }
