@@ -80,13 +80,20 @@ pub fn glow(pen: Pen, color: Rgb, x: F64, y: F64, radius: F64, strength: F64) {
   pen.fill_rect(x - radius, y - radius, 2.0 * radius, 2.0 * radius)
 }
 
+pub fn plaque_height(size: F64) -> F64 { size * 1.36 }
+
+// This also leaves the pen with the plaque's font.
+pub fn plaque_width(pen: Pen, words: Str, size: F64) -> F64 {
+  pen.font = "600 {size}px {serif}"
+  pen.measure_text(words).width + size
+}
+
 // Words on a rounded plate, centered on the point.
 pub fn plaque(pen: Pen, words: Str, at: Point, size: F64, plate: Str, letters: Str) {
-  pen.font = "600 {size}px {serif}"
-  width = pen.measure_text(words).width + size
+  (width, height) = (plaque_width(pen, words, size), plaque_height(size))
   pen.fill_style = plate
   pen.begin_path()
-  pen.round_rect(at.x - width / 2.0, at.y - size * 0.68, width, size * 1.36, size * 0.4)
+  pen.round_rect(at.x - width / 2.0, at.y - height / 2.0, width, height, size * 0.4)
   pen.fill()
   pen.fill_style = letters
   pen.text_align = :center

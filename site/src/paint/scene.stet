@@ -5,7 +5,8 @@ import ../rules/city { Era, Household, Street }
 import ../rules/laws { Law }
 import ./brush { Pen, Point, glow, gold, ink, line, mix, paper, placed, plaque, rgb, shape }
 import ./crowd { Figure }
-import ./layout { Frame, flood_line, high_shell_y, sea_level, shell_middle, street_y }
+import ./labels { Label, Labels, Marker }
+import ./layout { Frame, flood_line, sea_level }
 import ./town
 import ./turtle
 import ./weather { Hour, Light }
@@ -79,8 +80,9 @@ pub fn paint_scene(pen: Pen, frame: Frame, scene: Scene, picture: Picture, atten
   weather.paint_sea(pen, frame, light, surface, time)
   weather.paint_rain(pen, frame, light, surface, time)
   placed(pen, 0.0, picture.sunk(), () => {
-    if scene.shows_flood_line { paint_flood_line(pen, frame, scene.era) }
-    if not scene.figures.is_empty() { paint_street_names(pen, frame) }
+    lettering = lay_out(pen, frame, scene)
+    if scene.shows_flood_line { paint_flood_line(pen, frame, lettering) }
+    if not scene.figures.is_empty() { paint_street_names(pen, lettering) }
     paint_figures(pen, scene, picture, afloat: true)
     paint_marker(pen, frame, scene, picture)
     who = match attention {
@@ -112,12 +114,12 @@ fn paint_figures(pen: Pen, scene: Scene, picture: Picture, afloat: Bool) {
 fn paint_marker(pen: Pen, frame: Frame, scene: Scene, picture: Picture) {
   hop = (picture.time * 6.0).to_int_clamped(0, 1_000_000_000) * 7 % city.cohort_size
   who = (if scene.is_drawing { some(hop) } else { scene.you.map(you => Int(you)) }) else return
-  (place, size) = (picture.places[who], frame.text_size() * 1.25)
-  tip = place.y - 47.0 + 2.0 * (picture.time * 3.0).sin()
+  place = picture.places[who]
+  bobbed = Point { ..place, y: place.y + labels.marker_bob * (picture.time * 3.0).sin() }
+  marker = marker_over(pen, frame, bobbed, if scene.is_drawing { "You?" } else { "You" })
   glow(pen, rgb(0xffcf5c), place.x, place.y - 20.0, 46.0, 0.22)
-  shape(pen, gold, "M{place.x} {tip}l-8 -11h16z")
-  words = if scene.is_drawing { "You?" } else { "You" }
-  plaque(pen, words, Point { x: place.x, y: tip - 9.0 - size * 0.68 }, size, gold, ink)
+  shape(pen, gold, "M{place.x} {marker.tip}l-8 -11h16z")
+  paint_label(pen, marker.label, gold, ink)
 }
 
 fn Picture.figure_at(self, pointer: Point) -> Int? {
@@ -132,22 +134,26 @@ fn paint_caption(pen: Pen, frame: Frame, caption: Str, place: Point) {
   plaque(pen, caption, Point { x, y: place.y + size }, size, paper, ink)
 }
 
-fn paint_flood_line(pen: Pen, frame: Frame, era: Era) {
-  (y, size) = (flood_line(era), frame.text_size())
+fn paint_flood_line(pen: Pen, frame: Frame, lettering: Labels) {
   pen.set_line_dash([9.0, 9.0])
-  line(pen, "#9fe8ff", 2.5, "M{frame.left} {y}H{frame.right}")
+  line(pen, "#9fe8ff", 2.5, "M{frame.left} {lettering.flood_line}H{frame.right}")
   pen.set_line_dash(List<F64>())
-  at = Point { x: layout.width - size * 4.4, y: y - size * 1.1 }
-  plaque(pen, "the flood’s reach", at, size, "rgb(10 40 62 / 0.8)", "#c9f2ff")
+  paint_label(pen, lettering.flood, "rgb(10 40 62 / 0.8)", "#c9f2ff")
 }
 
-fn paint_street_names(pen: Pen, frame: Frame) {
-  (size, plate) = (frame.text_size(), "rgb(42 30 22 / 0.88)")
-  for street in Street.all {
-    at = Point { x: shell_middle, y: street_y(street.level) + size * 0.8 }
-    plaque(pen, street.title, at, size, plate, paper)
-  }
+fn paint_street_names(pen: Pen, lettering: Labels) {
+  for name in lettering.names { paint_label(pen, name, "rgb(42 30 22 / 0.88)", paper) }
+}
 
-  at = Point { x: shell_middle, y: high_shell_y + size * 0.8 }
-  plaque(pen, "the high shell", at, size, plate, paper)
+fn paint_label(pen: Pen, label: Label, plate: Str, letters: Str) {
+  plaque(pen, label.words, label.at, label.size, plate, letters)
+}
+
+fn marker_over(pen: Pen, frame: Frame, place: Point, words: Str) -> Marker {
+  labels.marker_over(place, words, frame, (text, size) => brush.plaque_width(pen, text, size))
+}
+
+fn lay_out(pen: Pen, frame: Frame, scene: Scene) -> Labels {
+  at_rest = scene.you.map(you => marker_over(pen, frame, Picture(scene).places[you], "You"))
+  labels.lay_out(frame, scene.era, at_rest, (text, size) => brush.plaque_width(pen, text, size))
 }
