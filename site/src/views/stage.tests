@@ -1,6 +1,7 @@
 import test_tabs { BrowserTab, TestColor, css, wait }
 
 import ../paint/brush { Point }
+import ../paint/labels
 import ../playing { by_birth, pick, record_of, resume, seed, vesnas_life, whole_game }
 import ../rules/game { Move, Record }
 
@@ -180,4 +181,31 @@ test "on a small phone, the flood line passes below the name of the Terraces" {
   while color_at(tab, 4.0, line_y).g < 128 { line_y += 1.0 }
   expect pixels_along(tab, line_y, is_name_plate).is_empty()
   expect pixels_along(tab, line_y - 12.0, is_name_plate).size > 40
+}
+
+test "on a small phone, no boat covers a street's name, before the dive or after it" {
+  set_time_limit(120s)
+
+  // Just under the letters, a name's plate is as long as it was with nobody afloat.
+  plates = [1, 5, 6].map(made => {
+    tab = at_width(whole_game()[..made], 320)
+    names = labels.lay_out(Frame(320.0, 262.0), :founding, none, (_, _) => 0.0).names
+    lengths = names.map(name => longest_run(pixels_along(tab, name.at.y + 15.0, is_name_plate)))
+    tab.close()
+    lengths
+  })
+
+  for lengths in plates[1..] {
+    for street in 0..4 { expect (lengths[street] - plates[0][street]).abs() <= 2 }
+  }
+}
+
+fn longest_run(pixels: [Int]) -> Int {
+  var longest = 0, start = 0
+  for at, x in pixels {
+    if x - pixels[start] != at - start { start = at }
+    longest = max(longest, at - start + 1)
+  }
+
+  longest
 }
