@@ -82,8 +82,8 @@ pub fn paint_scene(pen: Pen, frame: Frame, scene: Scene, picture: Picture, atten
   placed(pen, 0.0, picture.sunk(), () => {
     lettering = lay_out(pen, frame, scene)
     if scene.shows_flood_line { paint_flood_line(pen, frame, lettering) }
-    if not scene.figures.is_empty() { paint_street_names(pen, lettering) }
     paint_figures(pen, scene, picture, afloat: true)
+    if not scene.figures.is_empty() { paint_street_names(pen, lettering) }
     paint_marker(pen, frame, scene, picture)
     who = match attention {
       some(:pointer(at)) => picture.figure_at(at)

@@ -190,7 +190,9 @@ test "on a small phone, no boat covers a street's name, before the dive or after
   plates = [1, 5, 6].map(made => {
     tab = at_width(whole_game()[..made], 320)
     names = labels.lay_out(Frame(320.0, 262.0), :founding, none, (_, _) => 0.0).names
-    lengths = names.map(name => longest_run(pixels_along(tab, name.at.y + 15.0, is_name_plate)))
+    sunk = if made == 6 { 82.5 } else { 0.0 }
+    rows = names.map(name => name.at.y + sunk + 15.0)
+    lengths = rows.map(y => longest_run(pixels_along(tab, y, is_name_plate)))
     tab.close()
     lengths
   })
