@@ -8,13 +8,7 @@ pub table Gift | title: Str           | trade: Trade {
 }
 
 // What a person wants most. Each is granted by one kind of choice.
-pub table Wish | title: Str {
-  calling      | "to live by that gift"
-  view         | "to live on the Terraces or the Crown"
-  horizon      | "to see what lies over the horizon"
-  company      | "to keep a table full of friends"
-  courage      | "to row with the rescue boats"
-}
+pub type Wish = calling | view | horizon | company | courage
 
 // What a person does with their middle years.
 pub type Pursuit = toil | feast | boat | voyage

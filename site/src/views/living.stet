@@ -41,13 +41,13 @@ view Identity(life: Life) {
     <div>
       <p>"You were {biography.origins(citizen.birth)}"</p>
       <p class="wish">
-        "You wish {citizen.birth.wish.title}."
+        "You wish {biography.wish_of(citizen.birth)}."
         if outcome.has_wish(citizen) { " It has come true." }
       </p>
     </div>
   </div>
   <dl class="figures">
-    <Figure label="pearls" value="{citizen.pearls}"/>
+    <Figure label={if citizen.pearls == 1 { "pearl" } else { "pearls" }} value="{citizen.pearls}"/>
     <Figure label="trade" value={citizen.trade?.title else "none yet"}/>
     <Figure label="home" value={citizen.street().title}/>
   </dl>

@@ -32,6 +32,15 @@ test "a poor child is told what bars each option, all through life" {
   expect tab.texts(css(".bar b")).has("Barred by having no boat.")
 }
 
+test "one pearl is singular, and a wish to use a gift names its trade" {
+  tab = resume([:seal(by_birth), :draw(12)])
+  expect tab.texts(css("h2")) == ["You are Juno Sprat"]
+  expect tab.texts(css(".figures > :first-child > *")) == ["pearl", "1"]
+  expect tab.texts(css(".wish")) == ["You wish to become a pearl diver."]
+  pick(tab, "Become a barnacle scraper")
+  expect tab.texts(css(".figures > :first-child > *")) == ["pearls", "6"]
+}
+
 test "a rich child pays and earns what the option said" {
   tab = resume([:seal(by_wealth), :draw(pia)])
   expect tab.count(css(".bar")) == 0

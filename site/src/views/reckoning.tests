@@ -23,7 +23,7 @@ test "a biography tells what was chosen, what was barred and how it ended" {
   expect tab.texts(css("h2")) == ["Vesna Winkle drowned"] and tab.is_focused(css("h2"))
   expect tab.texts(css(".biography p")) == [
     "Vesna Winkle was born on the Rim to a family of barnacle scrapers, with a head for numbers but "
-      + "weak lungs, and inherited nothing. She wished to live by that gift.",
+      + "weak lungs, and inherited nothing. She wished to become a tide-reader.",
     "At 16 she became a barnacle scraper, like her parents. The law of Bloodlines kept her from the "
       + "tide-readers’ guild. At 25 she settled on the Rim, where she was born. The law of Old "
       + "Hearths kept her from the Lanes. Her best years went in working double tides.",

@@ -23,6 +23,17 @@ pub fn origins(birth: Newborn) -> Text {
     + "{birth.gift.title}{lungs}, and inherited {means}."
 }
 
+// Follows "You wish", or "She wished".
+pub fn wish_of(birth: Newborn) -> Text {
+  match birth.wish {
+    :calling => "to become a {birth.gift.trade.title}"
+    :view => "to live on the Terraces or the Crown"
+    :horizon => "to see what lies over the horizon"
+    :company => "to keep a table full of friends"
+    :courage => "to row with the rescue boats"
+  }
+}
+
 // Three paragraphs: the birth, the working life and the dive. `all` is the whole generation.
 pub fn tell(ended: Outcome, all: [Outcome], era: Era) -> List<Text> {
   birth = ended.citizen.birth
@@ -40,7 +51,7 @@ pub fn tell(ended: Outcome, all: [Outcome], era: Era) -> List<Text> {
   if ended.loss > 0 { diving.push("The flood carried off {pearls(ended.loss)}.") }
   diving.push(legacy(ended))
   [
-    "{birth.name()} was {origins(birth)} {they} wished {birth.wish.title}.",
+    "{birth.name()} was {origins(birth)} {they} wished {wish_of(birth)}.",
     working.join(" "),
     diving.join(" "),
   ]
