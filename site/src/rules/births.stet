@@ -2,7 +2,7 @@
 // their household ended up.
 import random { Rng }
 
-import ./city { Era, Pearls, Street, Trade, cohort_size }
+import ./city { Era, Household, Pearls, Street, Trade, cohort_size }
 import ./generation { Cohort }
 import ./names
 import ./outcome { Outcome }
@@ -83,6 +83,26 @@ fn newborns(seed: Int, era: Era, estates: [Estate]) -> Cohort {
     rescue_lot: rescue_lots[who],
     tie_lot: tie_lots[who],
   })
+}
+
+// The same newborns, with all their luck dealt again in the way that it is at birth.
+pub fn redealt(born: Cohort, edit rng: Rng) -> Cohort {
+  claim has_no_ties(result)
+  claim every who: Household { result[who].without_luck() == born[who].without_luck() }
+
+  (roll_order, rescue_lots, tie_lots) = (shuffled(edit rng), shuffled(edit rng), shuffled(edit rng))
+  var dealt = List<Newborn>()
+  for who, birth in born {
+    dealt.push(Newborn {
+      ..birth,
+      lots: rng.below(1_000_000_000),
+      tie_lot: tie_lots[who],
+      roll: roll_order[who] % 6,
+      rescue_lot: rescue_lots[who],
+    })
+  }
+
+  dealt
 }
 
 // Traits are dealt like cards, so every generation has the same mix, and no street has a better one

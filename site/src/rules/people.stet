@@ -54,6 +54,11 @@ pub data Citizen {
 
 pub fn Newborn.name(self) -> Text { "{@given_name} {@family_name}" }
 
+// All that a lawmaker may know of them.
+pub fn Newborn.without_luck(self) -> Newborn {
+  Newborn { ..self, lots: 0, tie_lot: 0, roll: 0, rescue_lot: 0 }
+}
+
 pub fn Citizen.new(birth: Newborn) -> Citizen { Citizen { birth, pearls: birth.inheritance } }
 
 // People stay where they were born until they choose a home.
