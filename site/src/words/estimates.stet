@@ -1,0 +1,77 @@
+// A forecast's figures as they're shown. They're rounded in whole numbers, so that a change is
+// exactly the difference between two of them.
+import ../rules/city { cohort_size }
+import ../rules/forecast { Forecast, Prospects }
+import ../rules/outcome { quarter }
+import ../rules/rehearsals { rehearsal_count }
+
+// A mean, to one decimal.
+pub data Mean { tenths: Int }
+
+// A half is rounded up.
+pub fn Mean.new(sum: Int, count: Int) -> Mean {
+  require sum >= 0 and count > 0
+  claim -count < 2 * (result.tenths * count - 10 * sum) <= count
+
+  Mean { tenths: (20 * sum + count) / (2 * count) }
+}
+
+pub fn Mean.text(self) -> Text { "{@tenths / 10}.{@tenths % 10}" }
+
+pub fn Mean.change_from(self, held: Mean) -> Text {
+  sign = if @tenths > held.tenths { "+" } else if @tenths < held.tenths { "−" } else { "" }
+  sign + Mean { tenths: (@tenths - held.tenths).abs() }.text()
+}
+
+fn percent(times: Int, tries: Int) -> Int {
+  require 0 <= times <= tries and tries > 0
+
+  // Nothing is called impossible if it ever happened, or certain if it ever didn't.
+  claim (result == 0) == (times == 0) and (result == 100) == (times == tries)
+
+  // Otherwise it's the nearest.
+  claim if tries <= 100 * times <= 99 * tries {
+    -tries < 2 * (result * tries - 100 * times) <= tries
+  }
+
+  claim if 0 < 100 * times < tries { result == 1 }
+  claim if 99 * tries < 100 * times < 100 * tries { result == 99 }
+
+  nearest = (200 * times + tries) / (2 * tries)
+  if 0 < times < tries { nearest.clamp(1, 99) } else { nearest }
+}
+
+pub fn chance(times: Int, tries: Int) -> Text { "{percent(times, tries)}%" }
+
+pub table Total | label: Str {
+  average       | "average fortune"
+  worst_off     | "worst-off quarter"
+  drowned       | "drowned"
+}
+
+pub fn Total.mean(self, forecast: Forecast) -> Mean {
+  match self {
+    :average => Mean(forecast.tally.fortune, rehearsal_count * cohort_size)
+    :worst_off => Mean(forecast.tally.worst_off_fortune, rehearsal_count * quarter)
+    :drowned => Mean(forecast.tally.drowned, rehearsal_count)
+  }
+}
+
+pub fn fortune(prospects: Prospects) -> Mean { Mean(prospects.fortune, prospects.lives) }
+
+// The three chances of a life.
+pub table Odds | heading: Str | label: Str {
+  guild        | "Guild"      | "joins a guild"
+  dry_street   | "Dry street" | "settles on a dry street"
+  drowning     | "Drowning"   | "drowns"
+}
+
+pub fn Odds.chance(self, prospects: Prospects) -> Text {
+  times = match self {
+    :guild => prospects.in_guild
+    :dry_street => prospects.on_dry_street
+    :drowning => prospects.drowned
+  }
+
+  chance(times, prospects.lives)
+}
