@@ -80,7 +80,7 @@ hgroup { display: grid; gap: 0.1rem }
   text-transform: uppercase;
 }
 
-.figures {
+.figures, .estimates {
   display: flex;
   gap: 0.75rem;
   padding: 0.45rem 0;
@@ -88,9 +88,21 @@ hgroup { display: grid; gap: 0.1rem }
   text-align: center;
 }
 
-.figures > div { display: flex; flex: 1; flex-direction: column-reverse; justify-content: flex-end }
-.figures dd { margin: 0; font-size: 1.25rem; font-weight: 700; line-height: 1.2 }
-.figures dt { color: var(--faint-ink); font-size: 0.85rem; font-weight: 400; line-height: 1.2 }
+:is(.figures, .estimates) > div {
+  display: flex;
+  flex: 1;
+  flex-direction: column-reverse;
+  justify-content: flex-end;
+}
+
+:is(.figures, .estimates) dd { margin: 0; font-size: 1.25rem; font-weight: 700; line-height: 1.2 }
+
+:is(.figures, .estimates) dt {
+  color: var(--faint-ink);
+  font-size: 0.85rem;
+  font-weight: 400;
+  line-height: 1.2;
+}
 
 /* The button that moves the game on is always within reach. */
 .actions {
@@ -174,6 +186,16 @@ html { scroll-padding-block: 0 5rem }
 
 /* Room is kept for the last law's fine print, or it would open underneath the button. */
 .ballot:last-of-type .fine-print { min-height: 4.1em }
+
+/* The totals ride with the button. They keep their room, so a tick never makes them cover it. */
+.outlook { display: grid; grid-template-columns: 1fr auto; gap: 0.25rem 0.6rem; padding-block: 0.4rem }
+.outlook .totals { display: grid; grid-column: 1 / -1; align-items: center; min-height: 2.6rem }
+.outlook .totals > p { font-style: italic; text-align: center }
+.outlook .estimates { gap: 0; padding: 0; border: 0; white-space: nowrap }
+
+/* The keyboard's place stays clear of them, and going to one of their buttons scrolls nothing. */
+html:has(.outlook) { scroll-padding-bottom: 0 }
+main:has(.outlook) :is(input, button):not(.outlook *) { scroll-margin-bottom: min(13rem, 70dvh) }
 
 .charter {
   position: relative;
@@ -483,7 +505,7 @@ dialog .eyebrow + h2 { margin-top: 0.1rem }
   .gallery { grid-template-columns: repeat(6, minmax(0, 1fr)) }
   .identity { grid-template-columns: 5rem 1fr; gap: 0.75rem; font-size: 0.95rem }
   .biography > .portrait { width: 5.5rem }
-  .figures dd { font-size: 1.05rem }
+  :is(.figures, .estimates) dd { font-size: 1.05rem }
   .ballot label { gap: 0 0.35rem; padding-inline: 0.5rem }
   .hindsight .segmented button { font-size: 0.8rem }
 }

@@ -88,6 +88,7 @@ test "each screen starts afresh when another generation takes its place" with te
 
     shown = tab.texts(css("main"))
     tab.reload()
+    wait(1s)
     expect tab.texts(css("main")) == shown
     tab.close()
   }

@@ -1,6 +1,6 @@
 // Helpers for the page tests.
 import json { Json }
-import test_tabs { BrowserTab, css, open_blank_tab }
+import test_tabs { BrowserTab, css, open_blank_tab, wait }
 
 import ./rules/game { Game, Move, Record }
 import ./rules/instinct
@@ -59,6 +59,22 @@ pub fn resume(moves: List<Move>) -> BrowserTab {
 }
 
 pub fn pick(tab: BrowserTab, title: Str) { tab.click(css(".offer strong", text: title)) }
+
+// Ticks these laws, and gives their forecast time to come.
+pub fn tick(tab: BrowserTab, titles: [Str]) {
+  for title in titles { tab.click(title) }
+  wait(1s)
+}
+
+pub const laws_of_birth = ["Bloodlines", "Old Hearths", "Guilds Only"]
+pub const laws_of_lot = ["Common Purse", "Rooms by Lot", "Places by Lot"]
+
+// Whether these figures are each within a margin of the ticket's.
+pub fn are_about(shown: [Text], wanted: [F64], margin: F64 = 0.5) -> Bool {
+  numbers = shown.filter_map(text => text.replace("−", "-").replace("%", "").to_float())
+  numbers.size == wanted.size
+    and List.filled_by(numbers.size, at => (numbers[at] - wanted[at]).abs()).all(gap => gap <= margin)
+}
 
 pub fn whole_game() -> List<Move> {
   led_by_instinct([(by_birth, 20), (by_lot, 0), (by_wealth, 23), (by_lot, 9), (by_birth, 4)])

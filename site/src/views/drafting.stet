@@ -1,13 +1,18 @@
 // The screen on which the laws are picked.
 import ../rules/city { Era }
+import ../rules/generation { Cohort }
 import ../rules/laws { Subject }
 import ../rules/people { Newborn }
+import ../rules/rehearsals { Proposal }
 import ../session
 import ../words/statutes
 import ./parts { Figure, Heading }
+import ./totals { Estimates, rehearsed }
 
-pub view Drafting(era: Era, newborns: [Newborn]) {
+pub view Drafting(era: Era, newborns: Cohort) {
   live unsettled = Subject.all.filter(subject => session.drafted(subject) is none)
+  live draft = session.draft()
+  live drafted = rehearsed(@draft.map(laws => Proposal(laws, era, newborns)))
 
   <Heading era={era} title={if era == :founding { "Write the laws" } else { "Amend the laws" }}/>
   if era == :founding {
@@ -20,7 +25,14 @@ pub view Drafting(era: Era, newborns: [Newborn]) {
   <p class="omen">{statutes.omen(era)}</p>
   <Census era={era} newborns={newborns}/>
   for subject in Subject.all { <Ballot subject={subject} era={era}/> }
-  <footer class="actions">
+  <footer class="actions outlook">
+    <div class="totals" aria-live="polite">
+      if @draft is none {
+        <p>"The forecast needs all three laws."</p>
+      } else {
+        <Estimates forecast={@drafted.forecast}/>
+      }
+    </div>
     <p role="status">
       if @unsettled.is_empty() {
         "Once sealed, they can’t be changed."

@@ -57,6 +57,7 @@ test "whatever is pressed in either tab, the other tab and a reload show the sam
     shown = (pressed.texts(css("main")), ticked(pressed))
     expect (other.texts(css("main")), ticked(other)) == shown
     pressed.reload()
+    wait(1s)
     expect (pressed.texts(css("main")), ticked(pressed)) == shown
   }
 
