@@ -188,7 +188,15 @@ html { scroll-padding-block: 0 5rem }
 .ballot:last-of-type .fine-print { min-height: 4.1em }
 
 /* The totals ride with the button. They keep their room, so a tick never makes them cover it. */
-.outlook { display: grid; grid-template-columns: 1fr auto; gap: 0.25rem 0.6rem; padding-block: 0.4rem }
+.outlook {
+  z-index: 3;
+  display: grid;
+  grid-template-columns: 1fr auto;
+  gap: 0.25rem 0.6rem;
+  order: 1;
+  padding-block: 0.4rem;
+}
+
 .outlook .totals { display: grid; grid-column: 1 / -1; align-items: center; min-height: 2.6rem }
 .outlook .totals > p { font-style: italic; text-align: center }
 .outlook .estimates { gap: 0; padding: 0; border: 0; white-space: nowrap }
@@ -196,6 +204,14 @@ html { scroll-padding-block: 0 5rem }
 /* The keyboard's place stays clear of them, and going to one of their buttons scrolls nothing. */
 html:has(.outlook) { scroll-padding-bottom: 0 }
 main:has(.outlook) :is(input, button):not(.outlook *) { scroll-margin-bottom: min(13rem, 70dvh) }
+
+.foresight { grid-template-columns: minmax(0, 1fr); margin-bottom: 0.5rem }
+.foresight h4 { margin: 0.5rem 0 0; font-size: 1rem }
+
+/* The six columns fit the narrowest phone. */
+.births table { width: 100%; min-width: 0; font-size: 0.9rem }
+.births :is(th, td) { padding: 0.3rem 0.4rem; border-color: var(--rule); line-height: 1.15 }
+.births th { background: var(--paper-dark); color: var(--faint-ink); white-space: normal }
 
 .charter {
   position: relative;
@@ -508,6 +524,9 @@ dialog .eyebrow + h2 { margin-top: 0.1rem }
   :is(.figures, .estimates) dd { font-size: 1.05rem }
   .ballot label { gap: 0 0.35rem; padding-inline: 0.5rem }
   .hindsight .segmented button { font-size: 0.8rem }
+  .births table { font-size: 0.8rem }
+  .births :is(th, td) { padding-inline: 0.2rem; white-space: normal }
+  .births th { font-size: 0.7rem }
 }
 
 @media print {

@@ -73,7 +73,9 @@ pub const laws_of_lot = ["Common Purse", "Rooms by Lot", "Places by Lot"]
 pub fn are_about(shown: [Text], wanted: [F64], margin: F64 = 0.5) -> Bool {
   numbers = shown.filter_map(text => text.replace("−", "-").replace("%", "").to_float())
   numbers.size == wanted.size
-    and List.filled_by(numbers.size, at => (numbers[at] - wanted[at]).abs()).all(gap => gap <= margin)
+    and List
+      .filled_by(numbers.size, at => (numbers[at] - wanted[at]).abs())
+      .all(gap => gap <= margin)
 }
 
 pub fn whole_game() -> List<Move> {

@@ -6,6 +6,7 @@ import ../rules/people { Newborn }
 import ../rules/rehearsals { Proposal }
 import ../session
 import ../words/statutes
+import ./foresight { Foresight }
 import ./parts { Figure, Heading }
 import ./totals { Estimates, rehearsed }
 
@@ -44,6 +45,11 @@ pub view Drafting(era: Era, newborns: Cohort) {
       "Seal the laws"
     </button>
   </footer>
+
+  // This is shown above the footer, but follows it so that Tab goes from the ballot to the seal.
+  if @draft is not none {
+    <Foresight newborns={newborns} forecast={@drafted.forecast}/>
+  }
 }
 
 view Census(era: Era, newborns: [Newborn]) {
