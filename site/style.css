@@ -208,6 +208,8 @@ main:has(.outlook) :is(input, button):not(.outlook *) { scroll-margin-bottom: mi
 .foresight { grid-template-columns: minmax(0, 1fr); margin-bottom: 0.5rem }
 .foresight h4 { margin: 0.5rem 0 0; font-size: 1rem }
 
+#spread { width: 100%; height: 12rem; border-radius: var(--radius); background: var(--paper-light) }
+
 /* The six columns fit the narrowest phone. */
 .births table { width: 100%; min-width: 0; font-size: 0.9rem }
 .births :is(th, td) { padding: 0.3rem 0.4rem; border-color: var(--rule); line-height: 1.15 }

@@ -7,7 +7,7 @@ import ../rules/laws { Laws }
 import ../rules/trials { Trial }
 import ./brush { Pen, Point, disc, ink, line, mix, paper, placed, plaque, serif }
 
-const grid_color = "#e6d9bc"
+pub const grid_color = "#e6d9bc"
 const label_color = "#665c56"
 const dot_color = "rgb(23 101 107 / 0.5)"
 const your_color = "#a5322a"
@@ -86,7 +86,7 @@ fn paint_axes(pen: Pen, chart: Chart) {
   })
 }
 
-fn write(pen: Pen, words: Str, x: F64, y: F64) {
+pub fn write(pen: Pen, words: Str, x: F64, y: F64) {
   pen.font = "13px {serif}"
   pen.fill_style = label_color
   pen.text_align = :center

@@ -1,7 +1,12 @@
 // The forecast in full, below the ballot.
+import browser
+
+import ../paint/brush
+import ../paint/spread { Plot, drowned_color, lived_color, paint_spread }
 import ../rules/forecast { Forecast }
 import ../rules/generation { Cohort }
 import ../rules/rehearsals { rehearsal_count }
+import ../words/estimates
 import ./prospects { Births }
 
 pub view Foresight(newborns: Cohort, forecast: Forecast?) {
@@ -11,7 +16,36 @@ pub view Foresight(newborns: Cohort, forecast: Forecast?) {
       "These are estimates, for people who follow instinct. They come from {rehearsal_count} "
       "rehearsals of this generation under your draft, each with its luck dealt afresh."
     </p>
+    <h4>"Your chance of each fortune"</h4>
+    <Spread forecast={forecast}/>
     <h4>"If you are born…"</h4>
     <Births newborns={newborns} forecast={forecast}/>
   </section>
+}
+
+view Spread(forecast: Forecast?) {
+  task paint {
+    restart on forecast
+
+    await next_draw()
+    loop {
+      canvas = document.element("canvas#spread")
+      pen = brush.sharp_pen(canvas) else return
+      (width, height) = (F64(canvas.client_width), F64(canvas.client_height))
+      pen.clear_rect(0, 0, width, height)
+      found = forecast else return
+      paint_spread(pen, Plot(found.spread, width, height), found.spread)
+      await Window.wait_for(["resize"])
+    }
+  }
+
+  <canvas
+    id="spread"
+    role="img"
+    aria-label={forecast.map(found => estimates.describe(found.spread)) else "Rehearsing…"}
+  ></canvas>
+  <p class="legend">
+    <span><i style.background-color={lived_color}></i>"lived, above the water"</span>
+    <span><i style.background-color={drowned_color}></i>"drowned, below it"</span>
+  </p>
 }

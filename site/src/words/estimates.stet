@@ -1,7 +1,7 @@
 // A forecast's figures as they're shown. They're rounded in whole numbers, so that a change is
 // exactly the difference between two of them.
 import ../rules/city { cohort_size }
-import ../rules/forecast { Forecast, Prospects }
+import ../rules/forecast { Endings, Forecast, Prospects }
 import ../rules/outcome { quarter }
 import ../rules/rehearsals { rehearsal_count }
 
@@ -74,4 +74,21 @@ pub fn Odds.chance(self, prospects: Prospects) -> Text {
   }
 
   chance(times, prospects.lives)
+}
+
+// The drawing of each fortune's chance in words, for someone who can't see it.
+pub fn describe(spread: [Endings]) -> Text {
+  lives = spread.sum(endings => endings.lived + endings.drowned)
+  lived = each_fortune(spread.map(endings => endings.lived), lives)
+  drowned = each_fortune(spread.map(endings => endings.drowned), lives)
+  "The chance of each fortune. Lived: {lived}. Drowned: {drowned}."
+}
+
+fn each_fortune(counts: [Int], lives: Int) -> Text {
+  var chances = List<Text>()
+  for amount, count in counts {
+    if count > 0 { chances.push("{chance(count, lives)} with {amount}") }
+  }
+
+  if chances.is_empty() { "nobody" } else { chances.join(", ") }
 }

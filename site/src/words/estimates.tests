@@ -16,3 +16,10 @@ test "a change is the signed difference between the figures as they're shown" {
   expect Mean(96, 100).change_from(Mean(104, 100)) == "0.0"
   expect Mean(3, 1).change_from(Mean(154, 10)) == "−12.4"
 }
+
+test "the drawing's words give the chance of each fortune, with the drowned apart" {
+  spread = [Endings { drowned: 1 }, Endings {}, Endings { lived: 5, drowned: 2 }]
+  expect describe(spread)
+    == "The chance of each fortune. Lived: 63% with 2. Drowned: 13% with 0, 25% with 2."
+  expect describe([Endings { lived: 3 }]).ends_with("Lived: 100% with 0. Drowned: nobody.")
+}
