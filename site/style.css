@@ -203,7 +203,7 @@ html { scroll-padding-block: 0 5rem }
 
 /* The keyboard's place stays clear of them, and going to one of their buttons scrolls nothing. */
 html:has(.outlook) { scroll-padding-bottom: 0 }
-main:has(.outlook) :is(input, button):not(.outlook *) { scroll-margin-bottom: min(13rem, 70dvh) }
+.ballot input, .births, .faces button { scroll-margin-bottom: min(13rem, 70dvh) }
 
 .foresight { grid-template-columns: minmax(0, 1fr); margin-bottom: 0.5rem }
 .foresight h4 { margin: 0.5rem 0 0; font-size: 1rem }
@@ -214,6 +214,22 @@ main:has(.outlook) :is(input, button):not(.outlook *) { scroll-margin-bottom: mi
 .births table { width: 100%; min-width: 0; font-size: 0.9rem }
 .births :is(th, td) { padding: 0.3rem 0.4rem; border-color: var(--rule); line-height: 1.15 }
 .births th { background: var(--paper-dark); color: var(--faint-ink); white-space: normal }
+
+.faces b { padding-inline: 0.15rem }
+.prospects p { line-height: 1.3 }
+.prospects .figures { gap: 0.4rem }
+.openings { padding: 0; list-style: none }
+
+.openings li {
+  display: grid;
+  grid-template-columns: 1fr auto;
+  margin: 0;
+  padding: 0.25rem 0;
+  border-bottom: 1px solid var(--rule);
+  line-height: 1.2;
+}
+
+.openings small { grid-column: 1 / -1; color: var(--wax); font-size: 0.85rem }
 
 .charter {
   position: relative;

@@ -66,6 +66,9 @@ pub fn tick(tab: BrowserTab, titles: [Str]) {
   wait(1s)
 }
 
+// A newborn's face in the forecast, or a part of it.
+pub fn face(name: Str, part: Str = "") -> Text { css(".faces [aria-label^='{name},'] {part}") }
+
 pub const laws_of_birth = ["Bloodlines", "Old Hearths", "Guilds Only"]
 pub const laws_of_lot = ["Common Purse", "Rooms by Lot", "Places by Lot"]
 

@@ -7,6 +7,8 @@ import ../rules/forecast { Forecast }
 import ../rules/generation { Cohort }
 import ../rules/rehearsals { rehearsal_count }
 import ../words/estimates
+import ./biographies { Legend }
+import ./faces { Faces }
 import ./prospects { Births }
 
 pub view Foresight(newborns: Cohort, forecast: Forecast?) {
@@ -20,6 +22,10 @@ pub view Foresight(newborns: Cohort, forecast: Forecast?) {
     <Spread forecast={forecast}/>
     <h4>"If you are born…"</h4>
     <Births newborns={newborns} forecast={forecast}/>
+    <h4>"Each child’s average fortune"</h4>
+    <p class="omen note">"Pick a face to see their chances, and what stands in their way."</p>
+    <Faces newborns={newborns} forecast={forecast}/>
+    <Legend shows_fates={false}/>
   </section>
 }
 

@@ -109,7 +109,7 @@ fn hindered(choice: Choice, bar: Bar, birth: Newborn) -> Text {
   "{capitalized(options.cause(bar))} kept {them} from {goal(choice)}."
 }
 
-fn goal(choice: Choice) -> Text {
+pub fn goal(choice: Choice) -> Text {
   match choice {
     :trade(trade) => "the {trade.title}s’ guild"
     :home(street) => street.title
