@@ -191,19 +191,36 @@ html { scroll-padding-block: 0 5rem }
 .outlook {
   z-index: 3;
   display: grid;
-  grid-template-columns: 1fr auto;
-  gap: 0.25rem 0.6rem;
+  grid-template: "totals totals totals" "hold held held" "status status seal" / auto 1fr auto;
+  gap: 0.25rem 0.5rem;
   order: 1;
   padding-block: 0.4rem;
 }
 
-.outlook .totals { display: grid; grid-column: 1 / -1; align-items: center; min-height: 2.6rem }
+.outlook .totals { display: grid; grid-area: totals; align-items: center; min-height: 2.6rem }
 .outlook .totals > p { font-style: italic; text-align: center }
 .outlook .estimates { gap: 0; padding: 0; border: 0; white-space: nowrap }
+.outlook .held { grid-area: held; font-size: 0.82rem; line-height: 1.2 }
+.outlook [role="status"] { grid-area: status }
+.outlook .primary { grid-area: seal }
+
+/* It's on the far side from the seal, so that a slip of the finger can't seal the laws. */
+.outlook button.hold {
+  grid-area: hold;
+  min-height: 2rem;
+  padding-inline: 0.5rem;
+  border: 1px solid var(--sea);
+  background: var(--paper-light);
+  font-size: 0.88rem;
+}
+
+.change { color: var(--faint-ink); font-size: 0.85rem; font-weight: 700 }
+.change.better { color: var(--sea) }
+.change.worse { color: var(--wax) }
 
 /* The keyboard's place stays clear of them, and going to one of their buttons scrolls nothing. */
 html:has(.outlook) { scroll-padding-bottom: 0 }
-.ballot input, .births, .faces button { scroll-margin-bottom: min(13rem, 70dvh) }
+.ballot input, .births, .faces button { scroll-margin-bottom: min(14rem, 70dvh) }
 
 .foresight { grid-template-columns: minmax(0, 1fr); margin-bottom: 0.5rem }
 .foresight h4 { margin: 0.5rem 0 0; font-size: 1rem }
@@ -212,11 +229,24 @@ html:has(.outlook) { scroll-padding-bottom: 0 }
 
 /* The six columns fit the narrowest phone. */
 .births table { width: 100%; min-width: 0; font-size: 0.9rem }
-.births :is(th, td) { padding: 0.3rem 0.4rem; border-color: var(--rule); line-height: 1.15 }
-.births th { background: var(--paper-dark); color: var(--faint-ink); white-space: normal }
+.births :is(th, td) { padding: 0.2rem 0.3rem; line-height: 1.15; white-space: normal }
+.births th { background: var(--paper-dark); color: var(--faint-ink); font-size: 0.82rem }
 
-.faces b { padding-inline: 0.15rem }
-.prospects p { line-height: 1.3 }
+.births .change { display: block; font-size: inherit }
+
+/* These fortunes go below the name, since on a small portrait they would hide a red scarf. */
+.gallery.faces button > b {
+  grid-area: auto;
+  place-self: center;
+  background: none;
+  color: var(--ink);
+  font-size: 0.88rem;
+  line-height: 1;
+}
+
+.gallery.faces button { grid-template-rows: auto auto auto 1rem }
+.faces .change { font-size: 0.78rem; line-height: 1.2 }
+.prospects > h2 ~ * { margin-top: 0.6rem; line-height: 1.3 }
 .prospects .figures { gap: 0.4rem }
 .openings { padding: 0; list-style: none }
 
@@ -542,9 +572,21 @@ dialog .eyebrow + h2 { margin-top: 0.1rem }
   :is(.figures, .estimates) dd { font-size: 1.05rem }
   .ballot label { gap: 0 0.35rem; padding-inline: 0.5rem }
   .hindsight .segmented button { font-size: 0.8rem }
+  .births { padding-inline: 0 }
   .births table { font-size: 0.8rem }
-  .births :is(th, td) { padding-inline: 0.2rem; white-space: normal }
+  .births :is(th, td) { padding-inline: 0.2rem }
   .births th { font-size: 0.7rem }
+
+  /* A device's own serif may be a broad one, and these have no room to spare. */
+  .births :is(th, td), .outlook :is(dt, dd, p, button) { font-size-adjust: 0.46 }
+  .outlook .primary { padding-inline: 0.8rem }
+  .outlook .estimates > div { flex: auto }
+  .outlook .estimates dt { font-size: 0.8rem }
+}
+
+/* A phone on its side has no height to spare. */
+@media screen and (36rem <= width <= 52rem) and (max-height: 30rem) {
+  .outlook { grid-template: "totals totals seal" "hold held status" / auto 1fr 11rem }
 }
 
 @media print {

@@ -87,7 +87,11 @@ view Screen() {
   game = session.game
 
   match session.shown {
-    :drafting => <Drafting era={game.era} newborns={game.newborns}/>
+    :drafting => {
+      // Another tab may found a new city, and that forgets a held draft as a new generation does.
+      old_laws = game.past.last().map(life => life.generation.laws)
+      <Drafting key={game.newborns} era={game.era} newborns={game.newborns} old_laws={old_laws}/>
+    }
     :sealed(laws) => <Sealed era={game.era} laws={laws} newborns={game.newborns}/>
     :living(life) if not life.generation.is_over() => <Living life={life}/>
     :living(life) if session.hold.running => <Diving life={life}/>

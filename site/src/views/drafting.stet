@@ -1,7 +1,8 @@
 // The screen on which the laws are picked.
 import ../rules/city { Era }
+import ../rules/forecast { Forecast }
 import ../rules/generation { Cohort }
-import ../rules/laws { Subject }
+import ../rules/laws { Laws, Subject }
 import ../rules/people { Newborn }
 import ../rules/rehearsals { Proposal }
 import ../session
@@ -10,10 +11,15 @@ import ./foresight { Foresight }
 import ./parts { Figure, Heading }
 import ./totals { Estimates, rehearsed }
 
-pub view Drafting(era: Era, newborns: Cohort) {
+pub view Drafting(era: Era, newborns: Cohort, old_laws: Laws?) {
   live unsettled = Subject.all.filter(subject => session.drafted(subject) is none)
   live draft = session.draft()
   live drafted = rehearsed(@draft.map(laws => Proposal(laws, era, newborns)))
+
+  var last_held: Laws? = none
+  live held = @last_held else old_laws
+  live holding = rehearsed(@held.map(laws => Proposal(laws, era, newborns)))
+  live baseline: Forecast? = if @held == @draft { none } else { @holding.forecast }
 
   <Heading era={era} title={if era == :founding { "Write the laws" } else { "Amend the laws" }}/>
   if era == :founding {
@@ -31,9 +37,15 @@ pub view Drafting(era: Era, newborns: Cohort) {
       if @draft is none {
         <p>"The forecast needs all three laws."</p>
       } else {
-        <Estimates forecast={@drafted.forecast}/>
+        <Estimates forecast={@drafted.forecast} held={@baseline}/>
       }
     </div>
+    <button class="hold" disabled={@draft is none} on.click={@last_held = @draft}>
+      "Hold to compare"
+    </button>
+    <p class="held" aria-live="polite">
+      if @draft is some(laws) { {caption(laws, @held)} }
+    </p>
     <p role="status">
       if @unsettled.is_empty() {
         "Once sealed, they can’t be changed."
@@ -48,8 +60,18 @@ pub view Drafting(era: Era, newborns: Cohort) {
 
   // This is shown above the footer, but follows it so that Tab goes from the ballot to the seal.
   if @draft is not none {
-    <Foresight newborns={newborns} forecast={@drafted.forecast}/>
+    <Foresight newborns={newborns} forecast={@drafted.forecast} held={@baseline}/>
   }
+}
+
+// Says what the totals are, and what they're set against.
+fn caption(draft: Laws, held: Laws?) -> Text {
+  laws = held else return "A forecast for this draft."
+  if laws == draft {
+    return "A forecast for the held laws. Tick others to compare."
+  }
+
+  "Against {statutes.listed(Subject.all.map(subject => Text(laws.on(subject).title)))}."
 }
 
 view Census(era: Era, newborns: [Newborn]) {

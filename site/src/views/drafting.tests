@@ -1,7 +1,10 @@
+import json
 import random
 import test_tabs { BrowserTab, css, open_tab, wait }
 
-import ../playing { pick, resume, whole_game }
+import ../playing {
+  are_about, face, laws_of_birth, laws_of_lot, pick, record_of, resume, seed, tick, whole_game,
+}
 import ../rules/choices { Stage }
 import ../words/options
 
@@ -62,4 +65,91 @@ test "whatever is pressed in either tab, the other tab and a reload show the sam
   }
 
   expect tabs[0].has_text(css(".eyebrow"), "Generation 2")
+}
+
+// The three totals, the rows' fortunes and the faces' fortunes.
+fn fortunes(tab: BrowserTab) -> List<Text> {
+  tab.texts(css(".estimates b, .births td:nth-child(3) span, .faces b"))
+}
+
+fn changes(tab: BrowserTab, within: Str = "main") -> List<Text> {
+  tab.texts(css("{within} .change"))
+}
+
+fn tenths(figure: Str) -> Int {
+  figure.replace("−", "-").replace(".", "").to_int() else panic("it's a figure")
+}
+
+test "a held draft shows no changes until another is ticked, and a reload forgets it" {
+  tab = resume([])
+  tick(tab, laws_of_birth[..2])
+  expect tab.is_disabled("Hold to compare")
+  tick(tab, laws_of_birth[2..])
+  held = fortunes(tab)
+  tick(tab, ["Hold to compare"])
+  expect changes(tab).is_empty() and fortunes(tab) == held and tab.is_focused("Hold to compare")
+
+  tick(tab, ["Weakest First"])
+  expect tab.texts(css(".held")) == ["Against Bloodlines, Old Hearths and Guilds Only."]
+  shown = fortunes(tab)
+  expect changes(tab).map(tenths) == List.filled_by(32, at => tenths(shown[at]) - tenths(held[at]))
+  expect are_about(shown[..3], [15.4, 8.2, 2.0])
+  expect tab.texts(css(".estimates .better")) == changes(tab, ".estimates")
+  expect tab.texts(face("Vesna Winkle", "b")) == ["10.0"]
+  expect are_about(tab.texts(face("Vesna Winkle", ".better")), [4.0], margin: 1.0)
+  [fortune, change] = tab.texts(face("Finn Tarr", ":is(b, .worse)")) else panic("he pays")
+  expect are_about([fortune], [13.4], margin: 1.0) and tenths(fortune) - tenths(change) == 150
+  expect tab.texts(face("Nils Nacre", ":is(b, .change)")) == ["25.0", "0.0"]
+  expect tab.name_of(face("Nils Nacre")) == "Nils Nacre, average fortune 25.0, change 0.0"
+
+  tab.reload()
+  wait(1s)
+  expect ticked(tab) == ["Bloodlines", "Old Hearths", "Weakest First"] and fortunes(tab) == shown
+  expect changes(tab).is_empty() and tab.texts(css(".held")) == ["A forecast for this draft."]
+}
+
+test "the last generation's laws are held, and are forecast for the new children" {
+  tab = resume(copy whole_game()[..7])
+  wait(1s)
+  held = fortunes(tab)
+  expect changes(tab).is_empty()
+
+  tick(tab, laws_of_lot)
+  expect tab.texts(css(".held")) == ["Against Bloodlines, Old Hearths and Guilds Only."]
+  shown = fortunes(tab)
+  expect are_about(shown[..3], [16.9, 12.0, 0.5])
+  expect changes(tab).map(tenths) == List.filled_by(32, at => tenths(shown[at]) - tenths(held[at]))
+  [crown, _, _, rim, _] = changes(tab, ".births") else panic("there are five rows")
+  expect are_about([crown, rim], [-5.8, 3.1])
+
+  tick(tab, laws_of_birth)
+  expect changes(tab).is_empty() and fortunes(tab) == held
+}
+
+test "a new hold takes the place of the old at once, even before its forecast has come" {
+  tab = resume(copy whole_game()[..7])
+  tick(tab, ["Weakest First"])
+  for press in ["Paid Places", "Hold to compare", "Weakest First"] { tab.click(press) }
+  expect tab.texts(css(".held")) == ["Against Bloodlines, Old Hearths and Paid Places."]
+  expect changes(tab).is_empty()
+  wait(1s)
+  (shown, changed) = (fortunes(tab), changes(tab))
+  tick(tab, ["Paid Places"])
+  held = fortunes(tab)
+  expect changed.map(tenths) == List.filled_by(32, at => tenths(shown[at]) - tenths(held[at]))
+}
+
+test "a new generation or a new city forgets the press, even if another tab begins it" {
+  next_generation = record_of(copy whole_game()[..7])
+  new_city = record_of([], city: seed + 1, amendments: [:bloodlines, :hearths, :guilds])
+  for elsewhere in [next_generation, new_city] {
+    tab = resume([])
+    tick(tab, laws_of_lot)
+    tick(tab, ["Hold to compare", "Paid Places"])
+    expect changes(tab).size == 32
+    tab.store(:unsent, "turtle", json.encode(elsewhere))
+    wait(1s)
+    expect fortunes(tab).size == 32 and changes(tab).is_empty()
+    tab.close()
+  }
 }

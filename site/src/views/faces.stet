@@ -5,33 +5,27 @@ import ../paint/portrait { Sitter }
 import ../rules/city { Household }
 import ../rules/forecast { Forecast, Opening }
 import ../rules/generation { Cohort }
-import ../rules/people { Citizen }
+import ../rules/people { Citizen, Newborn }
 import ../rules/rehearsals { rehearsal_count }
 import ../words/biography
-import ../words/estimates { Odds }
+import ../words/estimates { Mean, Odds }
 import ../words/options
 import ../words/statutes { capitalized }
 import ./parts { Figure }
 import ./portraits { Portrait }
-import ./totals { pending }
+import ./totals { Change, pending }
 
-pub view Faces(newborns: Cohort, forecast: Forecast?) {
+pub view Faces(newborns: Cohort, forecast: Forecast?, held: Forecast?) {
   var opened: Household? = none
 
   <ul class="gallery faces">
     for who, birth in newborns key birth.family_name {
-      fortune = forecast.map(found => estimates.fortune(found.prospects[who]).text()) else pending
-      <li>
-        <button
-          class="plain"
-          aria-label="{birth.name()}, average fortune {fortune}"
-          on.click={@opened = who}
-        >
-          <Portrait sitter={Sitter { citizen: Citizen(birth), is_young: true }}/>
-          <b>{fortune}</b>
-          <span>{birth.given_name}</span>
-        </button>
-      </li>
+      <Face
+        birth={birth}
+        fortune={forecast.map(found => estimates.fortune(found.prospects[who]))}
+        held={held.map(found => estimates.fortune(found.prospects[who]))}
+        on.pick={@opened = who}
+      />
     }
   </ul>
   if @opened is some(who) {
@@ -48,6 +42,28 @@ pub view Faces(newborns: Cohort, forecast: Forecast?) {
       <footer><button on.click={@opened = none}>"Close"</button></footer>
     </dialog.Dialog>
   }
+}
+
+view Face(birth: Newborn, fortune: Mean?, held: Mean?, on.pick) {
+  shown = fortune?.text() else pending
+  change = if (fortune, held) is (some(now), some(before)) {
+    ", change {now.change_from(before)}"
+  } else {
+    ""
+  }
+
+  <li>
+    <button
+      class="plain"
+      aria-label="{birth.name()}, average fortune {shown}{change}"
+      on.click={on.pick()}
+    >
+      <Portrait sitter={Sitter { citizen: Citizen(birth), is_young: true }}/>
+      <span>{birth.given_name}</span>
+      <b>{shown}</b>
+      <Change mean={fortune} held={held}/>
+    </button>
+  </li>
 }
 
 view Chances(who: Household, forecast: Forecast) {

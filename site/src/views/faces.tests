@@ -65,6 +65,8 @@ test "Tab goes from the ballot to the seal and then the faces, which stay clear 
   tab.focus("Guilds Only")
   ballot = tab.bounding_box("Guilds Only")
   tab.press("tab")
+  expect tab.is_focused("Hold to compare")
+  tab.press("tab")
   expect tab.is_focused("Seal the laws") and tab.bounding_box("Guilds Only") == ballot
 
   tab.press("tab")
@@ -98,4 +100,19 @@ test "a finger can tick the laws and pick a face" {
   wait(1s)
   tab.tap("Close")
   expect tab.count(role(:dialog)) == 0
+}
+
+test "at any width, no figure covers a face or is cut off, and nothing scrolls sideways" {
+  set_time_limit(120s)
+  tab = resume(copy playing.whole_game()[..7])
+  tick(tab, laws_of_lot)
+  for width in [320, 390, 481, 833, 1280] {
+    tab.resize(width, 640)
+    portraits = tab.bounding_boxes(css(".faces .portrait"))
+    shown = tab.bounding_boxes(css(".faces :is(b, .change)"))
+    expect shown.size == 48 and not shown.any(box => portraits.any(it => it.overlaps(box)))
+    for part in ["html", ".births", ".estimates"] {
+      expect not tab.overflows_horizontally(css(part))
+    }
+  }
 }

@@ -11,7 +11,7 @@ import ./biographies { Legend }
 import ./faces { Faces }
 import ./prospects { Births }
 
-pub view Foresight(newborns: Cohort, forecast: Forecast?) {
+pub view Foresight(newborns: Cohort, forecast: Forecast?, held: Forecast?) {
   <section class="foresight" aria-busy={forecast is none}>
     <h3>"The forecast"</h3>
     <p class="omen">
@@ -21,10 +21,10 @@ pub view Foresight(newborns: Cohort, forecast: Forecast?) {
     <h4>"Your chance of each fortune"</h4>
     <Spread forecast={forecast}/>
     <h4>"If you are born…"</h4>
-    <Births newborns={newborns} forecast={forecast}/>
+    <Births newborns={newborns} forecast={forecast} held={held}/>
     <h4>"Each child’s average fortune"</h4>
     <p class="omen note">"Pick a face to see their chances, and what stands in their way."</p>
-    <Faces newborns={newborns} forecast={forecast}/>
+    <Faces newborns={newborns} forecast={forecast} held={held}/>
     <Legend shows_fates={false}/>
   </section>
 }

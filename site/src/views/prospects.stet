@@ -7,7 +7,7 @@ import ../rules/forecast { Forecast }
 import ../rules/generation { Cohort }
 import ../rules/people { Newborn }
 import ../words/estimates { Odds }
-import ./totals { pending }
+import ./totals { Change, pending }
 
 pub data Birth { born: Text, members: List<Household> }
 pub Birth is fields.Fields
@@ -31,7 +31,7 @@ fn birth_of(born: Str, newborns: Cohort, is_member: fn(Newborn) -> Bool) -> Birt
   Birth { born, members }
 }
 
-pub view Births(newborns: Cohort, forecast: Forecast?) {
+pub view Births(newborns: Cohort, forecast: Forecast?, held: Forecast?) {
   live columns = [
     data_table.column("born", "Born", sortable: false),
     figure_column("count", "How many"),
@@ -46,7 +46,14 @@ pub view Births(newborns: Cohort, forecast: Forecast?) {
         ("count", _) => "{birth.members.size}"
         (_, none) => "{pending}"
         (_, some(prospects)) if Odds.from_name(field) is some(odds) => "{odds.chance(prospects)}"
-        (_, some(prospects)) => "{estimates.fortune(prospects).text()}"
+        (_, some(prospects)) => {
+          fortune = estimates.fortune(prospects)
+          <span>{fortune.text()}</span>
+          <Change
+            mean={fortune}
+            held={held.map(found => estimates.fortune(found.among(birth.members)))}
+          />
+        }
       }
     }
   </data_table.Table>

@@ -3,7 +3,7 @@ import worker
 
 import ../rules/forecast { Forecast }
 import ../rules/rehearsals { Proposal }
-import ../words/estimates { Total }
+import ../words/estimates { Mean, Total }
 
 // Stands in for a figure that's still being worked out, so that nothing moves when it comes.
 pub const pending = "…"
@@ -29,13 +29,32 @@ pub helper rehearsed(proposal: Proposal?) {
 
 fn forecast_of(proposal: Proposal?) -> Forecast? { Forecast(try proposal) }
 
-pub view Estimates(forecast: Forecast?) {
+// Here and in the other views of a forecast, `held` is one to show the changes from.
+pub view Estimates(forecast: Forecast?, held: Forecast? = none) {
   <dl class="estimates" aria-label="Forecast totals" aria-busy={forecast is none}>
     for total in Total.all {
+      mean = forecast.map(found => total.mean(found))
       <div>
         <dt>{total.label}</dt>
-        <dd>{forecast.map(found => total.mean(found).text()) else pending}</dd>
+        <dd>
+          <b>{mean?.text() else pending}</b>
+          <Change
+            mean={mean}
+            held={held.map(found => total.mean(found))}
+            is_harm={total == :drowned}
+          />
+        </dd>
       </div>
     }
   </dl>
+}
+
+pub view Change(mean: Mean?, held: Mean?, is_harm: Bool = false) {
+  (some(now), some(before)) = (mean, held) else return
+  gain = if is_harm { before.tenths - now.tenths } else { now.tenths - before.tenths }
+
+  " "
+  <small class="change" class.better={gain > 0} class.worse={gain < 0}>
+    {now.change_from(before)}
+  </small>
 }

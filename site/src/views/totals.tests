@@ -5,7 +5,7 @@ import ../rules/laws { Law }
 
 with test_tabs
 
-fn totals(tab: BrowserTab) -> List<Text> { tab.texts(css(".estimates dd")) }
+fn totals(tab: BrowserTab) -> List<Text> { tab.texts(css(".estimates b")) }
 
 test "the forecast needs all three laws, and is the same after a reload" {
   tab = resume([])
