@@ -497,6 +497,12 @@ dialog .eyebrow + h2 { margin-top: 0.1rem }
   border-radius: 2px;
 }
 
+.law-and-luck { padding-top: 0.45rem; border-top: 1px solid var(--rule); text-align: center }
+.law-and-luck p { color: var(--faint-ink); font-size: 0.85rem; line-height: 1.2 }
+.law-and-luck p b { color: var(--wax) }
+.law-and-luck dl { padding-block: 0.1rem 0.6rem; border: 0 }
+.law-and-luck .estimates { padding-bottom: 0 }
+
 #chart {
   width: 100%;
   height: 16rem;
@@ -549,7 +555,6 @@ dialog .eyebrow + h2 { margin-top: 0.1rem }
 
 .chapter > div { display: flex; flex-direction: column; gap: 0.6rem; min-width: 0 }
 .chapter h3 { margin-top: -0.5rem; font-size: 1.5rem }
-.chapter .figures { border-bottom: 0; padding-bottom: 0 }
 .register summary { font-size: 1.1rem; cursor: pointer }
 
 /* On a narrow screen the turtle goes above the words. */

@@ -3,8 +3,9 @@ import ../rules/life { Life }
 import ../rules/outcome { Outcome }
 import ../session
 import ./biographies { Biography, Gallery, Legend }
-import ./parts { Figure, LawTags, Totals, start_reading }
+import ./parts { Figure, LawTags, start_reading }
 import ./register { Register }
+import ./totals { LawAndLuck }
 
 pub view Book(lives: [Life]) {
   live everyone = lives.flat_map(life => outcome.outcomes(life.generation))
@@ -46,7 +47,7 @@ view Chapter(life: Life) {
       <LawTags laws={life.generation.laws}/>
       <Gallery you={life.you} all={@all} era={era}/>
       <Legend/>
-      <Totals tally={outcome.tally(@all)}/>
+      <LawAndLuck lived={life.generation}/>
     </div>
   </article>
 }

@@ -4,7 +4,8 @@ import ../rules/outcome
 import ../session
 import ./biographies { Biography, Gallery, Legend }
 import ./hindsight { Hindsight }
-import ./parts { Heading, Totals }
+import ./parts { Heading }
+import ./totals { LawAndLuck }
 
 pub view Diving(life: Life) {
   <Heading era={life.generation.era} title="The turtle dives"/>
@@ -25,7 +26,7 @@ pub view Reckoning(life: Life) {
     <p class="omen">"From the most fortunate to the least. Pick a face to read that life."</p>
     <Gallery you={life.you} all={@all} era={era}/>
     <Legend/>
-    <Totals tally={outcome.tally(@all)}/>
+    <LawAndLuck lived={life.generation}/>
   </section>
   <Hindsight life={life}/>
   <footer class="actions">

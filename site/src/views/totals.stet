@@ -2,8 +2,11 @@
 import worker
 
 import ../rules/forecast { Forecast }
+import ../rules/generation { Generation }
+import ../rules/outcome
 import ../rules/rehearsals { Proposal }
 import ../words/estimates { Mean, Total }
+import ./parts { Totals }
 
 // Stands in for a figure that's still being worked out, so that nothing moves when it comes.
 pub const pending = "…"
@@ -57,4 +60,17 @@ pub view Change(mean: Mean?, held: Mean?, is_harm: Bool = false) {
   <small class="change" class.better={gain > 0} class.worse={gain < 0}>
     {now.change_from(before)}
   </small>
+}
+
+// A generation's real totals, and those that its laws were forecast to bring.
+pub view LawAndLuck(lived: Generation) {
+  live newborns = lived.citizens.map(citizen => citizen.birth)
+  live sealed = rehearsed(Proposal(lived.laws, lived.era, @newborns))
+
+  <div class="law-and-luck">
+    <p><b>"What happened"</b></p>
+    <Totals tally={outcome.tally(outcome.outcomes(lived))}/>
+    <p><b>"What was forecast"</b> " (estimates, for people who follow instinct)"</p>
+    <Estimates forecast={@sealed.forecast}/>
+  </div>
 }

@@ -1,6 +1,11 @@
+import json
 import test_tabs { BrowserTab, css, wait }
 
-import ../playing { are_about, laws_of_birth, laws_of_lot, resume, tick, whole_game }
+import ../playing {
+  are_about, by_birth, face, laws_of_birth, laws_of_lot, pick, record_of, resume, tick, vesnas_life,
+  whole_game,
+}
+import ../rules/game { Record }
 import ../rules/laws { Law }
 
 with test_tabs
@@ -61,4 +66,71 @@ test "on a small phone the totals stay in view, and clear of each law as it's ti
     ticked = tab.bounding_box(css("label:has([aria-label='{law.title}']:checked)"))
     expect 0.0 <= ticked.y and ticked.y + ticked.height <= tab.bounding_box(css(".actions")).y
   }
+}
+
+// The real totals, and then the forecast ones.
+fn side_by_side(tab: BrowserTab, within: Str) -> List<Text> {
+  tab.texts(css("{within} .law-and-luck dd"))
+}
+
+const real_totals: List<Text> = ["16.0", "6.5", "3"]
+
+test "looking, holding and picking change nothing, and the forecast stands beside the real totals" {
+  set_time_limit(120s)
+  tab = resume([])
+  tick(tab, laws_of_lot)
+  saved = tab.stored(:unsent, "turtle")
+  tick(tab, ["Hold to compare"])
+  for name in ["Vesna Winkle", "Pia Highwater"] {
+    tick(tab, [face(name)])
+    tick(tab, ["Close"])
+  }
+
+  expect tab.stored(:unsent, "turtle") == saved
+  tick(tab, ["Guild Fees", "Stilt Levy"])
+  tick(tab, laws_of_birth)
+  forecast = totals(tab)
+  tick(tab, ["Seal the laws"])
+  expect json.decode<Record>(tab.stored(:unsent, "turtle") else "") == record_of([:seal(by_birth)])
+
+  // The lot falls on Vesna.
+  tab.store(:unsent, "turtle", json.encode(record_of(copy vesnas_life(by_birth)[..2])))
+  for title in [
+    "Become a barnacle scraper",
+    "Live on the Rim",
+    "Work double tides",
+    "Stay at home",
+  ] {
+    wait(1s)
+    pick(tab, title)
+  }
+
+  wait(1s)
+  expect tab.texts(css("h2")) == ["Vesna Winkle drowned"] and tab.texts(css(".total dd")) == ["1"]
+  expect side_by_side(tab, ".others") == real_totals + forecast
+}
+
+test "a game that's already saved shows the forecast that each ballot would have" {
+  set_time_limit(180s)
+  moves = whole_game()
+  expect moves[..6] == vesnas_life(by_birth)
+
+  var expected = List<List<Text>>()
+  for generation in 0..5 {
+    :seal(laws) = moves[7 * generation] else panic("each generation begins with its laws")
+    tab = resume(copy moves[..7 * generation])
+    tick(tab, [laws.work.title, laws.housing.title, laws.shell.title])
+    forecast = totals(tab)
+    tab.store(:unsent, "turtle", json.encode(record_of(copy moves[..7 * generation + 6])))
+    tab.reload()
+    wait(1s)
+    expected.push(side_by_side(tab, ".others"))
+    expect expected[generation][3..] == forecast
+    tab.close()
+  }
+
+  expect expected[0][..3] == real_totals and are_about(expected[0][3..], [15.0, 4.4, 5.0])
+  book = resume(moves)
+  wait(1s)
+  expect List.filled_by(5, at => side_by_side(book, ".chapter:nth-of-type({at + 1})")) == expected
 }
