@@ -3,6 +3,7 @@ import widgets/dialog
 
 import ../rules/city { cohort_size }
 import ../rules/outcome
+import ../rules/rehearsals { rehearsal_count }
 
 pub view Guide(on.close) {
   <dialog.Dialog class="guide" aria-label="How it works" on.close={on.close()}>
@@ -50,6 +51,24 @@ pub view Guide(on.close) {
     <p>
       "When rescuers are too few, a lot decides who is saved, and everyone in the water has the "
       "same chance. When there are rescuers to spare, a lot decides which of them make a rescue."
+    </p>
+    <h3>"The forecast"</h3>
+    <p>
+      "Once all three laws are ticked, this generation is rehearsed {rehearsal_count} times under "
+      "them. Each rehearsal has the same newborns, and deals their luck afresh: places in line, "
+      "rolls in the dive and rescue lots. Every draft meets the same deals, and none of them tells "
+      "you anything of the real luck, or of who you’ll be."
+    </p>
+    <p>
+      "The figures are estimates, for people who follow their instinct for comfort, safety and "
+      "their own wish. The worst-off quarter are the {outcome.quarter} least fortunate in each "
+      "rehearsal. The rescued don’t count as drowned, and 0% and 100% mean in no rehearsal "
+      "and in all."
+    </p>
+    <p>
+      "Press “Hold to compare” and tick other laws, to see who gains and who pays. Until you do, "
+      "the last generation’s laws are held. After the dive, the forecast stands beside what "
+      "happened. The gap between them comes from luck, and from your own choices."
     </p>
     <footer><button on.click={on.close()}>"Close"</button></footer>
   </dialog.Dialog>
