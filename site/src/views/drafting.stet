@@ -40,9 +40,7 @@ pub view Drafting(era: Era, newborns: Cohort, old_laws: Laws?) {
         <Estimates forecast={@drafted.forecast} held={@baseline}/>
       }
     </div>
-    <button class="hold" disabled={@draft is none} on.click={@last_held = @draft}>
-      "Hold to compare"
-    </button>
+    <Hold draft={@draft} held={edit @last_held}/>
     <p class="held" aria-live="polite">
       if @draft is some(laws) { {caption(laws, @held)} }
     </p>
@@ -62,6 +60,13 @@ pub view Drafting(era: Era, newborns: Cohort, old_laws: Laws?) {
   if @draft is not none {
     <Foresight newborns={newborns} forecast={@drafted.forecast} held={@baseline}/>
   }
+}
+
+view Hold(draft: Laws?, edit held: Laws?) {
+  claim never uses Storage
+  claim never uses Random
+
+  <button class="hold" disabled={draft is none} on.click={@held = draft}>"Hold to compare"</button>
 }
 
 // Says what the totals are, and what they're set against.

@@ -12,6 +12,10 @@ import ./faces { Faces }
 import ./prospects { Births }
 
 pub view Foresight(newborns: Cohort, forecast: Forecast?, held: Forecast?) {
+  // Looking and picking can't touch the save or the draw, here or in any view below.
+  claim never uses Storage
+  claim never uses Random
+
   <section class="foresight" aria-busy={forecast is none}>
     <h3>"The forecast"</h3>
     <p class="omen">
