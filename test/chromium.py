@@ -1,0 +1,101 @@
+"""Opens the built site in a real Chromium, for the scripts beside this."""
+import contextlib
+import functools
+import http.server
+import json
+import os
+import shutil
+import signal
+import subprocess
+import sys
+import threading
+import time
+
+HEADING = "document.querySelector('h2')?.textContent ?? ''"
+
+
+class Browser:
+    """One tab, which is driven over Chromium's debugging pipe."""
+
+    def __init__(self, program, profile):
+        # Its sandbox doesn't start in every container, and it opens no page but ours.
+        flags = ["--headless", "--no-sandbox", "--remote-debugging-pipe"]
+        flags.append(f"--user-data-dir={profile}")
+
+        # Chromium reads commands from descriptor 3, and answers on 4.
+        self.process = subprocess.Popen(
+            ["sh", "-c", 'exec "$@" 3<&0 4>&1 >/dev/null 2>&1', "sh", program, *flags],
+            stdin=subprocess.PIPE,
+            stdout=subprocess.PIPE,
+            start_new_session=True,
+        )
+        self.calls = 0
+        self.session = {}
+
+    def call(self, method, **params):
+        self.calls += 1
+        command = {"id": self.calls, "method": method, "params": params, **self.session}
+        self.process.stdin.write(json.dumps(command).encode() + b"\0")
+        self.process.stdin.flush()
+        while True:
+            message = b""
+            while (byte := self.process.stdout.read(1)) != b"\0":
+                if not byte:
+                    sys.exit(f"Chromium stopped during {method}")
+                message += byte
+            if (reply := json.loads(message)).get("id") == self.calls:
+                return reply.get("result", {})
+
+    def visit(self, address):
+        tab = self.call("Target.createTarget", url=address)["targetId"]
+        self.session = self.call("Target.attachToTarget", targetId=tab, flatten=True)
+
+    def run(self, script):
+        reply = self.call("Runtime.evaluate", expression=script, awaitPromise=True)
+        return reply.get("result", {}).get("value")
+
+    def wait_for(self, start, condition="true"):
+        deadline = time.monotonic() + 30
+        while not (heading := self.run(f"{condition} && ({HEADING})") or "").startswith(start):
+            if time.monotonic() > deadline:
+                sys.exit(f"expected {start!r}, but the page says {heading!r}")
+            time.sleep(0.1)
+        return heading
+
+    def click(self, selector):
+        self.run(f"document.querySelector({json.dumps(selector)}).click()")
+
+    def quit(self):
+        self.session = {}
+        self.call("Browser.close")
+        self.process.wait()
+
+    def kill(self):
+        with contextlib.suppress(ProcessLookupError):
+            os.killpg(self.process.pid, signal.SIGKILL)
+        self.process.wait()
+
+
+@contextlib.contextmanager
+def open_until_killed(profile, address):
+    names = [os.environ.get("CHROME"), os.environ.get("CHROME_PATH"), "chromium", "google-chrome"]
+    program = next(filter(None, (shutil.which(name) for name in names if name)), None)
+    if not program:
+        with open(os.environ["SKIP_FILE"], "w") as reason:
+            reason.write("Chromium wasn't found.")
+        sys.exit(0)
+
+    browser = Browser(program, profile)
+    try:
+        browser.visit(address)
+        yield browser
+    finally:
+        browser.kill()
+
+
+def serve(handler=http.server.SimpleHTTPRequestHandler):
+    """Returns the site's address. It's served until the script ends."""
+    files = functools.partial(handler, directory=os.environ["SITE"])
+    server = http.server.ThreadingHTTPServer(("127.0.0.1", 0), files)
+    threading.Thread(target=server.serve_forever, daemon=True).start()
+    return f"http://127.0.0.1:{server.server_port}/"
