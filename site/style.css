@@ -189,7 +189,6 @@ html { scroll-padding-block: 0 5rem }
 
 /* The totals ride with the button. They keep their room, so a tick never makes them cover it. */
 .outlook {
-  z-index: 3;
   display: grid;
   grid-template: "totals totals totals" "hold held held" "status status seal" / auto 1fr auto;
   gap: 0.25rem 0.5rem;
@@ -218,7 +217,7 @@ html { scroll-padding-block: 0 5rem }
 .change.better { color: var(--sea) }
 .change.worse { color: var(--wax) }
 
-/* The keyboard's place stays clear of them, and going to one of their buttons scrolls nothing. */
+/* The keyboard's place stays clear of the totals, and going on to the seal scrolls nothing. */
 html:has(.outlook) { scroll-padding-bottom: 0 }
 .ballot input, .births, .faces button { scroll-margin-bottom: min(14rem, 70dvh) }
 
@@ -227,11 +226,11 @@ html:has(.outlook) { scroll-padding-bottom: 0 }
 
 #spread { width: 100%; height: 12rem; border-radius: var(--radius); background: var(--paper-light) }
 
-/* The six columns fit the narrowest phone. */
+/* The six columns fit the narrowest phone, and their heading passes under whatever is stuck. */
+.births { isolation: isolate }
 .births table { width: 100%; min-width: 0; font-size: 0.9rem }
 .births :is(th, td) { padding: 0.2rem 0.3rem; line-height: 1.15; white-space: normal }
 .births th { background: var(--paper-dark); color: var(--faint-ink); font-size: 0.82rem }
-
 .births .change { display: block; font-size: inherit }
 
 /* These fortunes go below the name, since on a small portrait they would hide a red scarf. */

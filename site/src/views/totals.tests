@@ -134,3 +134,14 @@ test "a game that's already saved shows the forecast that each ballot would have
   wait(1s)
   expect List.filled_by(5, at => side_by_side(book, ".chapter:nth-of-type({at + 1})")) == expected
 }
+
+test "the arrow keys tick laws without taking them under the totals" {
+  tab = resume(copy whole_game()[..7])
+  tab.resize(320, 640)
+  tab.focus("Bloodlines")
+  for key in ["down", "down", "tab", "down", "down", "tab", "down", "down"] {
+    tab.press(key)
+    ticked = tab.bounding_box(css("label:has(:checked:focus)"))
+    expect 0.0 <= ticked.y and ticked.y + ticked.height <= tab.bounding_box(css(".actions")).y
+  }
+}
