@@ -56,6 +56,10 @@ pub fn Newborn.name(self) -> Text { "{@given_name} {@family_name}" }
 
 // All that a lawmaker may know of them.
 pub fn Newborn.without_luck(self) -> Newborn {
+  // Other claims compare people by this, so it mustn't lose anything else.
+  claim self
+    == Newborn { ..result, lots: @lots, tie_lot: @tie_lot, roll: @roll, rescue_lot: @rescue_lot }
+
   Newborn { ..self, lots: 0, tie_lot: 0, roll: 0, rescue_lot: 0 }
 }
 

@@ -32,6 +32,7 @@ fn deal(newborns: Cohort, number: Int) -> Cohort {
 // It's a Generation like any other, and so keeps all that's proved of one.
 pub fn rehearse(proposal: Proposal, number: Int) -> Generation {
   claim result.laws == proposal.laws and result.era == proposal.era and result.is_over()
+  claim births.has_no_ties(result.citizens.map(citizen => citizen.birth))
   claim every who: Household {
     result.citizens[who].birth.without_luck() == proposal.newborns[who].without_luck()
   }
