@@ -189,6 +189,7 @@ html { scroll-padding-block: 0 5rem }
 
 /* The totals ride with the button. They keep their room, so a tick never makes them cover it. */
 .outlook {
+  z-index: 1;
   display: grid;
   grid-template: "totals totals totals" "hold held held" "status status seal" / auto 1fr auto;
   gap: 0.25rem 0.5rem;

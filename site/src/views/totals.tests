@@ -145,3 +145,21 @@ test "the arrow keys tick laws without taking them under the totals" {
     expect 0.0 <= ticked.y and ticked.y + ticked.height <= tab.bounding_box(css(".actions")).y
   }
 }
+
+test "the forecast scrolls underneath the totals, and never over them" {
+  set_time_limit(120s)
+  for part in ["#spread", ".births", ".faces"] {
+    tab = resume([])
+    tick(tab, laws_of_birth)
+    gap = tab.bounding_box(css(part)).y - tab.bounding_box(css(".actions")).y
+    tab.scroll_by(css("html"), 0.0, gap)
+
+    // If the button were covered, this would miss it, or scroll the cover away first.
+    tab.point_at("Hold to compare", 20.0, 10.0)
+    tab.pointer_down()
+    tab.pointer_up()
+    expect tab.bounding_box(css(part)).overlaps(tab.bounding_box("Hold to compare"))
+    expect tab.texts(css(".held")) == ["A forecast for the held laws. Tick others to compare."]
+    tab.close()
+  }
+}
