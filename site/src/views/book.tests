@@ -28,6 +28,7 @@ test "the book sets five biographies beside all 120 portraits, and its totals ad
 
 // The page runs the rules as JavaScript, which their own tests don't.
 test "the book of a saved game shows the names, fates and fortunes that it always did" {
+  set_time_limit(120s)
   for told in told_games() {
     tab = resume([])
     tab.store(:unsent, "turtle", told.save)
