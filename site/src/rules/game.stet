@@ -61,6 +61,15 @@ pub fn Game.you(self) -> Household? {
   if @phase is :living(life) { life.you } else { none }
 }
 
+// Whether there's a last move, and it's neither a draw nor the choice that meets the dive.
+pub fn Game.can_undo(self) -> Bool {
+  match @phase {
+    :drafting => not @past.is_empty()
+    :living(life) => life.citizen().trade is not none and not life.generation.is_over()
+    :sealed(_) | :finished => true
+  }
+}
+
 // Returns false, and changes nothing, if this isn't the time for the move.
 pub fn Game.play(edit self, move: Move) -> Bool {
   claim if not result { identical(self, old self) }
@@ -209,7 +218,27 @@ fn Record.has_same_game(self, other: Record) -> Bool {
   @seed == other.seed and @moves == other.moves
 }
 
-// Undoes the last move, if it's this one.
+// Takes back the last move, unless that's final or the game isn't the one that was `seen`.
+pub fn Record.undo(edit self, seen: Record) -> Bool {
+  if not @has_same_game(seen) or not @replay().can_undo() { return false }
+
+  at = @last_played() else panic("a new game has nothing to undo")
+  @amendments = if @moves[at] is :seal(laws) { [laws.work, laws.housing, laws.shell] } else { [] }
+  @moves.truncate(at)
+  true
+}
+
+// Where the last move that counted is. A record that was edited by hand may end in refused ones.
+fn Record.last_played(self) -> Int? {
+  var game = Game(@seed), found: Int? = none
+  for at, move in @moves {
+    if game.play(move) { found = at }
+  }
+
+  found
+}
+
+// Removes a draw that couldn't be saved, if it's the last move.
 pub fn Record.take_back(edit self, move: Move) {
   claim @seed == old @seed
   claim if (old @moves).last() == move {

@@ -51,6 +51,80 @@ test "a record keeps only the moves that were allowed, and reads back" (moves: L
   expect json.try_decode<Record>(json.encode(record)) == record
 }
 
+type Press = go_ahead(pick: u8) | undo | tick(Law) | stray(Move)
+
+// Every move that the game would accept now.
+fn open_moves(game: Game) -> List<Move> {
+  match game.phase {
+    :drafting => laws.all_laws().map(sealed => Move.seal(sealed))
+    :sealed(_) => List.filled_by(24, who => Move.draw(who))
+    :living(life) if life.generation.is_over() => [:go_on]
+    :living(life) => {
+      choices = life.generation.stage.choices().filter(choice => life.generation.is_open(choice))
+      choices.map(choice => Move.choose(choice))
+    }
+    :finished => []
+  }
+}
+
+test "undo agrees with a stack of earlier games, which a draw or a dive empties" (
+  seed: Int,
+  presses: List<Press>,
+) {
+  var record = Record(seed), game = Game(seed), earlier = List<Game>(), ticked = List<Law>()
+  for press in presses {
+    match press {
+      :go_ahead(pick) => {
+        // Each press makes up to three moves, or few runs would get past a dive.
+        for _ in 0..=Int(pick) % 3 {
+          moves = open_moves(game)
+          if moves.is_empty() { break }
+          move = moves[Int(pick) % moves.size]
+          if move is :draw(_) | :choose(:plan(_)) { earlier.clear() } else { earlier.push(game) }
+          expect game.play(move) and record.add(move, copy record)
+          ticked.clear()
+        }
+      }
+      :undo => {
+        expect record.undo(copy record) == not earlier.is_empty()
+        before = earlier.pop() else continue
+        ticked = if game.phase is :sealed(laws) {
+          [laws.work, laws.housing, laws.shell]
+        } else {
+          []
+        }
+
+        game = before
+      }
+      :tick(law) => {
+        record.amend(law, copy record)
+        ticked = copy record.amendments
+      }
+      :stray(move) => if not accepts(game, move) { record.moves.push(move) }
+    }
+
+    expect record.replay() == game and record.amendments == ticked
+    expect game.can_undo() == not earlier.is_empty()
+  }
+}
+
+test "undo is refused in any game but the one that was seen" {
+  var record = Record { seed: 7, moves: [:seal(by_lot)] }
+  for seen in [Record { ..record, seed: 8 }, Record { seed: 7, moves: [:seal(by_wealth)] }] {
+    expect not record.undo(seen) and record.moves == [:seal(by_lot)]
+  }
+}
+
+test "refused moves in an edited record don't open a way back past the draw, or use up a press" {
+  var record = Record {
+    seed: 7,
+    moves: [:seal(by_lot), :draw(20), :seal(by_wealth), :choose(:trade(:scraper)), :go_on],
+  }
+
+  expect record.undo(copy record) and record.moves.size == 3
+  expect not record.undo(copy record) and record.replay().you() == 20
+}
+
 // The page saved this. It's written out, so that it stays the same when the rules change.
 const saved_game = concat([
   `{"seed":7,"moves":[`,
@@ -80,4 +154,18 @@ test "a game that's already saved opens with all its moves, and the same people"
     == ["Vesna Winkle", "Cai Highwater", "Rafi Skerry", "Tamsin Limpet", "Hana Marlin"]
   expect game.past.map(life => outcome.tally(outcome.outcomes(life.generation)).drowned)
     == [3, 0, 0, 1, 5]
+}
+
+test "at each point of a saved game, undo goes back just as far as the last draw or dive" {
+  moves = json.decode<Record>(saved_game).moves
+  for made in 0..=moves.size {
+    var record = Record { seed: 7, moves: copy moves[..made] }, presses = 0
+    while record.undo(copy record) {
+      presses += 1
+      expect record.moves == moves[..made - presses]
+    }
+
+    // A generation is a seal, a draw, four choices and going on. The first has none before it.
+    expect presses == if made < 2 { made } else { [1, 2, 0, 1, 2, 3, 0][made % 7] }
+  }
 }
