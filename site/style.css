@@ -126,6 +126,22 @@ hgroup { display: grid; gap: 0.1rem }
 html { scroll-padding-block: 0 5rem }
 #hindsight { scroll-margin-top: 1rem }
 
+.undo {
+  flex: none;
+  gap: 0.25rem;
+  width: 4.9rem;
+  height: 2.6rem;
+  padding: 0;
+  border: 1px solid var(--sea);
+  background: var(--paper-light);
+  font-size: 0.88rem;
+}
+
+/* A heading comes up beside Undo, and stays still when the draw takes Undo away. */
+main > .undo { align-self: flex-end }
+.undo + hgroup { margin-top: -3.4rem }
+.undo + hgroup, hgroup:has(+ .charter) { margin-right: 5.3rem }
+
 /* Writing the laws */
 
 .ballot {
@@ -329,7 +345,8 @@ html:has(.outlook) { scroll-padding-bottom: 0 }
 .identity > div { display: grid; gap: 0.3rem }
 .wish { color: var(--wax); font-style: italic }
 .turn { display: grid; gap: 0.4rem }
-.turn h3 { font-size: 1.3rem }
+.turn > header { display: flex; flex-direction: row-reverse; gap: 0.4rem; align-items: baseline }
+.turn h3 { flex: 1; font-size: 1.3rem }
 .turn h3:focus { outline: none }
 .offers { display: grid; gap: 0.5rem; padding: 0.2rem 0 0; list-style: none }
 .offers li { margin: 0 }
@@ -597,7 +614,7 @@ dialog .eyebrow + h2 { margin-top: 0.1rem }
 @media print {
   .game { display: block }
   .stage { position: relative; height: 14rem }
-  .stage button, .actions, .unsaved, .register:not([open]) { display: none }
+  .stage button, .actions, .undo, .unsaved, .register:not([open]) { display: none }
   main { display: block; font-size: 0.8rem }
   .chapter { margin-top: 1rem; padding: 0.8rem; column-gap: 1rem }
   .gallery b, .legend i { print-color-adjust: exact }

@@ -13,6 +13,7 @@ import ./views/living { Living }
 import ./views/reckoning { Diving, Reckoning }
 import ./views/sealed { Sealed }
 import ./views/stage { Stage }
+import ./views/undo { Undo }
 
 // Chance comes in at two places, and who you are is drawn at just one of them.
 claim never uses Random except [lot.new_seed, lot.draw_lot]
@@ -44,6 +45,7 @@ claim never uses Storage.set except [
   session.amend,
   session.play,
   session.take_back,
+  session.undo,
   session.start_over,
 ]
 
@@ -69,6 +71,9 @@ view Page() {
     </div>
     <main>
       if session.is_unsaved { <Unsaved/> }
+
+      // It's outside the screen so that quick presses all count. A life has its own.
+      if session.shown is not :living(_) { <Undo/> }
       <Screen key={session.game.era}/>
     </main>
     if @is_guide_open { <Guide on.close={@is_guide_open = false}/> }

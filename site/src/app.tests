@@ -53,6 +53,7 @@ test "the guide opens and closes without losing a half-made draft" with test_tab
   expect tab.has_text(css("dialog"), "to spare, a lot decides which of them make a rescue")
   expect tab.has_text(css("dialog"), "this generation is rehearsed 500 times")
   expect tab.has_text(css("dialog"), "Press “Hold to compare” and tick other laws")
+  expect tab.has_text(css("dialog"), "“Undo” takes back your last move")
   tab.click("Close")
   expect tab.count(css("dialog")) == 0 and tab.is_checked("Common Purse")
 }

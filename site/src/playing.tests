@@ -69,7 +69,7 @@ pub fn tick(tab: BrowserTab, titles: [Str]) {
 // A newborn's face in the forecast, or a part of it.
 pub fn face(name: Str, part: Str = "") -> Text { css(".faces [aria-label^='{name},'] {part}") }
 
-pub const laws_of_birth = ["Bloodlines", "Old Hearths", "Guilds Only"]
+pub const laws_of_birth: List<Text> = ["Bloodlines", "Old Hearths", "Guilds Only"]
 pub const laws_of_lot = ["Common Purse", "Rooms by Lot", "Places by Lot"]
 
 // Whether these figures are each within a margin of the ticket's.

@@ -22,6 +22,7 @@ live record =
 
 pub live game = @record.value.replay()
 pub live has_begun = not @record.value.moves.is_empty()
+pub live can_undo = @game.can_undo()
 
 // The game as it stood when a lot was last taken back for want of a save.
 var refused: Record? = none
@@ -94,6 +95,14 @@ pub fn choose(choice: Choice) {
 }
 
 pub fn go_on() { _ = play(:go_on) }
+
+pub fn undo() {
+  seen = @record.value
+  if not @record.change(it => it.undo(seen)) { return }
+
+  // Any other screen is a new one, and takes the focus by itself.
+  if @game.phase is :living(life) and not life.generation.is_over() { Window.focus("question") }
+}
 
 pub action ask_to_start_over() {
   skip if running

@@ -46,7 +46,7 @@ pub view Drafting(era: Era, newborns: Cohort, old_laws: Laws?) {
     </p>
     <p role="status">
       if @unsettled.is_empty() {
-        "Once sealed, they can’t be changed."
+        "They’re final once the lot is drawn."
       } else {
         "Still to settle: {statutes.listed(@unsettled.map(subject => subject.title.lower_ascii()))}."
       }

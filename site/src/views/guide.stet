@@ -26,6 +26,10 @@ pub view Guide(on.close) {
       "To see who someone on the turtle is, point at them or tap them. Or tab to the picture, and "
       "use the left and right arrow keys."
     </p>
+    <p>
+      "“Undo” takes back your last move, and each further press goes one more back. The draw and "
+      "the dive are final, so it stops at those."
+    </p>
     <h3>"Fortune"</h3>
     <p>"Fortune is the city’s rough measure of how well a life went. It adds up:"</p>
     <ul>

@@ -11,6 +11,7 @@ import ../words/biography
 import ../words/options
 import ./parts { Figure, Heading, LawTags }
 import ./portraits { Portrait }
+import ./undo { Undo }
 
 pub view Living(life: Life) {
   now = life.generation
@@ -18,7 +19,10 @@ pub view Living(life: Life) {
   <Heading era={now.era} title="You are {life.citizen().birth.name()}"/>
   <Identity life={life}/>
   <section class="turn" aria-labelledby="question">
-    <h3 id="question" tabindex="-1">"At {now.stage.age}. {options.question(now.stage)}"</h3>
+    <header>
+      <Undo/>
+      <h3 id="question" tabindex="-1">"At {now.stage.age}. {options.question(now.stage)}"</h3>
+    </header>
     if options.place_in_line(now) is some(place) { <p class="omen line">{place}</p> }
     if options.warning(now) is some(warning) { <p class="omen">{warning}</p> }
     <ul class="offers">

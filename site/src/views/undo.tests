@@ -1,0 +1,173 @@
+import test_tabs { BrowserTab, css, open_blank_tab, wait }
+
+import ../playing {
+  by_birth, by_lot, by_wealth, laws_of_birth, pick, resume, tick, vesnas_life, whole_game,
+}
+import ../rules/game { Move }
+
+with test_tabs
+
+fn heading(tab: BrowserTab) -> Text { tab.texts(css("h2"))[0] }
+
+fn question(tab: BrowserTab) -> Text { tab.texts(css("#question"))[0] }
+
+fn pearls(tab: BrowserTab) -> Text { tab.texts(css(".figures dd"))[0] }
+
+fn ticked(tab: BrowserTab) -> List<Text> { tab.texts(css("label:has(:checked) strong")) }
+
+fn picture(tab: BrowserTab) -> Text { tab.attribute(css("#turtle"), "aria-label") else "" }
+
+fn real_totals(tab: BrowserTab) -> List<Text> { tab.texts(css(".others .figures dd")) }
+
+fn offers_undo(tab: BrowserTab) -> Bool { tab.is_visible("Undo") }
+
+// Each press comes a second after the last, so that none is taken for half of a double press.
+fn press(tab: BrowserTab, target: Str) {
+  tab.click(target)
+  wait(1s)
+}
+
+fn choose(tab: BrowserTab, titles: [Str]) {
+  for title in titles { press(tab, css(".offer strong", text: title)) }
+}
+
+test "undoing a seal leaves its laws ticked, to be sealed again or changed" {
+  tab = resume([])
+  tick(tab, laws_of_birth)
+  expect not offers_undo(tab) and tab.is_visible("They’re final once the lot is drawn.")
+  press(tab, "Seal the laws")
+  press(tab, "Undo")
+  for _ in 0..2 {
+    expect heading(tab) == "Write the laws" and ticked(tab) == laws_of_birth
+    expect tab.texts(css(".estimates b")) == ["15.0", "4.4", "5.1"] and not offers_undo(tab)
+    tab.reload()
+    wait(1s)
+  }
+
+  tick(tab, ["Weakest First", "Seal the laws"])
+  expect tab.texts(css(".charter strong")) == ["Bloodlines.", "Old Hearths.", "Weakest First."]
+}
+
+const nils_is_drawn: List<Move> = [:seal(by_wealth), :draw(1)]
+
+test "undoing a choice takes back its pay, and what the others did after it" {
+  tab = resume(nils_is_drawn)
+  choose(tab, ["Become a barnacle scraper"])
+  expect pearls(tab) == "15" and tab.has_text(css(".line"), "You are 7th of 24.")
+  expect tab.texts(css(".offer:disabled strong")) == ["Live on the Crown"]
+  expect picture(tab).contains(" 6 on the Crown")
+
+  press(tab, "Undo")
+  expect question(tab) == "At 16. What work will you do?" and tab.is_focused(css("#question"))
+  expect tab.texts(css(".figures dd"))[..2] == ["12", "none yet"]
+  expect tab.texts(css(".effects"))[3].ends_with("3 of 4 left")
+  expect picture(tab).contains(" 3 on the Crown")
+
+  choose(tab, ["Become a tide-reader"])
+  expect pearls(tab) == "25" and tab.has_text(css(".line"), "You are 2nd of 24.")
+  expect tab.texts(css(".effects"))[3].ends_with("4 of 5 left")
+}
+
+fn biographies(tab: BrowserTab) -> List<List<Text>> {
+  List.filled_by(24, rank => {
+    press(tab, css(".gallery li:nth-child({rank + 1}) button"))
+    told = tab.texts(css("dialog :is(h2, p, dd)"))
+    tab.press("escape")
+    told
+  })
+}
+
+test "a slip that's undone leaves no trace in the save or in any biography" {
+  set_time_limit(180s)
+  [slipped, direct] = [true, false].map(slips => {
+    tab = resume(nils_is_drawn)
+    if slips {
+      choose(tab, ["Become a barnacle scraper"])
+      press(tab, "Undo")
+    }
+
+    choose(tab, ["Become a tide-reader", "Live on the Crown", "Keep an open table", "Stay at home"])
+    expect heading(tab) == "Nils Nacre lived" and tab.texts(css(".total dd")) == ["26"]
+    expect real_totals(tab) == ["16.6", "7.0", "2"]
+    ending = (tab.stored(:unsent, "turtle"), biographies(tab))
+    tab.close()
+    ending
+  }) else panic("there are two games")
+
+  expect slipped == direct and Set.of(direct.1).size == 24
+}
+
+// The page saved this before it had Undo.
+const old_save = concat([
+  `{"seed":7,"moves":[`,
+  `{"seal":{"work":"bloodlines","housing":"hearths","shell":"guilds"}},{"draw":20},`,
+  `{"choose":{"trade":"scraper"}},{"choose":{"home":"rim"}},{"choose":{"pursuit":"toil"}}],`,
+  `"amendments":[]}`,
+]).utf8_lossy()
+
+test "undo works in a game that was already saved, and ends with the last choice" (
+  is_oldest: Bool,
+) {
+  set_time_limit(120s)
+  tab = open_blank_tab()
+  tab.set_frame_rate(2)
+  tab.visit("/")
+  tab.store(if is_oldest { :local } else { :unsent }, "turtle", old_save)
+  tab.reload()
+  expect pearls(tab) == "9"
+  press(tab, "Undo")
+  for _ in 0..2 {
+    expect question(tab) == "At 40. How will you spend your best years?" and pearls(tab) == "5"
+    tab.reload()
+  }
+
+  press(tab, "Undo")
+  expect question(tab) == "At 25. Where will you live?" and pearls(tab) == "5"
+  choose(tab, ["Live on the Rim", "Work double tides", "Stay at home"])
+  expect heading(tab) == "The turtle dives" and not offers_undo(tab)
+  wait(3s)
+  for _ in 0..2 {
+    expect heading(tab) == "Vesna Winkle drowned" and tab.texts(css(".total dd")) == ["1"]
+    expect real_totals(tab) == ["16.0", "6.5", "3"] and not offers_undo(tab)
+    tab.reload()
+  }
+}
+
+test "undoing “Next generation” brings back the chart, and drops the ticks" {
+  tab = resume(vesnas_life(by_birth))
+  press(tab, "Next generation")
+  children = tab.texts(css(".faces li"))
+  tick(tab, ["Common Purse"])
+  press(tab, "Undo")
+  expect heading(tab) == "Vesna Winkle drowned" and not offers_undo(tab)
+  expect tab.texts(css(".verdict b")) == ["23rd", "58th"]
+
+  press(tab, "Next generation")
+  expect children.size == 24 and tab.texts(css(".faces li")) == children
+  expect ticked(tab) == laws_of_birth
+}
+
+test "undo in the book returns to the screen after the fifth dive" {
+  set_time_limit(120s)
+  tab = resume(whole_game())
+  press(tab, "Undo")
+  expect heading(tab).starts_with("Hana Marlin ") and tab.is_focused(css("h2"))
+  expect tab.is_visible("Read your five lives") and not offers_undo(tab)
+}
+
+test "undo stops at the draw, so there's no second lot and no law written after it" {
+  tab = resume([:seal(by_lot)])
+  tab.set_reduced_motion(false)
+  expect offers_undo(tab)
+  tab.click("Draw the lot")
+  expect tab.is_visible("The lot is falling…") and not offers_undo(tab)
+  wait(3s)
+  you = heading(tab)
+  expect you.starts_with("You are ") and not offers_undo(tab)
+  choose(tab, ["Become a barnacle scraper"])
+  press(tab, "Undo")
+  for _ in 0..2 {
+    expect heading(tab) == you and not offers_undo(tab)
+    tab.reload()
+  }
+}
