@@ -193,3 +193,54 @@ test "starting over in a tab that has fallen behind leaves another tab's city al
   wait(1s)
   expect heading(second) == "The laws are sealed"
 }
+
+test "an undo that can't be saved gives the warning, and is saved with the next move" {
+  tab = resume(copy whole_game()[..5])
+  tab.set_storage_full(true)
+  tab.click("Undo")
+  expect warns(tab) and tab.is_visible("Choice 3 of 4")
+  tab.set_storage_full(false)
+  tab.click("Undo")
+  expect not warns(tab)
+  tab.reload()
+  expect tab.is_visible("Choice 2 of 4")
+}
+
+test "a refused draw is forgotten once its seal is undone, in this tab or another" {
+  set_time_limit(120s)
+
+  // The page makes the save itself. With an unpadded one it would stay unsaved, and follow no tab.
+  tab = resume([])
+  seal_laws(tab)
+  tab.set_storage_full(true)
+  tab.click("Draw the lot")
+  expect tab.is_visible(not_drawn)
+  tab.set_storage_full(false)
+
+  undoing = if each(true, false) { tab } else { open_second_tab() }
+  for button in ["Undo", "Seal the laws"] {
+    undoing.click(button)
+    wait(1s)
+  }
+
+  expect heading(tab) == "The laws are sealed" and not tab.is_visible(not_drawn) and not warns(tab)
+}
+
+test "an unsaved undo can't be used to draw over another tab's lot" {
+  first = resume([:seal(by_birth)])
+  first.set_storage_full(true)
+  first.click("Undo")
+  first.set_storage_full(false)
+
+  second = open_second_tab()
+  second.click("Draw the lot")
+  you = heading(second)
+  for button in ["Weakest First", "Seal the laws", "Draw the lot", "Undo"] {
+    wait(1s)
+    first.click(button)
+    expect not heading(first).starts_with("You are ") and warns(first)
+  }
+
+  first.reload()
+  expect you.starts_with("You are ") and heading(first) == you and heading(second) == you
+}

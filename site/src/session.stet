@@ -17,14 +17,23 @@ const save_size = 1500
 var first_record = read_save() else Record(lot.new_seed())
 
 // Of the areas that last, only :unsent keeps its latest saves when the browser is killed.
-live record =
-  storage.slot(save_key, @first_record, to_text: padded, area: :unsent, shows_notice: false)
+live record = storage.slot(
+  save_key,
+  @first_record,
+  to_text: padded,
+  area: :unsent,
+  shows_notice: false,
+  on.outside_change: @refused = none,
+)
 
 pub live game = @record.value.replay()
 pub live has_begun = not @record.value.moves.is_empty()
-pub live can_undo = @game.can_undo()
 
-// The game as it stood when a lot was last taken back for want of a save.
+// While the words lag behind, the last move may be one that another tab has made unseen.
+pub live can_undo = @game.can_undo() and @shown == @game.phase
+
+// The game as it stood when a lot was last taken back for want of a save. It's forgotten at an
+// undo, here or in another tab, since the game could then come back to it.
 var refused: Record? = none
 pub live is_draw_refused = @refused == @record.value
 pub live is_unsaved = @record.has_failed or @is_draw_refused
@@ -99,6 +108,7 @@ pub fn go_on() { _ = play(:go_on) }
 pub fn undo() {
   seen = @record.value
   if not @record.change(it => it.undo(seen)) { return }
+  @refused = none
 
   // Any other screen is a new one, and takes the focus by itself.
   if @game.phase is :living(life) and not life.generation.is_over() { Window.focus("question") }

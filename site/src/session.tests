@@ -234,3 +234,42 @@ test "on every screen, a yes forgets the city that was asked about, and no other
     }
   }
 }
+
+test "nor does Undo take back a move that wasn't shown, least of all a draw or a dive" {
+  set_time_limit(180s)
+  moves = whole_game()
+  for made in [1, 3, 5, 7] {
+    ahead = record_of(copy moves[..made + 1])
+    other_city = record_of(copy moves[..made], city: seed + 1)
+    for elsewhere in [ahead, other_city] {
+      tab = resume(copy moves[..made])
+      save_unheard(tab, elsewhere)
+      tab.click("Undo")
+      expect saved_in(tab) == elsewhere
+      tab.close()
+    }
+  }
+}
+
+test "while the lot is falling here, a choice that another tab has made can't be undone unseen" {
+  tab = resume([:seal(by_lot)])
+  tab.set_reduced_motion(false)
+  tab.click("Draw the lot")
+  drawn = saved_in(tab) else panic("the draw is saved")
+  chosen = record_of(drawn.moves + [Move.choose(:trade(:scraper))])
+  tab.store(:unsent, "turtle", json.encode(chosen))
+  wait(1s)
+  expect tab.is_visible("The lot is falling…") and not tab.is_visible("Undo")
+  wait(2s)
+  expect tab.is_visible("Choice 2 of 4") and tab.is_visible("Undo")
+}
+
+test "two tabs take turns to undo, and each shows what the other has done" {
+  tabs = [resume(copy whole_game()[..5]), open_tab("/")]
+  tabs[1].set_frame_rate(2)
+  for press in 0..3 {
+    tabs[press % 2].click("Undo")
+    wait(1s)
+    expect tabs.all(tab => tab.is_visible("Choice {3 - press} of 4"))
+  }
+}

@@ -1,4 +1,4 @@
-import test_tabs { BrowserTab, css, open_blank_tab, wait }
+import test_tabs { BrowserTab, TabStorageArea, css, open_blank_tab, wait }
 
 import ../playing {
   by_birth, by_lot, by_wealth, laws_of_birth, pick, resume, tick, vesnas_life, whole_game,
@@ -105,14 +105,12 @@ const old_save = concat([
   `"amendments":[]}`,
 ]).utf8_lossy()
 
-test "undo works in a game that was already saved, and ends with the last choice" (
-  is_oldest: Bool,
-) {
+test "undo works in a game that was already saved, and ends with the last choice" {
   set_time_limit(120s)
   tab = open_blank_tab()
   tab.set_frame_rate(2)
   tab.visit("/")
-  tab.store(if is_oldest { :local } else { :unsent }, "turtle", old_save)
+  tab.store(each(TabStorageArea.unsent, TabStorageArea.local), "turtle", old_save)
   tab.reload()
   expect pearls(tab) == "9"
   press(tab, "Undo")
