@@ -169,3 +169,112 @@ test "undo stops at the draw, so there's no second lot and no law written after 
     tab.reload()
   }
 }
+
+fn on_small_phone(moves: List<Move>) -> BrowserTab {
+  tab = resume(moves)
+  tab.resize(320, 640)
+  tab
+}
+
+// Goes by Tab or Shift+Tab until the target has the focus, and then presses a key.
+fn reach(tab: BrowserTab, target: Str, toward: Str = "tab", key: Str = "enter") {
+  for _ in 0..40 {
+    if tab.is_focused(target) { break }
+    tab.press(toward)
+  }
+
+  expect tab.is_focused(target)
+  tab.press(key)
+  wait(1s)
+}
+
+test "on a small phone, a seal and a new generation can be undone by keyboard alone" {
+  set_time_limit(120s)
+  tab = on_small_phone([])
+  reach(tab, "Bloodlines", key: "space")
+  reach(tab, "Old Hearths", key: "space")
+  reach(tab, "Paid Places", key: "down")
+  reach(tab, "Seal the laws")
+  reach(tab, "Undo", toward: "shift+tab")
+  expect ticked(tab) == laws_of_birth and tab.is_focused(css("h2"))
+  tab.close()
+
+  later = on_small_phone(vesnas_life(by_birth))
+  reach(later, "Next generation")
+  reach(later, "Bloodlines", key: "up")
+  reach(later, "Undo", toward: "shift+tab", key: "space")
+  expect heading(later) == "Vesna Winkle drowned" and later.is_focused(css("h2"))
+}
+
+fn tap(tab: BrowserTab, targets: [Str]) {
+  for target in targets {
+    tab.tap(target)
+    wait(1s)
+  }
+}
+
+fn is_undo_in_sight(tab: BrowserTab) -> Bool {
+  box = tab.bounding_box("Undo")
+  0.0 <= box.y and box.y + box.height <= min(tab.bounding_box(css(".actions")).y, 640.0)
+}
+
+test "on a small phone, Undo is in sight after every slip, and a finger can press it" {
+  set_time_limit(180s)
+  tab = on_small_phone([])
+  tap(tab, laws_of_birth + ["Seal the laws"])
+  expect is_undo_in_sight(tab)
+  tap(tab, ["Undo"])
+  expect heading(tab) == "Write the laws" and ticked(tab) == laws_of_birth
+  tab.close()
+
+  later = on_small_phone(nils_is_drawn)
+  for title in ["Become a tide-reader", "Live on the Crown", "Voyage to the horizon"] {
+    asked = question(later)
+    option = css(".offer strong", text: title)
+    tap(later, [option])
+    expect is_undo_in_sight(later)
+    tap(later, ["Undo"])
+    expect question(later) == asked
+    tap(later, [option])
+  }
+
+  tap(later, [css(".offer strong", text: "Stay at home"), "Next generation"])
+  expect is_undo_in_sight(later)
+  tap(later, ["Common Purse", "Undo"])
+  expect heading(later) == "Nils Nacre lived"
+}
+
+test "at any width, Undo covers no words, and nothing scrolls sideways" {
+  set_time_limit(180s)
+  moves = whole_game()
+  for made in [1, 3, 5, 14, moves.size] {
+    tab = resume(copy moves[..made])
+    for width in [320, 390, 481, 833, 1280] {
+      tab.resize(width, 640)
+      button = tab.bounding_box("Undo")
+      words =
+        tab.bounding_boxes(css("canvas, h1, h2, h3, .eyebrow, .lead, .omen, .figures, .offer"))
+      expect not words.any(box => box.overlaps(button))
+      expect not tab.overflows_horizontally(css("html")) and not tab.overflows_horizontally("Undo")
+    }
+
+    tab.close()
+  }
+}
+
+test "quick presses each take back one move, and a key that's held down takes back one" {
+  moves = whole_game()
+  for (made, left) in [(5, "Choice 2 of 4"), (8, "Vesna Winkle drowned")] {
+    tab = resume(copy moves[..made])
+    tab.double_click("Undo")
+    expect tab.is_visible(left)
+    tab.close()
+  }
+
+  held = resume(copy moves[..5])
+  held.focus("Undo")
+  held.key_down("enter")
+  for _ in 0..3 { held.key_repeat("enter") }
+  held.key_up("enter")
+  expect held.is_visible("Choice 3 of 4")
+}
