@@ -230,6 +230,24 @@ main > .undo { align-self: flex-end }
   font-size: 0.88rem;
 }
 
+/* It shares the totals' row, so the bar is no taller for it. */
+.outlook:has(.jump) .totals { margin-right: 3rem }
+
+.outlook button.jump {
+  grid-area: totals;
+  justify-self: end;
+  width: 2.9rem;
+  height: 2.6rem;
+  min-height: 0;
+  font-size: 0.8rem;
+  font-size-adjust: 0.46;
+  line-height: 1.2;
+  white-space: normal;
+}
+
+#forecast { outline: none; scroll-margin-top: 1rem }
+.unsaved ~ * #forecast { scroll-margin-top: 8.5rem }
+
 .change { color: var(--faint-ink); font-size: 0.85rem; font-weight: 700 }
 .change.better { color: var(--sea) }
 .change.worse { color: var(--wax) }
@@ -602,6 +620,8 @@ dialog .eyebrow + h2 { margin-top: 0.1rem }
   /* A device's own serif may be a broad one, and these have no room to spare. */
   .births :is(th, td), .outlook :is(dt, dd, p, button) { font-size-adjust: 0.46 }
   .outlook .primary { padding-inline: 0.8rem }
+  .outlook:has(.jump) .totals { margin-inline: -0.6rem 2.7rem }
+  .outlook button.jump { margin-right: -0.7rem }
   .outlook .estimates > div { flex: auto }
   .outlook .estimates dt { font-size: 0.8rem }
 }

@@ -7,7 +7,7 @@ import ../rules/people { Newborn }
 import ../rules/rehearsals { Proposal }
 import ../session
 import ../words/statutes
-import ./foresight { Foresight }
+import ./foresight { Foresight, JumpToForecast }
 import ./parts { Figure, Heading }
 import ./totals { Estimates, rehearsed }
 
@@ -54,6 +54,7 @@ pub view Drafting(era: Era, newborns: Cohort, old_laws: Laws?) {
     <button class="primary" disabled={not @unsettled.is_empty()} on.click={session.seal()}>
       "Seal the laws"
     </button>
+    if @draft is not none { <JumpToForecast/> }
   </footer>
 
   // This is shown above the footer, but follows it so that Tab goes from the ballot to the seal.

@@ -70,6 +70,8 @@ test "Tab goes from the ballot to the seal and then the faces, which stay clear 
   expect tab.is_focused("Seal the laws") and tab.bounding_box("Guilds Only") == ballot
 
   tab.press("tab")
+  expect tab.is_focused("↓ Full forecast")
+  tab.press("tab")
   expect tab.is_focused(css(".births"))
   for who in 1..=24 {
     tab.press("tab")

@@ -17,7 +17,7 @@ pub view Foresight(newborns: Cohort, forecast: Forecast?, held: Forecast?) {
   claim never uses Random
 
   <section class="foresight" aria-busy={forecast is none}>
-    <h3>"The forecast"</h3>
+    <h3 id="forecast" tabindex="-1">"The forecast"</h3>
     <p class="omen">
       "These are estimates, for people who follow instinct. They come from {rehearsal_count} "
       "rehearsals of this generation under your draft, each with its luck dealt afresh."
@@ -31,6 +31,18 @@ pub view Foresight(newborns: Cohort, forecast: Forecast?, held: Forecast?) {
     <Faces newborns={newborns} forecast={forecast} held={held}/>
     <Legend shows_fates={false}/>
   </section>
+}
+
+pub view JumpToForecast() {
+  claim never uses Storage
+  claim never uses Random
+
+  fn jump() {
+    Window.focus("forecast")
+    Window.scroll_to("forecast")
+  }
+
+  <button class="link jump" on.click={jump()}>"↓ Full forecast"</button>
 }
 
 view Spread(forecast: Forecast?) {

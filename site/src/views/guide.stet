@@ -61,7 +61,8 @@ pub view Guide(on.close) {
       "Once all three laws are ticked, this generation is rehearsed {rehearsal_count} times under "
       "them. Each rehearsal has the same newborns, and deals their luck afresh: places in line, "
       "rolls in the dive and rescue lots. Every draft meets the same deals, and none of them tells "
-      "you anything of the real luck, or of who you’ll be."
+      "you anything of the real luck, or of who you’ll be. “Full forecast”, beside the totals, "
+      "goes to the rest of it, below the ballot."
     </p>
     <p>
       "The figures are estimates, for people who follow their instinct for comfort, safety and "

@@ -163,3 +163,54 @@ test "the forecast scrolls underneath the totals, and never over them" {
     tab.close()
   }
 }
+
+const jump = "↓ Full forecast"
+
+test "one press in the totals' bar brings the forecast into view, even below the warning" {
+  set_time_limit(180s)
+  for (width, height, is_full) in [(320, 640, false), (1280, 800, false), (320, 640, true)] {
+    tab = resume([])
+    tab.resize(width, height)
+    tab.set_storage_full(is_full)
+    tick(tab, laws_of_birth[..2])
+    expect not tab.is_visible(jump)
+    tick(tab, laws_of_birth[2..])
+
+    heading = css("h3", text: "The forecast")
+    for way in 0..3 {
+      tab.scroll_by(css("html"), 0.0, -9999.0)
+      expect tab.bounding_box(heading).y > F64(height)
+      match way {
+        0 => tab.click(jump)
+        1 => tab.tap(jump)
+        else => tab.press_in(jump, "enter")
+      }
+
+      wait(1s)
+      warning = if is_full { some(tab.bounding_box(css(".unsaved"))) } else { none }
+      top = warning.map(box => box.y + box.height) else 0.0
+      expect top <= tab.bounding_box(heading).y < top + 60.0 and tab.is_focused(heading)
+    }
+
+    tab.close()
+  }
+}
+
+test "the way to the forecast makes the bar no taller, and keeps clear of the totals" {
+  set_time_limit(120s)
+  tab = resume([])
+  sizes = [(320, 640), (390, 800), (481, 800), (640, 320), (833, 800), (1280, 800)]
+  heights = sizes.map(((width, height)) => {
+    tab.resize(width, height)
+    tab.bounding_box(css(".actions")).height
+  })
+
+  tick(tab, laws_of_birth + ["Hold to compare", "Weakest First"])
+  for at, (width, height) in sizes {
+    tab.resize(width, height)
+    expect tab.bounding_box(css(".actions")).height == heights[at]
+    words = tab.bounding_boxes(css(".outlook :is(dt, dd, p, .hold, .primary)"))
+    expect not words.any(box => box.overlaps(tab.bounding_box(jump)))
+    expect not tab.overflows_horizontally(jump) and not tab.overflows_horizontally(css("html"))
+  }
+}
