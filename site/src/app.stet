@@ -40,6 +40,9 @@ claim before Record.take_back(_, move) {
     and session.would_reload_go_back returned true
 }
 
+// Moves are undone only by the handler for "Undo".
+claim never uses Record.undo except [session.undo]
+
 // The save is written only by these.
 claim never uses Storage.set except [
   session.amend,

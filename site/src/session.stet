@@ -106,6 +106,8 @@ pub fn choose(choice: Choice) {
 pub fn go_on() { _ = play(:go_on) }
 
 pub fn undo() {
+  claim never uses Random
+
   seen = @record.value
   if not @record.change(it => it.undo(seen)) { return }
   @refused = none

@@ -113,6 +113,15 @@ pub fn Game.play(edit self, move: Move) -> Bool {
     @past == old @past
   }
 
+  // Only a seal leads to the draw, and nobody is you once you've gone on.
+  claim if result { (@phase is :sealed(_)) == (move is :seal(_)) }
+  claim if result and move is :go_on { @you() is none }
+
+  // Every move can be undone, except the draw and the last choice of a life.
+  claim if result {
+    @can_undo() == (move is not :draw(_) and move is not :choose(:plan(_)))
+  }
+
   match move {
     :seal(laws) => {
       if @phase is not :drafting { return false }
@@ -220,9 +229,42 @@ fn Record.has_same_game(self, other: Record) -> Bool {
 
 // Takes back the last move, unless that's final or the game isn't the one that was `seen`.
 pub fn Record.undo(edit self, seen: Record) -> Bool {
+  spec before = (old self).replay()
+  claim result == (old @seed == seen.seed and old @moves == seen.moves and before.can_undo())
+  claim if not result { identical(self, old self) }
+  claim @seed == old @seed
+
+  // The record is cut at one move, and making that move again would bring back the very same game.
+  claim if result {
+    @moves.size < old @moves.size and @moves == (old @moves)[..@moves.size]
+  }
+
+  claim if result {
+    move = (old @moves)[@moves.size]
+    accepts(@replay(), move) and identical(after_move(@replay(), move), before)
+  }
+
+  // Unless the record was edited by hand, that move is all that goes.
+  claim if result and ends_in_played(@seed, old @moves) { @moves.size == old @moves.size - 1 }
+
+  // Only sealed laws are left ticked.
+  claim if result {
+    @amendments
+      == if before.phase is :sealed(laws) { [laws.work, laws.housing, laws.shell] } else { [] }
+  }
+
+  // Nobody who has been drawn can get another lot or other laws, and no life that has met its dive
+  // is changed.
+  claim if before.you() is not none {
+    @replay().you() == before.you() and @replay().laws() == before.laws()
+  }
+
+  claim @replay().ended_lives() == before.ended_lives()
+
   if not @has_same_game(seen) or not @replay().can_undo() { return false }
 
   at = @last_played() else panic("a new game has nothing to undo")
+  proof one_move_back(played(@seed, @moves[..at]), @moves[at], before)
   @amendments = if @moves[at] is :seal(laws) { [laws.work, laws.housing, laws.shell] } else { [] }
   @moves.truncate(at)
   true
@@ -230,12 +272,50 @@ pub fn Record.undo(edit self, seen: Record) -> Bool {
 
 // Where the last move that counted is. A record that was edited by hand may end in refused ones.
 fn Record.last_played(self) -> Int? {
+  claim is_last_played(result, @seed, @moves)
+
   var game = Game(@seed), found: Int? = none
   for at, move in @moves {
+    invariant identical(game, played(@seed, @moves[..at]))
+    invariant is_last_played(found, @seed, @moves[..at])
+
     if game.play(move) { found = at }
   }
 
   found
+}
+
+spec fn is_last_played(found: Int?, seed: Int, moves: [Move]) -> Bool {
+  at = found else return identical(played(seed, moves), Game(seed))
+  0 <= at < moves.size
+    and accepts(played(seed, moves[..at]), moves[at])
+    and identical(after_move(played(seed, moves[..at]), moves[at]), played(seed, moves))
+    and (at == moves.size - 1 or not ends_in_played(seed, moves))
+}
+
+// This holds after every move that `add` has kept.
+spec fn ends_in_played(seed: Int, moves: [Move]) -> Bool {
+  moves.last() is some(last) and accepts(played(seed, moves[..moves.size - 1]), last)
+}
+
+proof fn one_move_back(earlier: Game, move: Move, later: Game) {
+  require accepts(earlier, move) and identical(after_move(earlier, move), later)
+  require later.can_undo()
+  claim if move is :seal(laws) {
+    later.phase == :sealed(laws)
+  } else {
+    later.phase is not :sealed(_)
+  }
+
+  claim if later.you() is not none {
+    earlier.you() == later.you() and earlier.laws() == later.laws()
+  }
+
+  claim earlier.ended_lives() == later.ended_lives()
+}
+
+spec fn Game.ended_lives(self) -> [Life] {
+  if @phase is :living(life) and life.generation.is_over() { @past + [life] } else { @past }
 }
 
 // Removes a draw that couldn't be saved, if it's the last move.
