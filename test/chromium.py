@@ -15,7 +15,7 @@ HEADING = "document.querySelector('h2')?.textContent ?? ''"
 
 
 class Browser:
-    """One tab, which is driven over Chromium's debugging pipe."""
+    """It's driven over Chromium's debugging pipe, in the tab that `session` names."""
 
     def __init__(self, program, profile):
         # Its sandbox doesn't start in every container, and it opens no page but ours.
@@ -47,6 +47,8 @@ class Browser:
                 return reply.get("result", {})
 
     def visit(self, address):
+        """Opens a new tab."""
+        self.session = {}
         tab = self.call("Target.createTarget", url=address)["targetId"]
         self.session = self.call("Target.attachToTarget", targetId=tab, flatten=True)
 

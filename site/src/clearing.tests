@@ -1,7 +1,10 @@
 // What happens when the site's data is cleared while the page is open.
+import json
+import random
 import test_tabs { BrowserTab, TabStorageArea, css, open_tab, wait }
 
-import ./playing { by_birth, laws_of_birth, pick, resume, tick, vesnas_life }
+import ./playing { by_birth, laws_of_birth, pick, record_of, resume, tick, vesnas_life }
+import ./rules/game { Record }
 
 with test_tabs
 
@@ -15,7 +18,7 @@ fn clear_data(tab: BrowserTab) {
   wait(1s)
 }
 
-fn open_second_tab() -> BrowserTab {
+fn open_page() -> BrowserTab {
   tab = open_tab("/")
   tab.set_reduced_motion(true)
   tab.set_frame_rate(2)
@@ -40,7 +43,7 @@ test "clearing the data after the draw leaves you who you are, and the next choi
 test "clearing the data winds neither of two tabs back, and brings back no forgotten city" {
   set_time_limit(120s)
   tab = resume(vesnas_life(by_birth))
-  tabs = [tab, open_second_tab()]
+  tabs = [tab, open_page()]
   for button in ["Next generation", "Seal the laws", "Draw the lot"] { tick(tab, [button]) }
   pick(tab, "Become a barnacle scraper")
   you = heading(tab)
@@ -59,4 +62,78 @@ test "clearing the data winds neither of two tabs back, and brings back no forgo
   for it in tabs {
     expect heading(it) == "Write the laws" and it.texts(css(".faces span")) == newborns
   }
+}
+
+fn warns(tab: BrowserTab) -> Bool { tab.is_visible(css(".unsaved")) }
+
+// All that tells one point in a game from another, whether or not it's saved.
+fn place(tab: BrowserTab) -> List<Text> {
+  tab.texts(css("main :is(hgroup, h3, .undo, .figures, .gallery, label:has(:checked))"))
+}
+
+// Opens a game that an earlier version saved in this area.
+fn open_old_save(area: TabStorageArea, old_save: Record) -> BrowserTab {
+  tab = open_page()
+  tab.store(area, "turtle", json.encode(old_save))
+  tab.reload()
+  tab
+}
+
+// Ticks a law that the ballot lacks, or else makes a move.
+fn go_forward(tab: BrowserTab) {
+  lacking = tab.texts(css(".ballot:not(:has(:checked)) label:first-of-type strong"))
+  tick(tab, [lacking.first() else css(".actions .primary, .offers li:first-child .offer")])
+}
+
+test "at any point in two tabs' play, clearing changes nothing, and the next press is saved" {
+  set_time_limit(5m)
+  area = each(TabStorageArea.unsent, TabStorageArea.local)
+  tabs = [open_old_save(area, record_of([:seal(by_birth)])), open_page()]
+  var rng = random.new(Int(area))
+  for step in 0..24 {
+    tab = tabs[rng.below(2)]
+    if rng.below(4) == 0 { tab.reload() }
+    if rng.below(4) == 0 {
+      tab.set_storage_full(true)
+      go_forward(tab)
+      tab.set_storage_full(false)
+    }
+
+    wait(1s)
+    (places, before) = (tabs.map(place), place(tab))
+    clear_data(tab)
+    expect tabs.map(place) == places and tab.stored(:unsent, "turtle") is none
+
+    if step == 15 {
+      tick(tab, ["Start over", "Forget them"])
+    } else if tab.is_visible("Undo") and rng.below(4) == 0 {
+      tick(tab, ["Undo"])
+    } else {
+      go_forward(tab)
+    }
+
+    // A tab that's opened now can only know what was saved.
+    witness = open_page()
+    wait(1s)
+    expect place(witness) != before
+    expect tabs.all(it => place(it) == place(witness) and not warns(it))
+    witness.close()
+  }
+}
+
+test "clearing gives no second lot to a tab that another has gone ahead of" {
+  set_time_limit(120s)
+  behind = open_old_save(each(TabStorageArea.unsent, TabStorageArea.local), record_of([]))
+  behind.set_storage_full(true)
+  tick(behind, laws_of_birth + ["Seal the laws"])
+  behind.set_storage_full(false)
+
+  ahead = open_page()
+  tick(ahead, laws_of_birth + ["Seal the laws", "Draw the lot"])
+  you = heading(ahead)
+  clear_data(ahead)
+  behind.set_storage_full(each(false, true))
+  tick(behind, ["Draw the lot"])
+  expect heading(behind) == "The laws are sealed" and warns(behind)
+  expect you.starts_with("You are ") and heading(ahead) == you
 }
