@@ -33,11 +33,11 @@ claim before Record.add(_, move, _) {
 }
 
 // A lot is taken back only in the press that played it, and so before it has been shown. The only
-// reason is that a reload would lose it.
+// reason is that it couldn't be saved.
 claim before Record.take_back(_, move) {
   Lot.into_move returned move
     and session.play(move) returned true
-    and session.would_reload_go_back returned true
+    and session.could_be_drawn_again returned true
 }
 
 // Moves are undone only by the handler for "Undo".
@@ -50,6 +50,8 @@ claim never uses Storage.set except [
   session.take_back,
   session.undo,
   session.start_over,
+  // It only reads an event, but all of the browser's own API for storage counts as a write.
+  session.save_in,
 ]
 
 // A game is thrown away only after the player has said yes.

@@ -1,4 +1,5 @@
 // The game that's being played, which is saved in the browser after every tick and move.
+import browser
 import json
 import storage
 import widgets/dialog
@@ -14,17 +15,24 @@ const save_key = "turtle"
 // more, and whether a lot can be saved doesn't depend on how many digits it has.
 const save_size = 1500
 
-var first_record = read_save() else Record(lot.new_seed())
+// The text of the last save that this tab made or heard of, and the game to show while there's no
+// save. So clearing the site's data changes nothing that's shown.
+var last_text = Storage.get(:unsent, save_key)
+var last_known = read_save(@last_text) else Record(lot.new_seed())
 
 // Of the areas that last, only :unsent keeps its latest saves when the browser is killed.
 live record = storage.slot(
   save_key,
-  @first_record,
+  @last_known,
   to_text: padded,
   area: :unsent,
   shows_notice: false,
-  on.outside_change: @refused = none,
+  on.outside_change: follow(),
 )
+
+// The slot misses another tab's save if this one has unsaved moves, or was frozen until after the
+// save was cleared.
+task hear_saves { window.on_storage(event => remember(save_in(event))) }
 
 pub live game = @record.value.replay()
 pub live has_begun = not @record.value.moves.is_empty()
@@ -56,7 +64,7 @@ pub fn draft() -> Laws? {
 
 pub fn amend(law: Law) {
   seen = @record.value
-  @record.change(it => it.amend(law, seen))
+  change(it => it.amend(law, seen))
 }
 
 pub fn seal() {
@@ -75,25 +83,19 @@ fn play_lot(take fallen: Lot) {
 
   move = fallen.into_move()
   if not play(move) { return }
-  if would_reload_go_back() { take_back(move) } else { hold(2600ms) }
+  if could_be_drawn_again() { take_back(move) } else { hold(2600ms) }
 }
 
 fn take_back(move: Move) {
-  @record.change(it => it.take_back(move))
+  change(it => it.take_back(move))
   @refused = @record.value
 }
 
-// If this city was never saved, a reload doesn't come back to it at all.
-fn would_reload_go_back() -> Bool {
+// If this city was never saved, no other tab has it, and a reload doesn't come back to it.
+fn could_be_drawn_again() -> Bool {
   claim if result { @record.has_failed }
 
-  @record.has_failed and read_save()?.seed == @record.value.seed
-}
-
-// The game that a reload would open. Earlier versions saved it in :local.
-fn read_save() -> Record? {
-  text = Storage.get(:unsent, save_key) else try Storage.get(:local, save_key)
-  json.try_decode<Record>(text)
+  @record.has_failed and read_save(@last_text)?.seed == @record.value.seed
 }
 
 pub fn choose(choice: Choice) {
@@ -109,7 +111,7 @@ pub fn undo() {
   claim never uses Random
 
   seen = @record.value
-  if not @record.change(it => it.undo(seen)) { return }
+  if not change(it => it.undo(seen)) { return }
   @refused = none
 
   // Any other screen is a new one, and takes the focus by itself.
@@ -135,7 +137,7 @@ pub action ask_to_start_over() {
 fn start_over(forgotten_seed: Int) {
   hold.stop()
   seed = lot.new_seed()
-  @record.change(it => if it.seed == forgotten_seed { it = Record(seed) })
+  change(it => if it.seed == forgotten_seed { it = Record(seed) })
   if not @record.has_failed { _ = Storage.set(:local, save_key, none) }
 }
 
@@ -152,7 +154,40 @@ fn play(move: Move) -> Bool {
   claim any Record.add(_, added, _) returned _ { added == move }
 
   seen = @record.value
-  @record.change(it => it.add(move, seen))
+  change(it => it.add(move, seen))
+}
+
+// A save that was cleared is put back first, just as it was. So unsaved moves can follow it, and a
+// tab that another has gone ahead of still can't save over that.
+fn change<R: Owned>(make_change: pure fn(edit Record) -> R) -> R {
+  if Storage.get(:unsent, save_key) is none and @last_text is some(text) {
+    _ = Storage.set(:unsent, save_key, text)
+  }
+
+  answer = @record.change(make_change)
+  remember(Storage.get(:unsent, save_key))
+  answer
+}
+
+fn follow() {
+  @refused = none
+  remember(@record.found.map(padded))
+}
+
+fn remember(text: Text?) {
+  saved = text else return
+  @last_known = json.try_decode<Record>(saved) else return
+  @last_text = text
+}
+
+// Stet puts the area's name before the key.
+fn save_in(event: StorageEvent) -> Text? {
+  if (try event.key).ends_with("/{save_key}") { event.new_value } else { none }
+}
+
+// Earlier versions saved the game in :local.
+fn read_save(unsent: Text?) -> Record? {
+  json.try_decode<Record>(unsent else try Storage.get(:local, save_key))
 }
 
 fn padded(saved: Record) -> Text { json.encode(saved).pad_end(save_size) }
