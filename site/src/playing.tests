@@ -58,6 +58,26 @@ pub fn resume(moves: List<Move>) -> BrowserTab {
   tab
 }
 
+// The same on a phone, which has touch, and has motion on.
+pub fn resume_on_phone(moves: List<Move>, width: Int, height: Int) -> BrowserTab {
+  tab = open_blank_tab()
+  tab.add_touch_screen()
+  tab.resize(width, height)
+  tab.set_frame_rate(2)
+  tab.visit("/")
+  tab.store(:unsent, "turtle", json.encode(record_of(moves)))
+  tab.reload()
+  tab
+}
+
+// Each tap comes a second after the last, so that none is taken for half of a double tap.
+pub fn tap(tab: BrowserTab, targets: [Str]) {
+  for target in targets {
+    tab.tap(target)
+    wait(1s)
+  }
+}
+
 pub fn pick(tab: BrowserTab, title: Str) { tab.click(css(".offer strong", text: title)) }
 
 // Ticks these laws, and gives their forecast time to come.

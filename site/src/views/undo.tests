@@ -1,7 +1,7 @@
 import test_tabs { BrowserTab, TabStorageArea, css, open_blank_tab, wait }
 
 import ../playing {
-  by_birth, by_lot, by_wealth, laws_of_birth, pick, resume, tick, vesnas_life, whole_game,
+  by_birth, by_lot, by_wealth, laws_of_birth, pick, resume, tap, tick, vesnas_life, whole_game,
 }
 import ../rules/game { Move }
 
@@ -204,13 +204,6 @@ test "on a small phone, a seal and a new generation can be undone by keyboard al
   reach(later, "Bloodlines", key: "up")
   reach(later, "Undo", toward: "shift+tab", key: "space")
   expect heading(later) == "Vesna Winkle drowned" and later.is_focused(css("h2"))
-}
-
-fn tap(tab: BrowserTab, targets: [Str]) {
-  for target in targets {
-    tab.tap(target)
-    wait(1s)
-  }
 }
 
 fn is_undo_in_sight(tab: BrowserTab) -> Bool {
