@@ -1,6 +1,6 @@
 import test_tabs { BrowserTab, css, role, wait }
 
-import ../playing { by_birth, resume_on_phone, tap, vesnas_life }
+import ../playing { by_birth, resume_on_phone, tap, vesnas_life, whole_game }
 
 with test_tabs
 
@@ -24,4 +24,62 @@ test "on a phone, a biography opens at its start, even after another was read to
   expect shows(tab, "footer")
   tap(tab, ["Close", css("[aria-label^='Pia Highwater,']")])
   expect tab.texts(css("dialog h2")) == ["Pia Highwater"] and shows(tab, start)
+}
+
+const phones = [(320, 640), (375, 553), (390, 664), (740, 360)]
+
+type Way = finger | pointer | keyboard
+
+fn press(tab: BrowserTab, target: Str, way: Way) {
+  match way {
+    :finger => tab.tap(target)
+    :pointer => tab.click(target)
+    :keyboard => tab.press_in(target, "enter")
+  }
+
+  wait(1s)
+}
+
+fn read_and_close(tab: BrowserTab, face: Str, way: Way, height: Int) {
+  press(tab, face, way)
+  expect shows(tab, start) and tab.name_of(face).starts_with(tab.texts(css("dialog h2"))[0])
+  press(tab, "Close", way)
+  box = tab.bounding_box(face)
+  expect tab.is_focused(face) and 0.0 <= box.y
+  expect box.y + box.height <= min(tab.bounding_box(css(".actions")).y, F64(height))
+}
+
+test "after a dive, each face opens at its name and portrait, and closing leaves you at the face" {
+  set_time_limit(4m)
+  at = each(0..phones.size)
+  (width, height) = phones[at]
+  tab = resume_on_phone(vesnas_life(by_birth), width, height)
+  for rank in 1..=24 {
+    face = css(".gallery li:nth-child({rank}) button")
+    read_and_close(tab, face, Way.all[(rank + at) % 3], height)
+  }
+}
+
+test "so does a face from each life in the book" {
+  set_time_limit(4m)
+  (width, height) = phones[each(0..phones.size)]
+  tab = resume_on_phone(whole_game(), width, height)
+  for life in 1..=5 {
+    face = css(".chapter:nth-of-type({life}) .gallery li:nth-child({life * 5 - 1}) button")
+    read_and_close(tab, face, Way.all[life % 3], height)
+  }
+}
+
+test "every kind of dialog opens at its start, on the shortest screen" {
+  set_time_limit(4m)
+  way = Way.all[each(0..Way.all.size)]
+  tab = resume_on_phone(vesnas_life(by_birth), 640, 320)
+  face = css(".gallery li:first-child button")
+  for opener in ["How it works", "Start over", face, "Next generation", face] {
+    press(tab, opener, way)
+    if opener == "Next generation" { continue }
+    expect shows(tab, "h2")
+    tab.press("escape")
+    wait(1s)
+  }
 }
