@@ -51,7 +51,7 @@ pub view Gallery(you: Household, all: [Outcome], era: Era) {
       <p class="eyebrow">
         if who == you { "You were" } else { "You might have been" }
       </p>
-      <h2>{name}</h2>
+      <h2 tabindex="-1" autofocus>{name}</h2>
       <Biography who={who} all={all} era={era}/>
       <footer><button on.click={@opened = none}>"Close"</button></footer>
     </dialog.Dialog>
