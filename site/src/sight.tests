@@ -2,7 +2,9 @@
 import json
 import test_tabs { BrowserTab, css, wait }
 
-import ./playing { by_birth, record_of, resume_on_phone, tap, vesnas_life }
+import ./playing {
+  by_birth, laws_of_birth, record_of, resume_on_phone, tap, vesnas_life, whole_game,
+}
 
 with test_tabs
 
@@ -48,4 +50,79 @@ test "on a short screen, the warning covers neither Undo nor the question" {
 
     expect not tab.bounding_box("Undo").overlaps(tab.bounding_box(css("#question")))
   }
+}
+
+// The smallest, upright and sideways, and then the shortest with the turtle beside the words.
+const screens = [(320, 553), (375, 553), (640, 320), (740, 360), (833, 320), (932, 430)]
+
+fn expect_in_sight(tab: BrowserTab, needed: Str, height: Int) {
+  expect is_in_sight(tab, css(needed), height)
+  for extra in [css(".undo"), css(".unsaved")] {
+    expect not tab.is_visible(extra) or is_in_sight(tab, extra, height)
+  }
+}
+
+// Presses a button from the foot of the page, or from as near to the top as it can be reached.
+fn press(tab: BrowserTab, button: Str, from_foot: Bool) {
+  tab.scroll_by(css("html"), 0.0, if from_foot { 9999.0 } else { -9999.0 })
+  tap(tab, [button])
+}
+
+test "whatever a move or an undo brings is in sight, on any short screen, warning or none" {
+  set_time_limit(6m)
+  (width, height) = screens[each(0..screens.size)]
+  is_full = each(false, true)
+  tab = resume_on_phone(copy whole_game()[..27], width, height)
+  tab.set_storage_full(is_full)
+  for at, button in ["Next generation", "Undo", "Next generation", "Seal the laws", "Undo"] {
+    press(tab, button, from_foot: at < 2)
+    expect_in_sight(tab, "hgroup", height)
+    expect tab.is_visible(css(".unsaved")) == is_full
+  }
+
+  // The warning stays, wherever the page is scrolled to.
+  for distance in [9999.0, -9999.0] {
+    tab.scroll_by(css("html"), 0.0, distance)
+    expect not is_full or is_in_sight(tab, css(".unsaved"), height)
+  }
+
+  tap(tab, ["Seal the laws"])
+  tab.set_storage_full(false)
+  press(tab, "Draw the lot", from_foot: true)
+  expect_in_sight(tab, "#turtle", height)
+  wait(3s)
+  expect_in_sight(tab, "#question", height)
+
+  tab.set_storage_full(is_full)
+  option = css(".offers li:first-child .offer")
+  for at, button in [option, "Undo", option, option, option, "Undo", option] {
+    press(tab, button, from_foot: at % 2 == 0)
+    expect_in_sight(tab, "#question", height)
+  }
+
+  press(tab, option, from_foot: true)
+  expect_in_sight(tab, "#turtle", height)
+  wait(3s)
+  expect_in_sight(tab, "hgroup", height)
+  for button in ["Read your five lives", "Undo"] {
+    press(tab, button, from_foot: true)
+    expect_in_sight(tab, "h2", height)
+  }
+}
+
+test "a refused draw leaves the heading in sight, and an unsaved city's draw can be watched" {
+  set_time_limit(4m)
+  (width, height) = screens[each(0..screens.size)]
+  tab = resume_on_phone([:seal(by_birth)], width, height)
+  tab.set_storage_full(true)
+  tap(tab, ["Draw the lot"])
+  expect tab.is_visible("The lot can’t be drawn until the game can be saved.")
+  expect_in_sight(tab, "hgroup", height)
+
+  tab.store(:unsent, "turtle", none)
+  tab.reload()
+  for law in laws_of_birth { tab.press_in(law, "space") }
+  for button in ["Seal the laws", "Draw the lot"] { press(tab, button, from_foot: true) }
+  expect tab.is_visible("The lot is falling…") and tab.is_visible(css(".unsaved"))
+  expect_in_sight(tab, "#turtle", height)
 }
