@@ -25,12 +25,19 @@ body { background: var(--paper); color: var(--ink) }
 .game {
   display: grid;
   grid-template-columns: minmax(0, 1fr) clamp(26rem, 42vw, 38rem);
-  min-height: 100dvh;
+  min-height: calc(100dvh - var(--top));
   color: var(--ink);
   background: var(--paper);
 }
 
-.stage { position: sticky; top: 0; height: 100dvh; background: #0d1636; color: var(--paper) }
+.stage {
+  position: sticky;
+  top: var(--top);
+  height: calc(100dvh - var(--top));
+  background: #0d1636;
+  color: var(--paper);
+}
+
 .stage > canvas { display: block; width: 100%; height: 100% }
 .stage > canvas:focus-visible { outline: 3px solid var(--gold); outline-offset: -3px }
 
@@ -70,7 +77,22 @@ h3 { font-size: 1.15rem }
 hgroup { display: grid; gap: 0.1rem }
 .lead { font-size: 1.08rem; line-height: 1.4 }
 .omen { color: var(--faint-ink); font-style: italic; line-height: 1.35 }
-.unsaved { position: sticky; top: 0.5rem; z-index: 1; font-size: 0.9rem; line-height: 1.3 }
+
+/* The warning is fixed above everything, which makes room for it. sight.stet measures it. */
+.unsaved {
+  position: fixed;
+  inset: 0 0 auto;
+  z-index: 2;
+  padding-block: 0.4rem;
+  border-bottom: 1px solid var(--rule);
+  border-radius: 0;
+  font-size: 0.9rem;
+  line-height: 1.3;
+}
+
+html { --top: 0px }
+html:has(.unsaved) { --top: var(--warning-height, 0px) }
+body::before { content: ""; display: block; height: var(--top) }
 
 .eyebrow {
   color: var(--wax);
@@ -123,7 +145,8 @@ hgroup { display: grid; gap: 0.1rem }
 .actions p { color: var(--faint-ink); font-size: 0.9rem; line-height: 1.25 }
 .actions button { flex: none; min-height: 2.7rem; padding-inline: 1.3rem; font-size: 1.05rem }
 .actions button.link { padding: 0; font-size: 0.95rem }
-html { scroll-padding-block: 0 5rem }
+html { scroll-padding-block: var(--top) calc(var(--bar-height, 0px) + 0.5rem) }
+.turn > header { scroll-margin-top: 0.5rem }
 #hindsight { scroll-margin-top: 1rem }
 
 .undo {
@@ -246,7 +269,6 @@ main > .undo { align-self: flex-end }
 }
 
 #forecast { outline: none; scroll-margin-top: 1rem }
-.unsaved ~ * #forecast { scroll-margin-top: 8.5rem }
 
 .change { color: var(--faint-ink); font-size: 0.85rem; font-weight: 700 }
 .change.better { color: var(--sea) }
@@ -254,6 +276,7 @@ main > .undo { align-self: flex-end }
 
 /* The keyboard's place stays clear of the totals, and going on to the seal scrolls nothing. */
 html:has(.outlook) { scroll-padding-bottom: 0 }
+hgroup:has(~ .outlook) h2 { scroll-margin-bottom: calc(var(--bar-height, 0px) + 0.5rem) }
 .ballot input, .births, .faces button { scroll-margin-bottom: min(14rem, 70dvh) }
 
 .foresight { grid-template-columns: minmax(0, 1fr); margin-bottom: 0.5rem }
@@ -562,7 +585,7 @@ dialog .eyebrow + h2 { margin-top: 0.1rem }
 /* The book of five lives */
 
 .game.finished { grid-template-columns: minmax(0, 1fr) }
-.finished .stage { position: relative; height: 19rem }
+.finished .stage { position: relative; top: 0; height: 19rem }
 .finished main { gap: 1.5rem; width: 100%; max-width: 74rem; margin-inline: auto }
 
 .finished .actions {
@@ -595,7 +618,15 @@ dialog .eyebrow + h2 { margin-top: 0.1rem }
 /* On a narrow screen the turtle goes above the words. */
 @media screen and (max-width: 52rem) {
   .game { grid-template: auto 1fr / minmax(0, 1fr) }
-  .stage, .finished .stage { position: relative; height: min(82vw, 52dvh); min-height: 15rem }
+
+  /* She has to fit between the warning and the bar, for the draw to be watched. */
+  .stage, .finished .stage {
+    position: relative;
+    top: 0;
+    height: min(82vw, 52dvh);
+    min-height: min(15rem, 100dvh - var(--top) - 4.5rem);
+  }
+
   .stage > header { inset: 0.5rem 0.6rem auto 1rem }
   .stage > header > button { padding: 0 0.55rem; font-size: 0.78rem }
   .stage h1 { font-size: 1.1rem }
@@ -632,6 +663,7 @@ dialog .eyebrow + h2 { margin-top: 0.1rem }
 }
 
 @media print {
+  html:has(.unsaved) { --top: 0px }
   .game { display: block }
   .stage { position: relative; height: 14rem }
   .stage button, .actions, .undo, .unsaved, .register:not([open]) { display: none }

@@ -1,10 +1,12 @@
 // Born on the Turtle. The turtle is on one side, and the screen for this phase on the other.
+import browser
 import widgets/dialog
 
 import ./rules/game { Record }
 import ./rules/laws { Subject }
 import ./rules/lot { Lot }
 import ./session
+import ./sight
 import ./staging
 import ./views/book { Book }
 import ./views/drafting { Drafting }
@@ -63,7 +65,7 @@ live scene = staging.scene_for(session.game, session.shown, @drafted, session.ho
 view Page() {
   var is_guide_open = false
 
-  <div id="top" class="game light" class.finished={session.shown is :finished}>
+  <div class="game light" class.finished={session.shown is :finished}>
     <div class="stage">
       <Stage scene={@scene}/>
       <header>
@@ -87,7 +89,11 @@ view Page() {
 }
 
 view Unsaved() {
-  <p class="alert warning unsaved" role="alert">
+  <p
+    class="alert warning unsaved"
+    role="alert"
+    on.mount={ResizeObserver(_ => sight.measure_bars()).observe(element)}
+  >
     "This game isn’t being saved. The browser’s storage is full or blocked, or another tab has "
     "gone ahead. Any move that hasn’t been saved is lost if you reload or leave."
   </p>

@@ -8,6 +8,7 @@ import ./rules/choices { Choice }
 import ./rules/game { Move, Phase, Record }
 import ./rules/laws { Law, Laws, Subject }
 import ./rules/lot { Lot }
+import ./sight
 
 const save_key = "turtle"
 
@@ -84,6 +85,7 @@ fn play_lot(take fallen: Lot) {
   move = fallen.into_move()
   if not play(move) { return }
   if could_be_drawn_again() { take_back(move) } else { hold(2600ms) }
+  sight.show_screen(hold.running)
 }
 
 fn take_back(move: Move) {
@@ -102,7 +104,7 @@ pub fn choose(choice: Choice) {
   claim play(:choose(choice)) called
 
   if not play(:choose(choice)) { return }
-  if choice is :plan(_) { hold(3200ms) } else { Window.focus("question") }
+  if choice is :plan(_) { hold(3200ms) } else { sight.show_question() }
 }
 
 pub fn go_on() { _ = play(:go_on) }
@@ -115,7 +117,7 @@ pub fn undo() {
   @refused = none
 
   // Any other screen is a new one, and takes the focus by itself.
-  if @game.phase is :living(life) and not life.generation.is_over() { Window.focus("question") }
+  if @game.phase is :living(life) and not life.generation.is_over() { sight.show_question() }
 }
 
 pub action ask_to_start_over() {

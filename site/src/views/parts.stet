@@ -2,11 +2,13 @@
 import ../rules/city { Era }
 import ../rules/laws { Laws, Subject }
 import ../rules/outcome { Tally }
+import ../session
+import ../sight
 
-// A new screen starts at the top of the page, with the focus on its heading.
+// A new screen starts with the focus on its heading.
 pub fn start_reading() {
   Window.focus("heading")
-  Window.scroll_to("top")
+  sight.show_screen(session.hold.running)
 }
 
 pub view Heading(era: Era, title: Str) {
