@@ -4,6 +4,7 @@ import functools
 import http.server
 import json
 import os
+import pathlib
 import shutil
 import signal
 import subprocess
@@ -12,6 +13,10 @@ import threading
 import time
 
 HEADING = "document.querySelector('h2')?.textContent ?? ''"
+
+# The game of five lives that the rules' tests have on record.
+STORY = pathlib.Path(__file__).parent.parent / "site/src/rules/stories/first.txt"
+RECORDED = json.loads(STORY.read_text().split("\n\n")[0])
 
 
 class Browser:
@@ -58,14 +63,31 @@ class Browser:
 
     def wait_for(self, start, condition="true"):
         deadline = time.monotonic() + 30
-        while not (heading := self.run(f"{condition} && ({HEADING})") or "").startswith(start):
+        script = f"{condition} && ({HEADING})"
+        while not (heading := self.run(script) or "") or not heading.startswith(start):
             if time.monotonic() > deadline:
                 sys.exit(f"expected {start!r}, but the page says {heading!r}")
-            time.sleep(0.1)
+            time.sleep(0.02)
         return heading
 
     def click(self, selector):
         self.run(f"document.querySelector({json.dumps(selector)}).click()")
+
+    def resume(self, made):
+        """Opens the recorded game after this many of its moves."""
+        save = json.dumps({**RECORDED, "moves": RECORDED["moves"][:made]})
+        self.call("Storage.clearDataForOrigin", origin=self.run("origin"), storageTypes="all")
+        self.run(f"localStorage.turtle = {json.dumps(save)}; isStale = true; location.reload()")
+        return self.wait_for("", "!window.isStale && document.querySelector('h2')")
+
+    def resize(self, width, height, is_phone):
+        size = {"width": width, "height": height, "deviceScaleFactor": 1, "mobile": is_phone}
+        self.call("Emulation.setDeviceMetricsOverride", **size)
+        self.call("Emulation.setTouchEmulationEnabled", enabled=is_phone)
+
+    def set_serif(self, font):
+        self.call("Page.enable")
+        self.call("Page.setFontFamilies", fontFamilies={"serif": font})
 
     def quit(self):
         self.session = {}
