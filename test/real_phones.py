@@ -7,9 +7,12 @@ import sys
 import tempfile
 
 sys.dont_write_bytecode = True
-from chromium import open_until_killed, serve
+from chromium import RECORDED, open_until_killed, serve
 
 BROAD = "DejaVu Serif"
+
+# The ticket's two phones, and then the narrowest screen for each wider layout.
+SIZES = [(320, 640), (390, 664), (481, 800), (576, 320), (833, 400)]
 
 # Says what's wrong on a screen of this size. Each animation is tried at several points.
 FAULTS = """((width, height) => {
@@ -25,8 +28,55 @@ FAULTS = """((width, height) => {
       faults.add(`“${button.textContent}” is off the screen`);
     }
   }
+  const dialog = document.querySelector("dialog[open]");
+  if (dialog?.scrollWidth > dialog?.clientWidth) faults.add("a dialog scrolls sideways");
   return [...faults].join(", and ");
 })"""
+
+
+# Each of these is pressed in turn, wherever a screen has it, to bring up more to measure.
+EXTRAS = [
+    ".ballot:nth-of-type(1) label:nth-of-type(2) input",
+    ".ballot:nth-of-type(2) label:nth-of-type(3) input",
+    ".ballot:nth-of-type(3) label:nth-of-type(4) input",
+    ".register summary",
+    ".gallery button",
+    "dialog footer button",
+    ".stage button",
+]
+
+
+def set_motion(browser, is_on):
+    feature = {"name": "prefers-reduced-motion", "value": "no-preference" if is_on else "reduce"}
+    browser.call("Emulation.setEmulatedMedia", features=[feature])
+
+
+def faults_on_screen(browser, name):
+    for width, height in SIZES:
+        browser.resize(width, height, is_phone=True)
+
+        # Turning motion on starts each animation afresh.
+        for is_on in [False, True]:
+            set_motion(browser, is_on)
+            if faults := browser.run(f"scrollTo(0, 9999); {FAULTS}({width}, {height})"):
+                yield f"{name}, at {width} px with motion {'on' if is_on else 'off'}: {faults}"
+
+
+def faults_in_game(browser):
+    for made in range(len(RECORDED["moves"]) + 1):
+        heading = browser.resume(made)
+        yield from faults_on_screen(browser, heading)
+        if made in [0, 6, 14, 35]:
+            for extra in EXTRAS:
+                if browser.run(f"!!document.querySelector({extra!r})"):
+                    browser.click(extra)
+                    browser.wait_for(heading, "!document.querySelector('[aria-busy=true]')")
+                    yield from faults_on_screen(browser, f"{heading}, after {extra}")
+
+    for made, button, name in [(1, ".primary", "The draw"), (5, ".offer", "The dive")]:
+        browser.resume(made)
+        browser.click(f"main {button}")
+        yield from faults_on_screen(browser, name)
 
 
 def faults_in(font, address):
@@ -35,11 +85,7 @@ def faults_in(font, address):
             browser.wait_for("Write the laws")
             if font:
                 browser.set_serif(font)
-            browser.resize(320, 640, is_phone=True)
-            for made in [1, 6, 34]:
-                heading = browser.resume(made)
-                if faults := browser.run(f"{FAULTS}(320, 640)"):
-                    yield f"{heading}, in {font or 'the usual font'}: {faults}"
+            return [f"In {font or 'the usual font'}: {fault}" for fault in faults_in_game(browser)]
 
 
 def main():
