@@ -144,7 +144,7 @@ body::before { content: ""; display: block; height: var(--top) }
 .actions:not(:has(button)) p { flex: none }
 .actions p { color: var(--faint-ink); font-size: 0.9rem; line-height: 1.25 }
 .actions button { flex: none; min-height: 2.7rem; padding-inline: 1.3rem; font-size: 1.05rem }
-.actions button.link { padding: 0; font-size: 0.95rem }
+.actions button.link { flex: initial; padding: 0; font-size: 0.95rem; white-space: normal }
 html { scroll-padding-block: var(--top) calc(var(--bar-height, 0px) + 0.5rem) }
 .turn > header { scroll-margin-top: 0.5rem }
 #hindsight { scroll-margin-top: 1rem }
@@ -265,7 +265,6 @@ main > .undo { align-self: flex-end }
   font-size: 0.8rem;
   font-size-adjust: 0.46;
   line-height: 1.2;
-  white-space: normal;
 }
 
 #forecast { outline: none; scroll-margin-top: 1rem }
@@ -367,8 +366,9 @@ hgroup:has(~ .outlook) h2 { scroll-margin-bottom: calc(var(--bar-height, 0px) + 
   to { opacity: 0.3 }
 }
 
+/* If it started larger, it would pass the edge of a phone, which widens the page for good. */
 @keyframes stamp {
-  from { opacity: 0; scale: 2.2 }
+  from { opacity: 0; scale: 1.7 }
 }
 
 /* Living a life */
@@ -572,7 +572,16 @@ dialog .eyebrow + h2 { margin-top: 0.1rem }
 }
 
 .hindsight .segmented { display: flex; width: 100% }
-.hindsight .segmented button { flex: auto; padding-inline: 0.4rem; font-size: 0.9rem }
+
+.hindsight .segmented button {
+  flex: auto;
+  height: auto;
+  padding-inline: 0.4rem;
+  font-size: 0.9rem;
+  line-height: 1.1;
+  white-space: normal;
+}
+
 .comparison { display: grid; gap: 0.45rem; text-align: center }
 .comparison .law-tags { justify-content: center }
 
@@ -643,6 +652,7 @@ dialog .eyebrow + h2 { margin-top: 0.1rem }
   :is(.figures, .estimates) dd { font-size: 1.05rem }
   .ballot label { gap: 0 0.35rem; padding-inline: 0.5rem }
   .hindsight .segmented button { font-size: 0.8rem }
+  dialog { padding-inline: 1rem }
   .births { padding-inline: 0 }
   .births table { font-size: 0.8rem }
   .births :is(th, td) { padding-inline: 0.2rem }
@@ -650,6 +660,7 @@ dialog .eyebrow + h2 { margin-top: 0.1rem }
 
   /* A device's own serif may be a broad one, and these have no room to spare. */
   .births :is(th, td), .outlook :is(dt, dd, p, button) { font-size-adjust: 0.46 }
+  .ballot label strong, .ledger dt { font-size-adjust: 0.46 }
   .outlook .primary { padding-inline: 0.8rem }
   .outlook:has(.jump) .totals { margin-inline: -0.6rem 2.7rem }
   .outlook button.jump { margin-right: -0.7rem }
