@@ -35,6 +35,7 @@ class Browser:
             start_new_session=True,
         )
         self.calls = 0
+        self.unread = b""
         self.session = {}
 
     def call(self, method, **params):
@@ -43,11 +44,11 @@ class Browser:
         self.process.stdin.write(json.dumps(command).encode() + b"\0")
         self.process.stdin.flush()
         while True:
-            message = b""
-            while (byte := self.process.stdout.read(1)) != b"\0":
-                if not byte:
+            while b"\0" not in self.unread:
+                if not (piece := self.process.stdout.read1(1 << 20)):
                     sys.exit(f"Chromium stopped during {method}")
-                message += byte
+                self.unread += piece
+            message, self.unread = self.unread.split(b"\0", 1)
             if (reply := json.loads(message)).get("id") == self.calls:
                 return reply.get("result", {})
 

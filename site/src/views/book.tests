@@ -82,6 +82,20 @@ test "on paper, the fortune of someone who drowned doesn't cover their name" {
   expect tab.count(css(".gallery .drowned")) == 9 and not hides_a_name(tab, ".gallery .drowned")
 }
 
+test "on paper, Anselm and Tamsin have their whole names, and fortunes that are clear of them" {
+  set_time_limit(120s)
+  tab = resume(whole_game())
+  tab.resize(720, 1000)
+  tab.set_printing(true)
+  expect tab.texts(css(".preface dd")) == ["10.8", "16.0", "2 of 5", "9 of 120"]
+  for (name, fortune) in [("Anselm", "23"), ("Tamsin", "12")] {
+    face = ".chapter:nth-of-type(1) [aria-label^='{name} ']"
+    expect tab.texts(css("{face} :is(b, span)")) == [fortune, name]
+    expect not tab.overflows_horizontally(css("{face} span"))
+    expect not tab.bounding_box(css("{face} b")).overlaps(tab.bounding_box(css("{face} canvas")))
+  }
+}
+
 test "at any width, each of the 120 fortunes stays on its portrait" {
   set_time_limit(120s)
   tab = resume(whole_game())
