@@ -1,5 +1,5 @@
 #!/usr/bin/env python3
-"""Prints the book, and reads from the PDF how its pictures were placed.
+"""Prints the book, and expects each picture's own shape, whole names and each life on one page.
 
 A page test has the styles for paper, but no sheets, and it gives the turtle time to be repainted.
 """
@@ -12,10 +12,19 @@ import zlib
 sys.dont_write_bytecode = True
 from chromium import RECORDED, open_until_killed, serve
 
-A4 = (8.27, 11.69)
+# In inches, upright and sideways.
+PAPERS = [(8.27, 11.69), (8.5, 11), (11.69, 8.27), (11, 8.5)]
+WINDOWS = [(1920, 1080, False), (375, 553, True), (740, 360, True)]
 DOTS_PER_PIXEL = 300 / 96
 IMAGE = rb"(\d+) 0 obj\n<</Type /XObject\n/Subtype /Image\n/Width (\d+)\n/Height (\d+)"
 PLACED = rb"(\S+) 0 0 (\S+) \S+ \S+ cm\n(?:(?!.* cm\n).*\n){0,6}?/X(\d+) Do"
+
+# The names that are cut short or run into others, and those whose fortune lies over a face.
+SPOILED = """[...document.querySelectorAll(".gallery button")].filter(person => {
+  const [face, fortune, name] = ["canvas", "b", "span"].map(it => person.querySelector(it));
+  return name.scrollWidth > name.clientWidth
+    || fortune.getBoundingClientRect().top < face.getBoundingClientRect().bottom;
+}).map(person => person.ariaLabel).join("; ")"""
 
 
 def print_pages(browser, paper):
@@ -39,19 +48,52 @@ def stretched(pages):
             yield f"a picture of {across} by {down} px has {stretch:.0%} of its width"
 
 
+def open_screen(browser, made):
+    heading = browser.resume(made)
+    browser.wait_for(heading, "!document.querySelector('[aria-busy=true]')")
+    browser.run("new Promise(done => requestAnimationFrame(() => requestAnimationFrame(done)))")
+
+
 def faults_in(browser):
-    for window in [(1920, 1080, False), (375, 553, True)]:
+    for window in WINDOWS:
         browser.resize(*window)
-        browser.resume(len(RECORDED["moves"]))
-        browser.wait_for("Your five lives", "!document.querySelector('[aria-busy=true]')")
-        yield from stretched(print_pages(browser, A4))
+
+        # The screens with a chart and a forecast can be printed too.
+        for made in [6, 7]:
+            open_screen(browser, made)
+            yield from stretched(print_pages(browser, PAPERS[0]))
+
+        open_screen(browser, len(RECORDED["moves"]))
+        for paper in PAPERS:
+            pages = print_pages(browser, paper)
+            yield from stretched(pages)
+
+            # A life has 25 portraits, and only the page with the turtle may have none.
+            faces = [sum(pixels == (240, 240) for pixels, _ in page) for page in pages]
+            if sum(faces) != 125 or any(count % 25 for count in faces) or 0 in faces[1:]:
+                yield f"on paper of {paper}, the pages have {faces} portraits"
+            if not any(pixels[0] > 240 for pixels, _ in pages[0]):
+                yield f"on paper of {paper}, there's no turtle"
+
+    browser.call("Emulation.setEmulatedMedia", media="print")
+    for width, _ in PAPERS:
+        for margin in [0.4, 1]:
+            browser.resize(round((width - 2 * margin) * 96), 1000, is_phone=True)
+            if spoiled := browser.run(SPOILED):
+                yield f"{width} inches across, these can't be made out: {spoiled[:80]}"
 
 
 def main():
-    with tempfile.TemporaryDirectory(ignore_cleanup_errors=True) as profile:
-        with open_until_killed(profile, serve()) as browser:
-            browser.wait_for("Write the laws")
-            sys.exit("\n".join(faults_in(browser)) or None)
+    address, faults = serve(), []
+    for font in [None, "DejaVu Serif"]:
+        with tempfile.TemporaryDirectory(ignore_cleanup_errors=True) as profile:
+            with open_until_killed(profile, address) as browser:
+                browser.wait_for("Write the laws")
+                if font:
+                    browser.set_serif(font)
+                faults += [f"In {font or 'the usual font'}: {it}" for it in faults_in(browser)]
+
+    sys.exit("\n".join(faults) or None)
 
 
 main()
