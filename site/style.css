@@ -676,9 +676,39 @@ dialog .eyebrow + h2 { margin-top: 0.1rem }
 @media print {
   html:has(.unsaved) { --top: 0px }
   .game { display: block }
-  .stage { position: relative; height: 14rem }
   .stage button, .actions, .undo, .unsaved, .register:not([open]) { display: none }
-  main { display: block; font-size: 0.8rem }
+  main, .finished main { display: block; padding-inline: 0; font-size: 0.8rem }
   .chapter { margin-top: 1rem; padding: 0.8rem; column-gap: 1rem }
-  .gallery b, .legend i { print-color-adjust: exact }
+  .ledger dt { font-size-adjust: 0.46 }
+  .legend i { print-color-adjust: exact }
+
+  /* Each picture is printed as it was painted for the window, so it has to keep that shape. */
+  canvas { object-fit: contain }
+
+  /* A wide window's spare sea is cut off at the sides. */
+  .stage > canvas { width: auto; max-width: 100%; height: 19rem; object-fit: cover }
+
+  .stage, .finished .stage {
+    position: static;
+    display: flex;
+    flex-direction: column-reverse;
+    gap: 0.5rem;
+    align-items: center;
+    height: auto;
+    background: none;
+    color: inherit;
+  }
+
+  .stage > header { position: static }
+  .stage h1 { text-shadow: none }
+
+  /* Paper has no faces to pick, so each needs room for its whole name, and its fortune below. */
+  .gallery { grid-template-columns: repeat(auto-fill, minmax(3.2rem, 1fr)) }
+
+  .game .gallery button > b {
+    grid-area: auto;
+    place-self: center;
+    background: none;
+    color: inherit;
+  }
 }
