@@ -9,6 +9,7 @@ import shutil
 import signal
 import subprocess
 import sys
+import tempfile
 import threading
 import time
 
@@ -86,10 +87,6 @@ class Browser:
         self.call("Emulation.setDeviceMetricsOverride", **size)
         self.call("Emulation.setTouchEmulationEnabled", enabled=is_phone)
 
-    def set_serif(self, font):
-        self.call("Page.enable")
-        self.call("Page.setFontFamilies", fontFamilies={"serif": font})
-
     def quit(self):
         self.session = {}
         self.call("Browser.close")
@@ -116,6 +113,21 @@ def open_until_killed(profile, address):
         yield browser
     finally:
         browser.kill()
+
+
+def check_in_two_fonts(find_faults):
+    """Runs this in a new browser with the usual serif font, and in one with a broad one."""
+    address, faults = serve(), []
+    for font in [None, "DejaVu Serif"]:
+        with tempfile.TemporaryDirectory(ignore_cleanup_errors=True) as profile:
+            with open_until_killed(profile, address) as browser:
+                browser.wait_for("Write the laws")
+                if font:
+                    browser.call("Page.enable")
+                    browser.call("Page.setFontFamilies", fontFamilies={"serif": font})
+                faults += [f"In {font or 'the usual font'}: {it}" for it in find_faults(browser)]
+
+    sys.exit("\n".join(faults) or None)
 
 
 def serve(handler=http.server.SimpleHTTPRequestHandler):

@@ -6,11 +6,10 @@ A page test has the styles for paper, but no sheets, and it gives the turtle tim
 import base64
 import re
 import sys
-import tempfile
 import zlib
 
 sys.dont_write_bytecode = True
-from chromium import RECORDED, open_until_killed, serve
+from chromium import RECORDED, check_in_two_fonts
 
 # In inches, upright and sideways.
 PAPERS = [(8.27, 11.69), (8.5, 11), (11.69, 8.27), (11, 8.5)]
@@ -83,17 +82,4 @@ def faults_in(browser):
                 yield f"{width} inches across, these can't be made out: {spoiled[:80]}"
 
 
-def main():
-    address, faults = serve(), []
-    for font in [None, "DejaVu Serif"]:
-        with tempfile.TemporaryDirectory(ignore_cleanup_errors=True) as profile:
-            with open_until_killed(profile, address) as browser:
-                browser.wait_for("Write the laws")
-                if font:
-                    browser.set_serif(font)
-                faults += [f"In {font or 'the usual font'}: {it}" for it in faults_in(browser)]
-
-    sys.exit("\n".join(faults) or None)
-
-
-main()
+check_in_two_fonts(faults_in)

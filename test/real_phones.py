@@ -4,12 +4,9 @@
 A page test can't change the font, and its window doesn't grow to fit the page as a phone's does.
 """
 import sys
-import tempfile
 
 sys.dont_write_bytecode = True
-from chromium import RECORDED, open_until_killed, serve
-
-BROAD = "DejaVu Serif"
+from chromium import RECORDED, check_in_two_fonts
 
 # The ticket's two phones, and then the narrowest screen for each wider layout.
 SIZES = [(320, 640), (390, 664), (481, 800), (576, 320), (833, 400)]
@@ -32,7 +29,6 @@ FAULTS = """((width, height) => {
   if (dialog?.scrollWidth > dialog?.clientWidth) faults.add("a dialog scrolls sideways");
   return [...faults].join(", and ");
 })"""
-
 
 # Each of these is pressed in turn, wherever a screen has it, to bring up more to measure.
 EXTRAS = [
@@ -79,19 +75,4 @@ def faults_in_game(browser):
         yield from faults_on_screen(browser, name)
 
 
-def faults_in(font, address):
-    with tempfile.TemporaryDirectory(ignore_cleanup_errors=True) as profile:
-        with open_until_killed(profile, address) as browser:
-            browser.wait_for("Write the laws")
-            if font:
-                browser.set_serif(font)
-            return [f"In {font or 'the usual font'}: {fault}" for fault in faults_in_game(browser)]
-
-
-def main():
-    address = serve()
-    faults = [fault for font in [None, BROAD] for fault in faults_in(font, address)]
-    sys.exit("\n".join(faults) or None)
-
-
-main()
+check_in_two_fonts(faults_in_game)

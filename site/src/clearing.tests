@@ -1,9 +1,11 @@
 // What happens when the site's data is cleared while the page is open.
 import json
 import random
-import test_tabs { BrowserTab, TabStorageArea, css, open_tab, wait }
+import test_tabs { BrowserTab, TabStorageArea, css, wait }
 
-import ./playing { by_birth, laws_of_birth, pick, record_of, resume, tick, vesnas_life }
+import ./playing {
+  by_birth, laws_of_birth, open_another_tab, pick, record_of, resume, tick, vesnas_life,
+}
 import ./rules/game { Record }
 
 with test_tabs
@@ -16,13 +18,6 @@ fn clear_data(tab: BrowserTab) {
   }
 
   wait(1s)
-}
-
-fn open_page() -> BrowserTab {
-  tab = open_tab("/")
-  tab.set_reduced_motion(true)
-  tab.set_frame_rate(2)
-  tab
 }
 
 test "clearing the data after the draw leaves you who you are, and the next choice is saved" {
@@ -43,7 +38,7 @@ test "clearing the data after the draw leaves you who you are, and the next choi
 test "clearing the data winds neither of two tabs back, and brings back no forgotten city" {
   set_time_limit(120s)
   tab = resume(vesnas_life(by_birth))
-  tabs = [tab, open_page()]
+  tabs = [tab, open_another_tab()]
   for button in ["Next generation", "Seal the laws", "Draw the lot"] { tick(tab, [button]) }
   pick(tab, "Become a barnacle scraper")
   you = heading(tab)
@@ -73,7 +68,7 @@ fn place(tab: BrowserTab) -> List<Text> {
 
 // Opens a game that an earlier version saved in this area.
 fn open_old_save(area: TabStorageArea, old_save: Record) -> BrowserTab {
-  tab = open_page()
+  tab = open_another_tab()
   tab.store(area, "turtle", json.encode(old_save))
   tab.reload()
   tab
@@ -88,7 +83,7 @@ fn go_forward(tab: BrowserTab) {
 test "at any point in two tabs' play, clearing changes nothing, and the next press is saved" {
   set_time_limit(5m)
   area = each(TabStorageArea.unsent, TabStorageArea.local)
-  tabs = [open_old_save(area, record_of([:seal(by_birth)])), open_page()]
+  tabs = [open_old_save(area, record_of([:seal(by_birth)])), open_another_tab()]
   var rng = random.new(Int(area))
   for step in 0..24 {
     tab = tabs[rng.below(2)]
@@ -113,7 +108,7 @@ test "at any point in two tabs' play, clearing changes nothing, and the next pre
     }
 
     // A tab that's opened now can only know what was saved.
-    witness = open_page()
+    witness = open_another_tab()
     wait(1s)
     expect place(witness) != before
     expect tabs.all(it => place(it) == place(witness) and not warns(it))
@@ -128,7 +123,7 @@ test "clearing gives no second lot to a tab that another has gone ahead of" {
   tick(behind, laws_of_birth + ["Seal the laws"])
   behind.set_storage_full(false)
 
-  ahead = open_page()
+  ahead = open_another_tab()
   tick(ahead, laws_of_birth + ["Seal the laws", "Draw the lot"])
   you = heading(ahead)
   clear_data(ahead)

@@ -1,6 +1,6 @@
 // Helpers for the page tests.
 import json { Json }
-import test_tabs { BrowserTab, css, open_blank_tab, wait }
+import test_tabs { BrowserTab, css, open_blank_tab, open_tab, wait }
 
 import ./rules/game { Game, Move, Record }
 import ./rules/instinct
@@ -67,6 +67,14 @@ pub fn resume_on_phone(moves: List<Move>, width: Int, height: Int) -> BrowserTab
   tab.visit("/")
   tab.store(:unsent, "turtle", json.encode(record_of(moves)))
   tab.reload()
+  tab
+}
+
+// Opens whatever game is saved, in one more tab.
+pub fn open_another_tab() -> BrowserTab {
+  tab = open_tab("/")
+  tab.set_reduced_motion(true)
+  tab.set_frame_rate(2)
   tab
 }
 

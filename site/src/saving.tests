@@ -1,8 +1,8 @@
 // What happens when the browser can't save the game.
 import json
-import test_tabs { BrowserTab, css, open_blank_tab, open_tab, wait }
+import test_tabs { BrowserTab, css, open_blank_tab, wait }
 
-import ./playing { by_birth, by_lot, pick, record_of, resume, seed, whole_game }
+import ./playing { by_birth, by_lot, open_another_tab, pick, record_of, resume, seed, whole_game }
 import ./rules/choices { Stage }
 import ./words/options
 
@@ -20,13 +20,6 @@ fn seal_laws(tab: BrowserTab) {
 
   // The draw's button takes the place of the seal's, and would ignore a double press.
   wait(1s)
-}
-
-fn open_second_tab() -> BrowserTab {
-  tab = open_tab("/")
-  tab.set_reduced_motion(true)
-  tab.set_frame_rate(2)
-  tab
 }
 
 test "a lot that can't be saved isn't shown, so a reload can't draw a second one" {
@@ -77,7 +70,7 @@ test "a tab that couldn't save its lot follows the tab that could" {
   first.click("Draw the lot")
   first.set_storage_full(false)
 
-  second = open_second_tab()
+  second = open_another_tab()
   second.click("Draw the lot")
   wait(1s)
   expect heading(second).starts_with("You are ") and heading(first) == heading(second)
@@ -90,7 +83,7 @@ test "a tab with unsaved moves can't draw over another tab's lot" {
   seal_laws(first)
   first.set_storage_full(false)
 
-  second = open_second_tab()
+  second = open_another_tab()
   seal_laws(second)
   second.click("Draw the lot")
   you = heading(second)
@@ -182,7 +175,7 @@ test "starting over in a tab that has fallen behind leaves another tab's city al
   seal_laws(first)
   first.set_storage_full(false)
 
-  second = open_second_tab()
+  second = open_another_tab()
   seal_laws(second)
   second.click("Start over")
   second.click("Forget them")
@@ -217,7 +210,7 @@ test "a refused draw is forgotten once its seal is undone, in this tab or anothe
   expect tab.is_visible(not_drawn)
   tab.set_storage_full(false)
 
-  undoing = if each(true, false) { tab } else { open_second_tab() }
+  undoing = if each(true, false) { tab } else { open_another_tab() }
   for button in ["Undo", "Seal the laws"] {
     undoing.click(button)
     wait(1s)
@@ -232,7 +225,7 @@ test "an unsaved undo can't be used to draw over another tab's lot" {
   first.click("Undo")
   first.set_storage_full(false)
 
-  second = open_second_tab()
+  second = open_another_tab()
   second.click("Draw the lot")
   you = heading(second)
   for button in ["Weakest First", "Seal the laws", "Draw the lot", "Undo"] {
