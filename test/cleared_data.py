@@ -11,6 +11,10 @@ from chromium import open_until_killed, serve
 
 SECOND_CHOICE = "document.querySelector('.actions').textContent.includes('Choice 2 of 4')"
 
+# The storage needn't be empty. Stet writes a key of its own a moment after each save, once it has
+# copied the save to IndexedDB, and that may be after the clearing.
+HAS_SAVE = "Object.keys(localStorage).some(key => key.endsWith('turtle'))"
+
 
 def main():
     address = serve()
@@ -28,9 +32,9 @@ def main():
             awake = browser.session
             browser.wait_for("The laws are sealed")
             browser.click(".actions .primary")
-            you = browser.wait_for("You are ")
+            you = browser.wait_for("You are ", HAS_SAVE)
             browser.call("Storage.clearDataForOrigin", origin=address, storageTypes="all")
-            browser.wait_for(you, "localStorage.length == 0")
+            browser.wait_for(you, f"!{HAS_SAVE}")
 
             browser.session = frozen
             browser.call("Page.setWebLifecycleState", state="active")
