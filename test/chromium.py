@@ -68,7 +68,7 @@ class Browser:
         script = f"{condition} && ({HEADING})"
         while not (heading := self.run(script) or "") or not heading.startswith(start):
             if time.monotonic() > deadline:
-                sys.exit(f"expected {start!r}, but the page says {heading!r}")
+                sys.exit(f"expected {start!r} and `{condition}`, at {self.run(HEADING)!r}")
             time.sleep(0.02)
         return heading
 
