@@ -74,6 +74,12 @@ def faults_in(browser):
             if not any(pixels[0] > 240 for pixels, _ in pages[0]):
                 yield f"on paper of {paper}, there's no turtle"
 
+    browser.run("prints = 0; print = () => prints++")
+    browser.click(".actions button:not(.primary)")
+    browser.wait_for("Your five lives", "prints")
+    if (prints := browser.run("prints")) != 1:
+        yield f"one press on “Print” asked to print {prints} times"
+
     browser.call("Emulation.setEmulatedMedia", media="print")
     for width, _ in PAPERS:
         for margin in [0.4, 1]:

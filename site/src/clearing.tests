@@ -132,3 +132,30 @@ test "clearing gives no second lot to a tab that another has gone ahead of" {
   expect heading(behind) == "The laws are sealed" and warns(behind)
   expect you.starts_with("You are ") and heading(ahead) == you
 }
+
+test "clearing the data loses no tick, and no lot that's still falling" {
+  tab = resume([])
+  tick(tab, ["Guild Fees", "Rooms by Lot"])
+  clear_data(tab)
+  expect tab.texts(css("label:has(:checked) strong")) == ["Guild Fees", "Rooms by Lot"]
+  tick(tab, ["Paid Places"])
+  tab.reload()
+  expect tab.texts(css("label:has(:checked) strong"))
+    == ["Guild Fees", "Rooms by Lot", "Paid Places"]
+  expect tab.texts(css(".faces span"))[0] == "Pia"
+
+  // The clearing takes the first second of the fall.
+  tab.set_reduced_motion(false)
+  tick(tab, ["Seal the laws"])
+  tab.click("Draw the lot")
+  clear_data(tab)
+  wait(1400ms)
+  expect tab.is_visible("The lot is falling…")
+  wait(400ms)
+  you = heading(tab)
+  expect you.starts_with("You are ") and not warns(tab) and not tab.is_visible("Undo")
+
+  pick(tab, "Become a barnacle scraper")
+  tab.reload()
+  expect heading(tab) == you and tab.is_visible("Choice 2 of 4")
+}

@@ -126,3 +126,11 @@ test "a refused draw leaves the heading in sight, and an unsaved city's draw can
   expect tab.is_visible("The lot is falling…") and tab.is_visible(css(".unsaved"))
   expect_in_sight(tab, "#turtle", height)
 }
+
+test "“Judge your laws” brings all of the chart and its heading into sight" {
+  (width, height) = each((1280, 800), (375, 553))
+  tab = resume_on_phone(vesnas_life(by_birth), width, height)
+  tap(tab, ["Judge your laws ↓"])
+  expect is_in_sight(tab, css("h3", text: "The laws you might have written"), height)
+  expect is_in_sight(tab, css("#chart"), height)
+}

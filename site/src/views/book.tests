@@ -1,6 +1,8 @@
+import json
 import test_tabs { BrowserTab, css, wait }
 
 import ../playing { resume, whole_game }
+import ../rules/game { Move, Record }
 import ../rules/stories { told_games }
 
 with test_tabs
@@ -108,5 +110,41 @@ test "at any width, each of the 120 fortunes stays on its portrait" {
       expect portrait.y <= fortune.y
       expect fortune.y + fortune.height <= portrait.y + portrait.height + 1.0
     }
+  }
+}
+
+// The moves of the game in rules/stories/first.txt.
+fn recorded_game() -> List<Move> { json.decode<Record>(told_games()[0].save).moves }
+
+test "the book's average of 15.95 is shown as 15.9" {
+  moves = recorded_game()
+  fifth_seal = moves.find_last_where(move => move is :seal(_)) else panic("laws were sealed")
+  tab = resume(
+    moves[..fifth_seal + 1] + [
+      Move.draw(6),
+      :choose(:trade(:diver)),
+      :choose(:home(:rim)),
+      :choose(:pursuit(:feast)),
+      :choose(:plan(:climb)),
+      :go_on,
+    ]
+  )
+
+  expect tab.texts(css(".chapter h3"))[4] == "Soren Corrie"
+  expect numbers(tab, ".gallery b").sum() == 1914
+  expect tab.texts(css(".preface dd")) == ["13.6", "15.9", "1 of 5", "9 of 120"]
+}
+
+test "the register sorts by fortune, from the least and then from the most" {
+  tab = resume(recorded_game())
+  tab.click(css("summary"))
+  for first in [["Soren Wrack", "drowned", "1"], ["Pia Highwater", "lived", "28"]] {
+    tab.click("Fortune")
+    wait(1s)
+    [name, .., fate, fortune] = tab.texts(css(".register tbody tr:first-child td")) else {
+      panic("there's a row")
+    }
+
+    expect [name, fate, fortune] == first
   }
 }

@@ -1,4 +1,4 @@
-import test_tabs { BrowserTab, css }
+import test_tabs { BrowserTab, css, wait }
 
 import ../playing { by_birth, by_lot, resume, seed, two_lives, vesnas_life }
 import ../rules/births
@@ -179,4 +179,16 @@ test "the arrow keys reach all 64 sets, and they and the buttons say when a dot 
   }
 
   expect reached.sorted() == every_set.sorted()
+}
+
+test "the chart is painted again when the window is narrowed, with no click" {
+  tab = resume(lived)
+  for width in [1280, 390] {
+    tab.resize(width, 800)
+    wait(1s)
+    yours = dot_of(tab, expected_trials(), by_birth)
+    expect tab.color_at(css("#chart"), yours.x, yours.y).r == 0xa5
+    expect tab.attribute(css("#chart"), "width")
+      == "{tab.bounding_box(css("#chart")).width.round()}"
+  }
 }

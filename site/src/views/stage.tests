@@ -2,8 +2,11 @@ import test_tabs { BrowserTab, TestColor, css, wait }
 
 import ../paint/brush { Point }
 import ../paint/labels
-import ../playing { by_birth, pick, record_of, resume, seed, vesnas_life, whole_game }
+import ../paint/layout { shell_middle, shell_reach, street_y }
+import ../playing { by_birth, pick, record_of, resume, seed, tick, vesnas_life, whole_game }
+import ../rules/city { Street }
 import ../rules/game { Move, Record }
+import ../rules/laws { Law }
 
 with test_tabs
 
@@ -210,4 +213,66 @@ fn longest_run(pixels: [Int]) -> Int {
   }
 
   longest
+}
+
+// What the arrow keys read out for each of the 24, in turn.
+fn captions(tab: BrowserTab) -> List<Text> {
+  tab.press_in("How it works", "shift+tab")
+  List.filled_by(24, _ => {
+    caption = tab.attribute(css("#turtle"), "aria-valuetext") else ""
+    tab.press("right")
+    caption
+  })
+}
+
+test "a cradle's caption gives the newborn's pearls, and any weak lungs" {
+  read = captions(resume([]))
+  expect read[0] == "Pia Highwater: 12 pearls" and read.has("Juno Sprat: 1 pearl")
+  expect read.has("Vesna Winkle: 0 pearls, weak lungs")
+}
+
+test "after the draw, a caption gives the person's trade, or says that they drowned" {
+  set_time_limit(120s)
+  (made, about) = each((2, "no trade yet"), (3, "barnacle scraper"), (6, "drowned"))
+  expect captions(resume(copy vesnas_life(by_birth)[..made])).has("Vesna Winkle: {about}")
+}
+
+// The glow of a cradle may have made it paler.
+fn is_red(color: TestColor) -> Bool { color.r > color.g + 90 }
+
+// Where the ladder up from this street would have its lock.
+fn has_lock(tab: BrowserTab, street: Street) -> Bool {
+  side = if street == :crown { 0.0 } else if street.level % 2 == 0 { 1.0 } else { -1.0 }
+  x = shell_middle + side * (shell_reach(street_y(street.level + 1)) - 4.0)
+  is_red(color_at(tab, x - 6.0, street_y(street.level) - 37.0))
+}
+
+// The fifth flag is a red one, and clear of the ladders.
+fn has_bunting(tab: BrowserTab, street: Street) -> Bool {
+  y = street_y(street.level)
+  is_red(color_at(tab, shell_middle - shell_reach(y) + 63.5, y + 12.0))
+}
+
+// The colors down through one of the street's roofs.
+fn roof(tab: BrowserTab, street: Street) -> List<TestColor> {
+  List.filled_by(7, step => {
+    at = on_canvas(tab, 340.0, street_y(street.level) - 58.0 + 4.0 * F64(step))
+    tab.color_at(css("#turtle"), at.x, at.y)
+  })
+}
+
+test "each housing law shows on the town, in place of the one that was ticked before" {
+  set_time_limit(120s)
+  tab = resume([])
+  wait(1s)
+  on_the_ground = Street.all.map(street => roof(tab, street))
+  for law in [Law.hearths, :market, :stilts, :rooms] {
+    tick(tab, [law.title])
+    for street in Street.all {
+      expect has_lock(tab, street) == (law == :hearths and street != :crown)
+      expect has_bunting(tab, street) == (law == :market and street != :rim)
+      is_raised = roof(tab, street) != on_the_ground[street.level]
+      expect is_raised == (law == :stilts and street != :crown)
+    }
+  }
 }

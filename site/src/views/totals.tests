@@ -214,3 +214,27 @@ test "the way to the forecast makes the bar no taller, and keeps clear of the to
     expect not tab.overflows_horizontally(jump) and not tab.overflows_horizontally(css("html"))
   }
 }
+
+test "what happened rounds a half up, and has its own label for the worst off" {
+  tab = resume([:seal(by_birth), :draw(1)])
+  tab.set_reduced_motion(false)
+  for title in [
+    "Become a barnacle scraper",
+    "Live on the Crown",
+    "Voyage to the horizon",
+    "Row with the rescuers",
+  ] {
+    pick(tab, title)
+  }
+
+  wait(4s)
+  expect tab.texts(css("h2")) == ["Nils Nacre lived"] and tab.texts(css(".total dd")) == ["19"]
+
+  // That's 16.25 each.
+  expect tab.texts(css(".gallery b")).filter_map(text => text.to_int()).sum() == 390
+  expect side_by_side(tab, ".others")[..3] == ["16.3", "8.3", "2"]
+  expect tab.texts(css(".law-and-luck dt")) == [
+    "average fortune", "for the worst-off quarter", "drowned",
+    "average fortune", "worst-off quarter", "drowned",
+  ]
+}
