@@ -2,6 +2,7 @@
 import browser
 import widgets/dialog
 
+import ./animation
 import ./rules/game { Record }
 import ./rules/laws { Subject }
 import ./rules/lot { Lot }
@@ -15,6 +16,7 @@ import ./views/living { Living }
 import ./views/reckoning { Diving, Reckoning }
 import ./views/sealed { Sealed }
 import ./views/stage { Stage }
+import ./views/start_over
 import ./views/undo { Undo }
 
 // Chance comes in at two places, and who you are is drawn at just one of them.
@@ -60,7 +62,7 @@ claim never uses Storage.set except [
 claim before session.start_over(_) { dialog.confirm returned true }
 
 live drafted = Subject.all.filter_map(subject => session.drafted(subject))
-live scene = staging.scene_for(session.game, session.shown, @drafted, session.hold.running)
+live scene = staging.scene_for(session.game, session.shown, @drafted, animation.is_playing)
 
 view Page() {
   var is_guide_open = false
@@ -72,7 +74,7 @@ view Page() {
         <h1>"Born on the Turtle"</h1>
         <button on.click={@is_guide_open = true}>"How it works"</button>
         if session.has_begun {
-          <button on.click={session.ask_to_start_over()}>"Start over"</button>
+          <button on.click={start_over.ask()}>"Start over"</button>
         }
       </header>
     </div>
@@ -110,7 +112,7 @@ view Screen() {
     }
     :sealed(laws) => <Sealed era={game.era} laws={laws} newborns={game.newborns}/>
     :living(life) if not life.generation.is_over() => <Living life={life}/>
-    :living(life) if session.hold.running => <Diving life={life}/>
+    :living(life) if animation.is_playing => <Diving life={life}/>
     :living(life) => <Reckoning life={life}/>
     :finished => <Book lives={game.past}/>
   }

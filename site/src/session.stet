@@ -2,8 +2,8 @@
 import browser
 import json
 import storage
-import widgets/dialog
 
+import ./animation
 import ./rules/choices { Choice }
 import ./rules/game { Move, Phase, Record }
 import ./rules/laws { Law, Laws, Subject }
@@ -36,6 +36,7 @@ live record = storage.slot(
 task hear_saves { window.on_storage(event => remember(save_in(event))) }
 
 pub live game = @record.value.replay()
+pub live seed = @record.value.seed
 pub live has_begun = not @record.value.moves.is_empty()
 
 // While the words lag behind, the last move may be one that another tab has made unseen.
@@ -49,7 +50,8 @@ pub live is_unsaved = @record.has_failed or @is_draw_refused
 
 // The phase that the words are about, which lags behind the game's while the lot is falling.
 pub live shown: Phase = match @game.phase {
-  :living(life) if hold.running and not life.generation.is_over() => :sealed(life.generation.laws)
+  :living(life) if animation.is_playing and not life.generation.is_over() =>
+    :sealed(life.generation.laws)
   phase => phase
 }
 
@@ -84,8 +86,8 @@ fn play_lot(take fallen: Lot) {
 
   move = fallen.into_move()
   if not play(move) { return }
-  if could_be_drawn_again() { take_back(move) } else { hold(2600ms) }
-  sight.show_screen(hold.running)
+  if could_be_drawn_again() { take_back(move) } else { animation.play_draw() }
+  sight.show_screen(animation.is_playing)
 }
 
 fn take_back(move: Move) {
@@ -104,7 +106,7 @@ pub fn choose(choice: Choice) {
   claim play(:choose(choice)) called
 
   if not play(:choose(choice)) { return }
-  if choice is :plan(_) { hold(3200ms) } else { sight.show_question() }
+  if choice is :plan(_) { animation.play_dive() } else { sight.show_question() }
 }
 
 pub fn go_on() { _ = play(:go_on) }
@@ -120,37 +122,13 @@ pub fn undo() {
   if @game.phase is :living(life) and not life.generation.is_over() { sight.show_question() }
 }
 
-pub action ask_to_start_over() {
-  skip if running
-
-  city = @record.value.seed
-  detail = "This city and the lives that you’ve led in it will be forgotten."
-  if await dialog.confirm(
-    "Found a new city?",
-    detail: detail,
-    accept: "Forget them",
-    is_destructive: true,
-  ) {
-    start_over(city)
-  }
-}
-
 // Another tab may have founded a new city since the question was asked, and that one is kept.
-fn start_over(forgotten_seed: Int) {
-  hold.stop()
-  seed = lot.new_seed()
-  change(it => if it.seed == forgotten_seed { it = Record(seed) })
+pub fn start_over(forgotten_seed: Int) {
+  animation.stop()
+  new_seed = lot.new_seed()
+  change(it => if it.seed == forgotten_seed { it = Record(new_seed) })
   if not @record.has_failed { _ = Storage.set(:local, save_key, none) }
 }
-
-// While this runs, the picture plays out what has happened, and the words hold back the news.
-pub action hold(time: Duration) {
-  restart if running
-
-  if not prefers_stillness() { await sleep(time) }
-}
-
-pub fn prefers_stillness() -> Bool { Window.matches_media("(prefers-reduced-motion: reduce)") }
 
 fn play(move: Move) -> Bool {
   claim any Record.add(_, added, _) returned _ { added == move }

@@ -12,13 +12,13 @@ import ./rules/life { Life }
 import ./rules/people { Citizen, Newborn }
 import ./words/statutes { listed, pearls }
 
-// `is_held` is true while the lot is falling, or the turtle is on her way down.
-pub fn scene_for(game: Game, phase: Phase, drafted: [Law], is_held: Bool) -> Scene {
+// `is_animating` is true while the lot is falling, or the turtle is on her way down.
+pub fn scene_for(game: Game, phase: Phase, drafted: [Law], is_animating: Bool) -> Scene {
   cradles = Scene { era: game.era, hour: :night, figures: game.newborns.map(in_cradle) }
   match phase {
     :drafting => Scene { ..cradles, laws: copy drafted }
-    :sealed(laws) => Scene { ..cradles, laws: each_of(laws), is_drawing: is_held }
-    :living(life) => during(life, is_held)
+    :sealed(laws) => Scene { ..cradles, laws: each_of(laws), is_drawing: is_animating }
+    :living(life) => during(life, is_animating)
     :finished => Scene { era: game.era, hour: :dawn, shows_flood_line: false }
   }
 }
@@ -31,9 +31,9 @@ fn in_cradle(birth: Newborn) -> Figure {
   Figure { citizen: Citizen(birth), spot: :cradle(birth.street), caption }
 }
 
-fn during(life: Life, is_held: Bool) -> Scene {
+fn during(life: Life, is_animating: Bool) -> Scene {
   now = life.generation
-  is_known = now.is_over() and not is_held
+  is_known = now.is_over() and not is_animating
   fates = flood.fates(now.laws, now.era, now.citizens)
   Scene {
     era: now.era,

@@ -1,10 +1,10 @@
 // The last screen: five biographies, each beside the people it might have been.
 import ../rules/life { Life }
 import ../rules/outcome { Outcome }
-import ../session
 import ./biographies { Biography, Gallery, Legend }
 import ./parts { Figure, LawTags, start_reading }
 import ./register { Register }
+import ./start_over
 import ./totals { LawAndLuck }
 
 pub view Book(lives: [Life]) {
@@ -28,7 +28,7 @@ pub view Book(lives: [Life]) {
   <Register lives={lives}/>
   <footer class="actions">
     <button on.click={Window.print()}>"Print"</button>
-    <button class="primary" on.click={session.ask_to_start_over()}>"Found a new city"</button>
+    <button class="primary" on.click={start_over.ask()}>"Found a new city"</button>
   </footer>
 }
 

@@ -1,14 +1,14 @@
 // Small pieces that several screens share.
+import ../animation
 import ../rules/city { Era }
 import ../rules/laws { Laws, Subject }
 import ../rules/outcome { Tally }
-import ../session
 import ../sight
 
 // A new screen starts with the focus on its heading.
 pub fn start_reading() {
   Window.focus("heading")
-  sight.show_screen(session.hold.running)
+  sight.show_screen(animation.is_playing)
 }
 
 pub view Heading(era: Era, title: Str) {

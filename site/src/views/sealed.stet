@@ -1,4 +1,5 @@
 // The screen between the sealing of the laws and the draw.
+import ../animation
 import ../paint/portrait { Sitter }
 import ../rules/city { Era }
 import ../rules/laws { Laws, Subject }
@@ -23,7 +24,7 @@ pub view Sealed(era: Era, laws: Laws, newborns: [Newborn]) {
   <section>
     <h3>"One of these will be you"</h3>
     <p class="omen">"Each has one chance in {newborns.size}."</p>
-    <ul class="gallery unborn" class.drawing={session.hold.running}>
+    <ul class="gallery unborn" class.drawing={animation.is_playing}>
       for birth in newborns key birth.family_name {
         <li>
           <Portrait sitter={Sitter { citizen: Citizen(birth), is_young: true }}/>
@@ -35,7 +36,7 @@ pub view Sealed(era: Era, laws: Laws, newborns: [Newborn]) {
   </section>
   <footer class="actions">
     <p role="status">
-      if session.hold.running {
+      if animation.is_playing {
         "The lot is falling…"
       } else if session.is_draw_refused {
         "The lot can’t be drawn until the game can be saved."
@@ -43,7 +44,7 @@ pub view Sealed(era: Era, laws: Laws, newborns: [Newborn]) {
         "There’s only one draw."
       }
     </p>
-    <button class="primary" disabled={session.hold.running} on.click={session.draw()}>
+    <button class="primary" disabled={animation.is_playing} on.click={session.draw()}>
       "Draw the lot"
     </button>
   </footer>

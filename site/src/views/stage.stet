@@ -1,10 +1,10 @@
 // The canvas that shows the turtle.
 import browser
 
+import ../animation
 import ../paint/brush
 import ../paint/layout { Frame }
 import ../paint/scene { Attention, Picture, Scene, paint_scene }
-import ../session
 import ../staging
 
 // Everything that a still picture depends on.
@@ -37,7 +37,7 @@ pub view Stage(scene: Scene) {
 
       frame = Frame(F64(canvas.client_width), F64(canvas.client_height))
       inputs = Inputs { scene: @shown, frame, attention: @attention }
-      if session.prefers_stillness() {
+      if animation.prefers_stillness() {
         if painted == inputs { continue }
         picture = Picture(inputs.scene)
       } else {
