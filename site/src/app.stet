@@ -6,6 +6,7 @@ import ./animation
 import ./rules/game { Record }
 import ./rules/laws { Subject }
 import ./rules/lot { Lot }
+import ./save
 import ./session
 import ./sight
 import ./staging
@@ -47,15 +48,23 @@ claim before Record.take_back(_, move) {
 // Moves are undone only by the handler for "Undo".
 claim never uses Record.undo except [session.undo]
 
-// The save is written only by these.
-claim never uses Storage.set except [
+// The game is saved by `save.change`, and only for these reasons.
+claim never uses save.change except [
   session.amend,
   session.play,
   session.take_back,
   session.undo,
   session.start_over,
-  // It only reads an event, but all of the browser's own API for storage counts as a write.
-  session.save_in,
+]
+
+claim never uses save.remove_earlier_versions_save except [session.start_over]
+
+// Nothing goes around those two to the browser's storage. The compiler can't tell a read of a
+// storage event from a write, so the function that reads one has to be let through as well.
+claim never uses Storage.set except [
+  save.change,
+  save.remove_earlier_versions_save,
+  save.read_event,
 ]
 
 // A game is thrown away only after the player has said yes.
@@ -79,7 +88,7 @@ view Page() {
       </header>
     </div>
     <main>
-      if session.is_unsaved { <Unsaved/> }
+      if save.has_failed or save.is_draw_refused { <Unsaved/> }
 
       // It's outside the screen so that quick presses all count. A life has its own.
       if session.shown is not :living(_) { <Undo/> }

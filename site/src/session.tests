@@ -136,30 +136,6 @@ test "random clicks and reloads break nothing" {
   expect tab.count(css("h1")) == 1
 }
 
-test "the longest game takes no more room than a new one" {
-  longest = record_of(
-    List.filled(5, longest_life()).flat_map(moves => moves),
-    city: 999_999_999,
-    amendments: [:bloodlines, :hearths, :tickets],
-  )
-
-  expect padded(longest).size == padded(Record(0)).size
-  expect json.try_decode<Record>(padded(longest)) == longest
-}
-
-fn longest_life() -> List<Move> {
-  var kinds: List<List<Move>> = [
-    laws.all_laws().map(sealed => Move.seal(sealed)),
-    [:draw(23)],
-    [:go_on],
-  ]
-  for stage in Stage.all {
-    kinds.push(stage.choices().map(choice => Move.choose(choice)))
-  }
-
-  kinds.filter_map(moves => moves.max_by(move => json.encode(move).size))
-}
-
 test "a yes to forgetting one city doesn't forget the next, which another tab has founded" {
   first = resume([:seal(by_lot)])
   first.click("Start over")

@@ -4,6 +4,7 @@ import ../paint/portrait { Sitter }
 import ../rules/city { Era }
 import ../rules/laws { Laws, Subject }
 import ../rules/people { Citizen, Newborn }
+import ../save
 import ../session
 import ../words/statutes
 import ./biographies { Legend }
@@ -38,7 +39,7 @@ pub view Sealed(era: Era, laws: Laws, newborns: [Newborn]) {
     <p role="status">
       if animation.is_playing {
         "The lot is falling…"
-      } else if session.is_draw_refused {
+      } else if save.is_draw_refused {
         "The lot can’t be drawn until the game can be saved."
       } else {
         "There’s only one draw."
