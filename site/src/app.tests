@@ -1,7 +1,7 @@
 import json
 import test_tabs { css, open_tab, wait }
 
-import ./playing { record_of, resume, seed, whole_game }
+import ./playing { record_of, resume, whole_game }
 
 test "the page opens on the turtle at night" with test_tabs {
   tab = open_tab("/")

@@ -4,13 +4,13 @@ import random
 import test_tabs { BrowserTab, TabStorageArea, css, wait }
 
 import ./playing {
-  by_birth, laws_of_birth, open_another_tab, pick, record_of, resume, tick, vesnas_life,
+  heading, laws_of_birth, open_another_tab, pick, record_of, resume, tick, ticked, vesnas_life,
+  warns,
 }
 import ./rules/game { Record }
+import ./rules/samples { by_birth }
 
 with test_tabs
-
-fn heading(tab: BrowserTab) -> Text { tab.texts(css("h2"))[0] }
 
 fn clear_data(tab: BrowserTab) {
   for area in [TabStorageArea.unsent, TabStorageArea.local] {
@@ -58,8 +58,6 @@ test "clearing the data winds neither of two tabs back, and brings back no forgo
     expect heading(it) == "Write the laws" and it.texts(css(".faces span")) == newborns
   }
 }
-
-fn warns(tab: BrowserTab) -> Bool { tab.is_visible(css(".unsaved")) }
 
 // All that tells one point in a game from another, whether or not it's saved.
 fn place(tab: BrowserTab) -> List<Text> {
@@ -137,11 +135,10 @@ test "clearing the data loses no tick, and no lot that's still falling" {
   tab = resume([])
   tick(tab, ["Guild Fees", "Rooms by Lot"])
   clear_data(tab)
-  expect tab.texts(css("label:has(:checked) strong")) == ["Guild Fees", "Rooms by Lot"]
+  expect ticked(tab) == ["Guild Fees", "Rooms by Lot"]
   tick(tab, ["Paid Places"])
   tab.reload()
-  expect tab.texts(css("label:has(:checked) strong"))
-    == ["Guild Fees", "Rooms by Lot", "Paid Places"]
+  expect ticked(tab) == ["Guild Fees", "Rooms by Lot", "Paid Places"]
   expect tab.texts(css(".faces span"))[0] == "Pia"
 
   // The clearing takes the first second of the fall.

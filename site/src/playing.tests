@@ -5,10 +5,7 @@ import test_tabs { BrowserTab, css, open_blank_tab, open_tab, wait }
 import ./rules/game { Game, Move, Record }
 import ./rules/instinct
 import ./rules/laws { Law, Laws }
-
-pub const by_lot = Laws { work: :purse, housing: :rooms, shell: :urn }
-pub const by_wealth = Laws { work: :fees, housing: :market, shell: :tickets }
-pub const by_birth = Laws { work: :bloodlines, housing: :hearths, shell: :guilds }
+import ./rules/samples { by_birth, by_lot, by_wealth }
 
 // The same people are born in every test.
 pub const seed = 7
@@ -92,6 +89,26 @@ pub fn pick(tab: BrowserTab, title: Str) { tab.click(css(".offer strong", text: 
 pub fn tick(tab: BrowserTab, titles: [Str]) {
   for title in titles { tab.click(title) }
   wait(1s)
+}
+
+pub fn heading(tab: BrowserTab) -> Text { tab.texts(css("h2"))[0] }
+
+pub fn ticked(tab: BrowserTab) -> List<Text> { tab.texts(css("label:has(:checked) strong")) }
+
+// Whether the warning about saves is up. Its words have to come and go with it.
+pub fn warns(tab: BrowserTab) -> Bool {
+  is_up = tab.is_visible(css(".unsaved"))
+  expect tab.has_text(css("main"), "This game isn’t being saved") == is_up
+  is_up
+}
+
+// Whether all of this is in a window of this height, and under neither the warning nor the bar.
+pub fn is_in_sight(tab: BrowserTab, target: Str, height: Int) -> Bool {
+  box = tab.bounding_box(target)
+  covers = [css(".unsaved"), css(".actions")].filter(it => it != target and tab.is_visible(it))
+  0.0 <= box.y
+    and box.y + box.height <= F64(height)
+    and not covers.any(cover => tab.bounding_box(cover).overlaps(box))
 }
 
 // A newborn's face in the forecast, or a part of it.

@@ -2,18 +2,14 @@
 import json
 import test_tabs { BrowserTab, css, open_blank_tab, wait }
 
-import ./playing { by_birth, by_lot, open_another_tab, pick, record_of, resume, seed, whole_game }
+import ./playing { heading, open_another_tab, pick, record_of, resume, warns, whole_game }
 import ./rules/choices { Stage }
+import ./rules/samples { by_birth, by_lot }
 import ./words/options
 
 with test_tabs
 
-const not_saved = "This game isn’t being saved"
 const not_drawn = "The lot can’t be drawn until the game can be saved."
-
-fn heading(tab: BrowserTab) -> Text { tab.texts(css("h2"))[0] }
-
-fn warns(tab: BrowserTab) -> Bool { tab.has_text(css("main"), not_saved) }
 
 fn seal_laws(tab: BrowserTab) {
   for label in ["Bloodlines", "Old Hearths", "Guilds Only", "Seal the laws"] { tab.click(label) }

@@ -1,9 +1,10 @@
 import json
 import test_tabs { BrowserTab, css, open_tab, wait }
 
-import ./playing { by_birth, by_lot, by_wealth, pick, record_of, resume, seed, whole_game }
+import ./playing { heading, open_another_tab, pick, record_of, resume, seed, whole_game }
 import ./rules/births
 import ./rules/choices { Stage }
+import ./rules/samples { by_birth, by_lot, by_wealth }
 
 with test_tabs
 
@@ -15,7 +16,7 @@ test "a whole game can be played by clicking, and every barred option says why" 
     for subject in Subject.all { tab.click(laws.on(subject).title) }
     tab.click("Seal the laws")
     tab.click("Draw the lot")
-    names.push(tab.texts(css("h2"))[0].replace("You are ", ""))
+    names.push(heading(tab).replace("You are ", ""))
     for _ in 0..4 {
       causes = tab.texts(css(".offer:disabled .bar b"))
       expect causes.size == tab.count(css(".offer:disabled")) and tab.count(css(".offer")) == 4
@@ -140,9 +141,7 @@ test "a yes to forgetting one city doesn't forget the next, which another tab ha
   first = resume([:seal(by_lot)])
   first.click("Start over")
 
-  second = open_tab("/")
-  second.set_reduced_motion(true)
-  second.set_frame_rate(2)
+  second = open_another_tab()
   second.click("Start over")
   second.click("Forget them")
   for law in ["Bloodlines", "Old Hearths", "Guilds Only", "Seal the laws"] { second.click(law) }
@@ -198,14 +197,14 @@ test "on every screen, a yes forgets the city that was asked about, and no other
   set_time_limit(180s)
   moves = whole_game()
   for made in [1, 2, 6, 7, moves.size] {
-    for (city, heading) in [(seed, "Write the laws"), (seed + 1, "The laws are sealed")] {
+    for (city, title) in [(seed, "Write the laws"), (seed + 1, "The laws are sealed")] {
       tab = resume(copy moves[..made])
       tab.click("Start over")
       elsewhere = record_of([:seal(by_lot)], city: city)
       save_unheard(tab, elsewhere)
       tab.click("Forget them")
       expect (saved_in(tab) == elsewhere) == (city != seed)
-      expect tab.texts(css("h2")) == [heading]
+      expect tab.texts(css("h2")) == [title]
       tab.close()
     }
   }

@@ -3,19 +3,11 @@ import json
 import test_tabs { BrowserTab, css, wait }
 
 import ./playing {
-  by_birth, laws_of_birth, record_of, resume_on_phone, tap, vesnas_life, whole_game,
+  is_in_sight, laws_of_birth, record_of, resume_on_phone, tap, vesnas_life, warns, whole_game,
 }
+import ./rules/samples { by_birth }
 
 with test_tabs
-
-// Whether all of this is on the screen, and under neither the warning nor the bar.
-fn is_in_sight(tab: BrowserTab, target: Str, height: Int) -> Bool {
-  box = tab.bounding_box(target)
-  covers = [css(".unsaved"), css(".actions")].filter(it => it != target and tab.is_visible(it))
-  -0.5 <= box.y
-    and box.y + box.height <= F64(height) + 0.5
-    and not covers.any(cover => tab.bounding_box(cover).overlaps(box))
-}
 
 fn scroll_to_foot(tab: BrowserTab) { tab.scroll_by(css("html"), 0.0, 9999.0) }
 
@@ -23,13 +15,13 @@ test "on a short screen, the heading and Undo are in sight after “Next generat
   set_time_limit(120s)
   (width, height) = each((740, 360), (640, 320), (320, 553))
   tab = resume_on_phone(vesnas_life(by_birth), width, height)
-  for (button, heading) in [
+  for (button, title) in [
     ("Next generation", "Amend the laws"),
     ("Seal the laws", "The laws are sealed"),
     ("Undo", "Amend the laws"),
   ] {
     tap(tab, [button])
-    expect is_in_sight(tab, css("h2", text: heading), height) and is_in_sight(tab, "Undo", height)
+    expect is_in_sight(tab, css("h2", text: title), height) and is_in_sight(tab, "Undo", height)
   }
 }
 
@@ -77,7 +69,7 @@ test "whatever a move or an undo brings is in sight, on any short screen, warnin
   for at, button in ["Next generation", "Undo", "Next generation", "Seal the laws", "Undo"] {
     press(tab, button, from_foot: at < 2)
     expect_in_sight(tab, "hgroup", height)
-    expect tab.is_visible(css(".unsaved")) == is_full
+    expect warns(tab) == is_full
   }
 
   // The warning stays, wherever the page is scrolled to.
@@ -123,7 +115,7 @@ test "a refused draw leaves the heading in sight, and an unsaved city's draw can
   tab.reload()
   for law in laws_of_birth { tab.press_in(law, "space") }
   for button in ["Seal the laws", "Draw the lot"] { press(tab, button, from_foot: true) }
-  expect tab.is_visible("The lot is falling…") and tab.is_visible(css(".unsaved"))
+  expect tab.is_visible("The lot is falling…") and warns(tab)
   expect_in_sight(tab, "#turtle", height)
 }
 

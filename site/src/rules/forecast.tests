@@ -2,9 +2,8 @@ import ./births
 import ./generation { Generation }
 import ./instinct
 import ./laws { all_laws }
-import ./samples { by_lot, by_wealth }
+import ./samples { by_birth, by_lot, by_wealth }
 
-const by_birth = Laws { work: :bloodlines, housing: :hearths, shell: :guilds }
 const pia = 0
 const vesna = 20
 

@@ -1,9 +1,10 @@
-// People and laws for the tests of the rules.
+// People and laws for the tests.
 import ./city { cohort_size }
 import ./generation { Cohort, Generation }
 import ./laws { Laws }
 import ./people { Newborn }
 
+pub const by_birth = Laws { work: :bloodlines, housing: :hearths, shell: :guilds }
 pub const by_lot = Laws { work: :purse, housing: :rooms, shell: :urn }
 pub const by_wealth = Laws { work: :fees, housing: :market, shell: :tickets }
 

@@ -1,6 +1,7 @@
 import test_tabs { BrowserTab, css, role, wait }
 
-import ../playing { by_birth, resume_on_phone, tap, vesnas_life, whole_game }
+import ../playing { is_in_sight, resume_on_phone, tap, vesnas_life, whole_game }
+import ../rules/samples { by_birth }
 
 with test_tabs
 
@@ -44,9 +45,7 @@ fn read_and_close(tab: BrowserTab, face: Str, way: Way, height: Int) {
   press(tab, face, way)
   expect shows(tab, start) and tab.name_of(face).starts_with(tab.texts(css("dialog h2"))[0])
   press(tab, "Close", way)
-  box = tab.bounding_box(face)
-  expect tab.is_focused(face) and 0.0 <= box.y
-  expect box.y + box.height <= min(tab.bounding_box(css(".actions")).y, F64(height))
+  expect tab.is_focused(face) and is_in_sight(tab, face, height)
 }
 
 test "after a dive, each face opens at its name and portrait, and closing leaves you at the face" {

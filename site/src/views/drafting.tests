@@ -1,23 +1,15 @@
 import json
 import random
-import test_tabs { BrowserTab, css, open_tab, wait }
+import test_tabs { BrowserTab, css, wait }
 
 import ../playing {
-  are_about, face, laws_of_birth, laws_of_lot, pick, record_of, resume, seed, tick, whole_game,
+  are_about, face, laws_of_birth, laws_of_lot, open_another_tab, pick, record_of, resume, seed,
+  tick, ticked, whole_game,
 }
 import ../rules/choices { Stage }
 import ../words/options
 
 with test_tabs
-
-fn ticked(tab: BrowserTab) -> List<Text> { tab.texts(css("label:has(:checked) strong")) }
-
-fn open_second_tab() -> BrowserTab {
-  tab = open_tab("/")
-  tab.set_reduced_motion(true)
-  tab.set_frame_rate(2)
-  tab
-}
 
 test "an amendment is still ticked after a reload" {
   tab = resume(copy whole_game()[..7])
@@ -30,7 +22,7 @@ test "a tick that was never sealed doesn't pass for the old law in a later gener
   first = resume([])
   first.click("Guild Fees")
 
-  second = open_second_tab()
+  second = open_another_tab()
   for law in ["Bloodlines", "Old Hearths", "Guilds Only", "Seal the laws"] { second.click(law) }
   wait(1s)
   second.click("Draw the lot")
@@ -42,7 +34,7 @@ test "a tick that was never sealed doesn't pass for the old law in a later gener
 
 test "whatever is pressed in either tab, the other tab and a reload show the same" {
   set_time_limit(240s)
-  tabs = [resume([]), open_second_tab()]
+  tabs = [resume([]), open_another_tab()]
   var rng = random.new(1)
 
   // A screen's main button, or any law or open option. These presses reach the second generation.

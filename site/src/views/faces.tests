@@ -1,6 +1,6 @@
 import test_tabs { BrowserTab, css, open_blank_tab, role, wait }
 
-import ../playing { are_about, face, laws_of_birth, laws_of_lot, resume, tick }
+import ../playing { are_about, face, is_in_sight, laws_of_birth, laws_of_lot, resume, tick }
 
 with test_tabs
 
@@ -75,8 +75,7 @@ test "Tab goes from the ballot to the seal and then the faces, which stay clear 
   expect tab.is_focused(css(".births"))
   for who in 1..=24 {
     tab.press("tab")
-    box = tab.bounding_box(css(".faces li:nth-child({who}) :focus"))
-    expect 0.0 <= box.y and box.y + box.height <= tab.bounding_box(css(".actions")).y
+    expect is_in_sight(tab, css(".faces li:nth-child({who}) :focus"), 640)
   }
 
   tab.press("enter")

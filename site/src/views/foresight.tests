@@ -1,8 +1,9 @@
 import test_tabs { BrowserTab, css, wait }
 
-import ../playing { by_birth, laws_of_birth, resume, seed, tick }
+import ../playing { laws_of_birth, resume, seed, tick }
 import ../rules/births
 import ../rules/rehearsals { Proposal }
+import ../rules/samples { by_birth }
 
 with test_tabs
 

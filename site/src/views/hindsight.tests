@@ -1,10 +1,11 @@
 import test_tabs { BrowserTab, css, wait }
 
-import ../playing { by_birth, by_lot, resume, seed, two_lives, vesnas_life }
+import ../playing { resume, seed, two_lives, vesnas_life }
 import ../rules/births
 import ../rules/game { Move }
 import ../rules/generation { Generation }
 import ../rules/laws { Laws, Subject }
+import ../rules/samples { by_birth, by_lot }
 
 with test_tabs
 

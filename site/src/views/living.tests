@@ -1,6 +1,7 @@
 import test_tabs { css }
 
-import ../playing { by_birth, by_lot, by_wealth, led_by_instinct, pick, resume, vesnas_life }
+import ../playing { led_by_instinct, pick, resume, vesnas_life }
+import ../rules/samples { by_birth, by_lot, by_wealth }
 
 with test_tabs
 

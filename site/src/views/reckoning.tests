@@ -1,10 +1,11 @@
 import test_tabs { BrowserTab, css, role, wait }
 
-import ../playing { by_birth, pick, resume, two_lives }
+import ../playing { pick, resume, ticked, two_lives }
 import ../rules/city { Street }
 import ../rules/game { Move }
 import ../rules/laws { Laws }
 import ../rules/people { Plan }
+import ../rules/samples { by_birth }
 
 with test_tabs
 
@@ -89,8 +90,7 @@ test "the old laws stand in the next generation until they're amended" {
   tab = resume(before_the_dive + [Move.choose(:plan(:stay))])
   tab.click("Next generation")
   expect tab.is_visible("Generation 2 of 5 · The Fat Years")
-  expect tab.texts(css("label:has(:checked) strong"))
-    == ["Bloodlines", "Old Hearths", "Guilds Only"]
+  expect ticked(tab) == ["Bloodlines", "Old Hearths", "Guilds Only"]
   tab.click("Weakest First")
   tab.click("Seal the laws")
   expect tab.texts(css(".charter strong")) == ["Bloodlines.", "Old Hearths.", "Weakest First."]

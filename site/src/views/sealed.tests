@@ -1,6 +1,7 @@
 import test_tabs { css }
 
-import ../playing { by_birth, resume }
+import ../playing { resume }
+import ../rules/samples { by_birth }
 
 with test_tabs
 

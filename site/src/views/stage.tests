@@ -3,10 +3,11 @@ import test_tabs { BrowserTab, TestColor, css, wait }
 import ../paint/brush { Point }
 import ../paint/labels
 import ../paint/layout { shell_middle, shell_reach, street_y }
-import ../playing { by_birth, pick, record_of, resume, seed, tick, vesnas_life, whole_game }
+import ../playing { pick, record_of, resume, tick, vesnas_life, whole_game }
 import ../rules/city { Street }
 import ../rules/game { Move, Record }
 import ../rules/laws { Law }
+import ../rules/samples { by_birth }
 
 with test_tabs
 

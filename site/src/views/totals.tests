@@ -2,11 +2,12 @@ import json
 import test_tabs { BrowserTab, css, wait }
 
 import ../playing {
-  are_about, by_birth, face, laws_of_birth, laws_of_lot, pick, record_of, resume, tick, vesnas_life,
-  whole_game,
+  are_about, face, is_in_sight, laws_of_birth, laws_of_lot, pick, record_of, resume, tick,
+  vesnas_life, whole_game,
 }
 import ../rules/game { Record }
 import ../rules/laws { Law }
+import ../rules/samples { by_birth }
 
 with test_tabs
 
@@ -63,8 +64,7 @@ test "on a small phone the totals stay in view, and clear of each law as it's ti
     wait(1s)
     shown = tab.bounding_box(css(".estimates"))
     expect shown.y + shown.height <= 640.0 and not tab.overflows_horizontally(css("html"))
-    ticked = tab.bounding_box(css("label:has([aria-label='{law.title}']:checked)"))
-    expect 0.0 <= ticked.y and ticked.y + ticked.height <= tab.bounding_box(css(".actions")).y
+    expect is_in_sight(tab, css("label:has([aria-label='{law.title}']:checked)"), 640)
   }
 }
 
@@ -141,8 +141,7 @@ test "the arrow keys tick laws without taking them under the totals" {
   tab.focus("Bloodlines")
   for key in ["down", "down", "tab", "down", "down", "tab", "down", "down"] {
     tab.press(key)
-    ticked = tab.bounding_box(css("label:has(:checked:focus)"))
-    expect 0.0 <= ticked.y and ticked.y + ticked.height <= tab.bounding_box(css(".actions")).y
+    expect is_in_sight(tab, css("label:has(:checked:focus)"), 640)
   }
 }
 

@@ -1,19 +1,16 @@
 import test_tabs { BrowserTab, TabStorageArea, css, open_blank_tab, wait }
 
 import ../playing {
-  by_birth, by_lot, by_wealth, laws_of_birth, pick, resume, tap, tick, vesnas_life, whole_game,
+  heading, is_in_sight, laws_of_birth, resume, tap, tick, ticked, vesnas_life, whole_game,
 }
 import ../rules/game { Move }
+import ../rules/samples { by_birth, by_lot, by_wealth }
 
 with test_tabs
-
-fn heading(tab: BrowserTab) -> Text { tab.texts(css("h2"))[0] }
 
 fn question(tab: BrowserTab) -> Text { tab.texts(css("#question"))[0] }
 
 fn pearls(tab: BrowserTab) -> Text { tab.texts(css(".figures dd"))[0] }
-
-fn ticked(tab: BrowserTab) -> List<Text> { tab.texts(css("label:has(:checked) strong")) }
 
 fn picture(tab: BrowserTab) -> Text { tab.attribute(css("#turtle"), "aria-label") else "" }
 
@@ -206,16 +203,11 @@ test "on a small phone, a seal and a new generation can be undone by keyboard al
   expect heading(later) == "Vesna Winkle drowned" and later.is_focused(css("h2"))
 }
 
-fn is_undo_in_sight(tab: BrowserTab) -> Bool {
-  box = tab.bounding_box("Undo")
-  0.0 <= box.y and box.y + box.height <= min(tab.bounding_box(css(".actions")).y, 640.0)
-}
-
 test "on a small phone, Undo is in sight after every slip, and a finger can press it" {
   set_time_limit(180s)
   tab = on_small_phone([])
   tap(tab, laws_of_birth + ["Seal the laws"])
-  expect is_undo_in_sight(tab)
+  expect is_in_sight(tab, "Undo", 640)
   tap(tab, ["Undo"])
   expect heading(tab) == "Write the laws" and ticked(tab) == laws_of_birth
   tab.close()
@@ -225,14 +217,14 @@ test "on a small phone, Undo is in sight after every slip, and a finger can pres
     asked = question(later)
     option = css(".offer strong", text: title)
     tap(later, [option])
-    expect is_undo_in_sight(later)
+    expect is_in_sight(later, "Undo", 640)
     tap(later, ["Undo"])
     expect question(later) == asked
     tap(later, [option])
   }
 
   tap(later, [css(".offer strong", text: "Stay at home"), "Next generation"])
-  expect is_undo_in_sight(later)
+  expect is_in_sight(later, "Undo", 640)
   tap(later, ["Common Purse", "Undo"])
   expect heading(later) == "Nils Nacre lived"
 }
