@@ -4,8 +4,8 @@ import random
 import test_tabs { BrowserTab, TabStorageArea, css, wait }
 
 import ./playing {
-  heading, laws_of_birth, open_another_tab, pick, record_of, resume, tick, ticked, vesnas_life,
-  warns,
+  found_new_city, heading, laws_of_birth, open_another_tab, pick, press, record_of, resume,
+  seal_laws_of_birth, tick, ticked, vesnas_life, warns,
 }
 import ./rules/game { Record }
 import ./rules/samples { by_birth }
@@ -22,7 +22,7 @@ fn clear_data(tab: BrowserTab) {
 
 test "clearing the data after the draw leaves you who you are, and the next choice is saved" {
   tab = resume([])
-  tick(tab, laws_of_birth + ["Seal the laws"])
+  seal_laws_of_birth(tab)
   tab.reload()
   tab.click("Draw the lot")
   you = heading(tab)
@@ -39,17 +39,17 @@ test "clearing the data winds neither of two tabs back, and brings back no forgo
   set_time_limit(120s)
   tab = resume(vesnas_life(by_birth))
   tabs = [tab, open_another_tab()]
-  for button in ["Next generation", "Seal the laws", "Draw the lot"] { tick(tab, [button]) }
+  for button in ["Next generation", "Seal the laws", "Draw the lot"] { press(tab, button) }
   pick(tab, "Become a barnacle scraper")
   you = heading(tab)
   clear_data(tab)
   expect tabs.all(it => heading(it) == you and it.is_visible("Choice 2 of 4"))
 
-  tick(tabs[1], ["Undo"])
+  press(tabs[1], "Undo")
   expect tabs.all(it => heading(it) == you and it.is_visible("Choice 1 of 4"))
   expect not tabs.any(it => it.is_visible("Undo"))
 
-  tick(tab, ["Start over", "Forget them"])
+  found_new_city(tab)
   tick(tab, laws_of_birth)
   newborns = tab.texts(css(".faces span"))
   clear_data(tab)
@@ -75,7 +75,7 @@ fn open_old_save(area: TabStorageArea, old_save: Record) -> BrowserTab {
 // Ticks a law that the ballot lacks, or else makes a move.
 fn go_forward(tab: BrowserTab) {
   lacking = tab.texts(css(".ballot:not(:has(:checked)) label:first-of-type strong"))
-  tick(tab, [lacking.first() else css(".actions .primary, .offers li:first-child .offer")])
+  press(tab, lacking.first() else css(".actions .primary, .offers li:first-child .offer"))
 }
 
 test "at any point in two tabs' play, clearing changes nothing, and the next press is saved" {
@@ -98,9 +98,9 @@ test "at any point in two tabs' play, clearing changes nothing, and the next pre
     expect tabs.map(place) == places and tab.stored(:unsent, "turtle") is none
 
     if step == 15 {
-      tick(tab, ["Start over", "Forget them"])
+      found_new_city(tab)
     } else if tab.is_visible("Undo") and rng.below(4) == 0 {
-      tick(tab, ["Undo"])
+      press(tab, "Undo")
     } else {
       go_forward(tab)
     }
@@ -118,15 +118,16 @@ test "clearing gives no second lot to a tab that another has gone ahead of" {
   set_time_limit(120s)
   behind = open_old_save(each(TabStorageArea.unsent, TabStorageArea.local), record_of([]))
   behind.set_storage_full(true)
-  tick(behind, laws_of_birth + ["Seal the laws"])
+  seal_laws_of_birth(behind)
   behind.set_storage_full(false)
 
   ahead = open_another_tab()
-  tick(ahead, laws_of_birth + ["Seal the laws", "Draw the lot"])
+  seal_laws_of_birth(ahead)
+  press(ahead, "Draw the lot")
   you = heading(ahead)
   clear_data(ahead)
   behind.set_storage_full(each(false, true))
-  tick(behind, ["Draw the lot"])
+  press(behind, "Draw the lot")
   expect heading(behind) == "The laws are sealed" and warns(behind)
   expect you.starts_with("You are ") and heading(ahead) == you
 }
@@ -143,7 +144,7 @@ test "clearing the data loses no tick, and no lot that's still falling" {
 
   // The clearing takes the first second of the fall.
   tab.set_reduced_motion(false)
-  tick(tab, ["Seal the laws"])
+  press(tab, "Seal the laws")
   tab.click("Draw the lot")
   clear_data(tab)
   wait(1400ms)

@@ -1,6 +1,6 @@
 // Helpers for the page tests.
 import json { Json }
-import test_tabs { BrowserTab, css, open_blank_tab, open_tab, wait }
+import test_tabs { BrowserTab, css, open_blank_tab, open_tab, role, wait }
 
 import ./rules/game { Game, Move, Record }
 import ./rules/instinct
@@ -75,20 +75,42 @@ pub fn open_another_tab() -> BrowserTab {
   tab
 }
 
-// Each tap comes a second after the last, so that none is taken for half of a double tap.
-pub fn tap(tab: BrowserTab, targets: [Str]) {
-  for target in targets {
-    tab.tap(target)
-    wait(1s)
+pub type Way = finger | pointer | keyboard
+
+// A second passes afterward, so that the next press isn't taken for half of a double one.
+pub fn press(tab: BrowserTab, target: Str, way: Way = :pointer) {
+  match way {
+    :finger => tab.tap(target)
+    :pointer => tab.click(target)
+    :keyboard => tab.press_in(target, "enter")
   }
+
+  wait(1s)
 }
 
-pub fn pick(tab: BrowserTab, title: Str) { tab.click(css(".offer strong", text: title)) }
+pub fn tap(tab: BrowserTab, targets: [Str]) {
+  for target in targets { press(tab, target, way: :finger) }
+}
 
-// Ticks these laws, and gives their forecast time to come.
+// One of a life's options, as a target.
+pub fn option(title: Str) -> Text { css(".offer strong", text: title) }
+
+pub fn pick(tab: BrowserTab, title: Str) { tab.click(option(title)) }
+
+// Ticks these laws in one go, and gives their forecast time to come.
 pub fn tick(tab: BrowserTab, titles: [Str]) {
-  for title in titles { tab.click(title) }
+  for title in titles { tab.click(role(:radio, title)) }
   wait(1s)
+}
+
+pub fn seal_laws_of_birth(tab: BrowserTab) {
+  for title in laws_of_birth { tab.click(title) }
+  press(tab, "Seal the laws")
+}
+
+pub fn found_new_city(tab: BrowserTab) {
+  tab.click("Start over")
+  press(tab, "Forget them")
 }
 
 pub fn heading(tab: BrowserTab) -> Text { tab.texts(css("h2"))[0] }

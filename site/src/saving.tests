@@ -2,7 +2,9 @@
 import json
 import test_tabs { BrowserTab, css, open_blank_tab, wait }
 
-import ./playing { heading, open_another_tab, pick, record_of, resume, warns, whole_game }
+import ./playing {
+  heading, open_another_tab, pick, record_of, resume, seal_laws_of_birth, warns, whole_game,
+}
 import ./rules/choices { Stage }
 import ./rules/samples { by_birth, by_lot }
 import ./words/options
@@ -10,13 +12,6 @@ import ./words/options
 with test_tabs
 
 const not_drawn = "The lot can’t be drawn until the game can be saved."
-
-fn seal_laws(tab: BrowserTab) {
-  for label in ["Bloodlines", "Old Hearths", "Guilds Only", "Seal the laws"] { tab.click(label) }
-
-  // The draw's button takes the place of the seal's, and would ignore a double press.
-  wait(1s)
-}
 
 test "a lot that can't be saved isn't shown, so a reload can't draw a second one" {
   tab = resume([:seal(by_lot)])
@@ -61,7 +56,7 @@ test "nor is it shown if the save is from before the laws were sealed" {
 
 test "a tab that couldn't save its lot follows the tab that could" {
   first = resume([])
-  seal_laws(first)
+  seal_laws_of_birth(first)
   first.set_storage_full(true)
   first.click("Draw the lot")
   first.set_storage_full(false)
@@ -76,11 +71,11 @@ test "a tab that couldn't save its lot follows the tab that could" {
 test "a tab with unsaved moves can't draw over another tab's lot" {
   first = resume([])
   first.set_storage_full(true)
-  seal_laws(first)
+  seal_laws_of_birth(first)
   first.set_storage_full(false)
 
   second = open_another_tab()
-  seal_laws(second)
+  seal_laws_of_birth(second)
   second.click("Draw the lot")
   you = heading(second)
   first.click("Draw the lot")
@@ -93,7 +88,7 @@ test "a tab with unsaved moves can't draw over another tab's lot" {
 test "a game that has been saved goes on being saved once the rest of the storage is filled" {
   set_time_limit(120s)
   tab = resume([])
-  seal_laws(tab)
+  seal_laws_of_birth(tab)
 
   // Chromium keeps 5 MiB for a site, of which Stet uses up to 200 bytes. What this leaves is too
   // little for the moves of two lives.
@@ -103,7 +98,7 @@ test "a game that has been saved goes on being saved once the rest of the storag
     tab.click("Draw the lot")
     for stage in Stage.all { pick(tab, options.title(stage.fallback)) }
     tab.click("Next generation")
-    seal_laws(tab)
+    seal_laws_of_birth(tab)
   }
 
   expect not warns(tab)
@@ -119,7 +114,7 @@ test "a city that was never saved can be played, since a reload founds another" 
   tab.set_storage_full(true)
   var cities = Set<List<Text>>()
   for _ in 0..2 {
-    seal_laws(tab)
+    seal_laws_of_birth(tab)
     cities.add(tab.texts(css(".unborn span")))
     tab.click("Draw the lot")
     expect heading(tab).starts_with("You are ") and warns(tab)
@@ -168,14 +163,14 @@ test "a game that an earlier version saved goes on, has one draw, and can be for
 test "starting over in a tab that has fallen behind leaves another tab's city alone" {
   first = resume([])
   first.set_storage_full(true)
-  seal_laws(first)
+  seal_laws_of_birth(first)
   first.set_storage_full(false)
 
   second = open_another_tab()
-  seal_laws(second)
+  seal_laws_of_birth(second)
   second.click("Start over")
   second.click("Forget them")
-  seal_laws(second)
+  seal_laws_of_birth(second)
 
   first.click("Start over")
   first.click("Forget them")
@@ -200,7 +195,7 @@ test "a refused draw is forgotten once its seal is undone, in this tab or anothe
 
   // The page makes the save itself. With an unpadded one it would stay unsaved, and follow no tab.
   tab = resume([])
-  seal_laws(tab)
+  seal_laws_of_birth(tab)
   tab.set_storage_full(true)
   tab.click("Draw the lot")
   expect tab.is_visible(not_drawn)

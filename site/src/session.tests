@@ -1,7 +1,9 @@
 import json
 import test_tabs { BrowserTab, css, open_tab, wait }
 
-import ./playing { heading, open_another_tab, pick, record_of, resume, seed, whole_game }
+import ./playing {
+  heading, open_another_tab, pick, record_of, resume, seal_laws_of_birth, seed, whole_game,
+}
 import ./rules/births
 import ./rules/choices { Stage }
 import ./rules/samples { by_birth, by_lot, by_wealth }
@@ -108,7 +110,7 @@ test "a saved game that can't be read gives way to a new one" {
   tab = resume([])
   tab.store(:unsent, "turtle", `{"seed": 7, "moves": [{"draw": 99}]}`)
   tab.reload()
-  for law in ["Bloodlines", "Old Hearths", "Guilds Only", "Seal the laws"] { tab.click(law) }
+  seal_laws_of_birth(tab)
   expect tab.texts(css("h2")) == ["The laws are sealed"]
 }
 
@@ -144,7 +146,7 @@ test "a yes to forgetting one city doesn't forget the next, which another tab ha
   second = open_another_tab()
   second.click("Start over")
   second.click("Forget them")
-  for law in ["Bloodlines", "Old Hearths", "Guilds Only", "Seal the laws"] { second.click(law) }
+  seal_laws_of_birth(second)
 
   first.click("Forget them")
   wait(1s)

@@ -3,13 +3,18 @@ import json
 import test_tabs { BrowserTab, css, wait }
 
 import ./playing {
-  is_in_sight, laws_of_birth, record_of, resume_on_phone, tap, vesnas_life, warns, whole_game,
+  is_in_sight, laws_of_birth, option, record_of, resume_on_phone, tap, vesnas_life, warns,
+  whole_game,
 }
 import ./rules/samples { by_birth }
 
 with test_tabs
 
-fn scroll_to_foot(tab: BrowserTab) { tab.scroll_by(css("html"), 0.0, 9999.0) }
+// Taps a button from the foot of the page, or from as near to the top as it can be reached.
+fn scroll_and_tap(tab: BrowserTab, button: Str, from_foot: Bool) {
+  tab.scroll_by(css("html"), 0.0, if from_foot { 9999.0 } else { -9999.0 })
+  tap(tab, [button])
+}
 
 test "on a short screen, the heading and Undo are in sight after “Next generation” and a seal" {
   set_time_limit(120s)
@@ -34,8 +39,7 @@ test "on a short screen, the warning covers neither Undo nor the question" {
   tab.reload()
   tab.set_storage_full(true)
   for title in ["Become a barnacle scraper", "Live on the Rim", "Keep an open table"] {
-    scroll_to_foot(tab)
-    tap(tab, [css(".offer strong", text: title)])
+    scroll_and_tap(tab, option(title), from_foot: true)
     for target in [css(".unsaved"), css(".undo"), css("#question")] {
       expect is_in_sight(tab, target, height)
     }
@@ -54,12 +58,6 @@ fn expect_in_sight(tab: BrowserTab, needed: Str, height: Int) {
   }
 }
 
-// Presses a button from the foot of the page, or from as near to the top as it can be reached.
-fn press(tab: BrowserTab, button: Str, from_foot: Bool) {
-  tab.scroll_by(css("html"), 0.0, if from_foot { 9999.0 } else { -9999.0 })
-  tap(tab, [button])
-}
-
 test "whatever a move or an undo brings is in sight, on any short screen, warning or none" {
   set_time_limit(6m)
   (width, height) = screens[each(0..screens.size)]
@@ -67,7 +65,7 @@ test "whatever a move or an undo brings is in sight, on any short screen, warnin
   tab = resume_on_phone(copy whole_game()[..27], width, height)
   tab.set_storage_full(is_full)
   for at, button in ["Next generation", "Undo", "Next generation", "Seal the laws", "Undo"] {
-    press(tab, button, from_foot: at < 2)
+    scroll_and_tap(tab, button, from_foot: at < 2)
     expect_in_sight(tab, "hgroup", height)
     expect warns(tab) == is_full
   }
@@ -80,24 +78,24 @@ test "whatever a move or an undo brings is in sight, on any short screen, warnin
 
   tap(tab, ["Seal the laws"])
   tab.set_storage_full(false)
-  press(tab, "Draw the lot", from_foot: true)
+  scroll_and_tap(tab, "Draw the lot", from_foot: true)
   expect_in_sight(tab, "#turtle", height)
   wait(3s)
   expect_in_sight(tab, "#question", height)
 
   tab.set_storage_full(is_full)
-  option = css(".offers li:first-child .offer")
-  for at, button in [option, "Undo", option, option, option, "Undo", option] {
-    press(tab, button, from_foot: at % 2 == 0)
+  first = css(".offers li:first-child .offer")
+  for at, button in [first, "Undo", first, first, first, "Undo", first] {
+    scroll_and_tap(tab, button, from_foot: at % 2 == 0)
     expect_in_sight(tab, "#question", height)
   }
 
-  press(tab, option, from_foot: true)
+  scroll_and_tap(tab, first, from_foot: true)
   expect_in_sight(tab, "#turtle", height)
   wait(3s)
   expect_in_sight(tab, "hgroup", height)
   for button in ["Read your five lives", "Undo"] {
-    press(tab, button, from_foot: true)
+    scroll_and_tap(tab, button, from_foot: true)
     expect_in_sight(tab, "h2", height)
   }
 }
@@ -114,7 +112,7 @@ test "a refused draw leaves the heading in sight, and an unsaved city's draw can
   tab.store(:unsent, "turtle", none)
   tab.reload()
   for law in laws_of_birth { tab.press_in(law, "space") }
-  for button in ["Seal the laws", "Draw the lot"] { press(tab, button, from_foot: true) }
+  for button in ["Seal the laws", "Draw the lot"] { scroll_and_tap(tab, button, from_foot: true) }
   expect tab.is_visible("The lot is falling…") and warns(tab)
   expect_in_sight(tab, "#turtle", height)
 }

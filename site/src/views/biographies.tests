@@ -1,6 +1,6 @@
 import test_tabs { BrowserTab, css, role, wait }
 
-import ../playing { is_in_sight, resume_on_phone, tap, vesnas_life, whole_game }
+import ../playing { Way, is_in_sight, press, resume_on_phone, tap, vesnas_life, whole_game }
 import ../rules/samples { by_birth }
 
 with test_tabs
@@ -29,22 +29,10 @@ test "on a phone, a biography opens at its start, even after another was read to
 
 const phones = [(320, 640), (375, 553), (390, 664), (740, 360)]
 
-type Way = finger | pointer | keyboard
-
-fn press(tab: BrowserTab, target: Str, way: Way) {
-  match way {
-    :finger => tab.tap(target)
-    :pointer => tab.click(target)
-    :keyboard => tab.press_in(target, "enter")
-  }
-
-  wait(1s)
-}
-
 fn read_and_close(tab: BrowserTab, face: Str, way: Way, height: Int) {
-  press(tab, face, way)
+  press(tab, face, way: way)
   expect shows(tab, start) and tab.name_of(face).starts_with(tab.texts(css("dialog h2"))[0])
-  press(tab, "Close", way)
+  press(tab, "Close", way: way)
   expect tab.is_focused(face) and is_in_sight(tab, face, height)
 }
 
@@ -75,7 +63,7 @@ test "every kind of dialog opens at its start, on the shortest screen" {
   tab = resume_on_phone(vesnas_life(by_birth), 640, 320)
   face = css(".gallery li:first-child button")
   for opener in ["How it works", "Start over", face, "Next generation", face] {
-    press(tab, opener, way)
+    press(tab, opener, way: way)
     if opener == "Next generation" { continue }
     expect shows(tab, "h2")
     tab.press("escape")

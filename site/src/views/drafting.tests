@@ -3,8 +3,8 @@ import random
 import test_tabs { BrowserTab, css, wait }
 
 import ../playing {
-  are_about, face, laws_of_birth, laws_of_lot, open_another_tab, pick, record_of, resume, seed,
-  tick, ticked, whole_game,
+  are_about, face, laws_of_birth, laws_of_lot, open_another_tab, pick, press, record_of, resume,
+  seal_laws_of_birth, seed, tick, ticked, whole_game,
 }
 import ../rules/choices { Stage }
 import ../words/options
@@ -23,8 +23,7 @@ test "a tick that was never sealed doesn't pass for the old law in a later gener
   first.click("Guild Fees")
 
   second = open_another_tab()
-  for law in ["Bloodlines", "Old Hearths", "Guilds Only", "Seal the laws"] { second.click(law) }
-  wait(1s)
+  seal_laws_of_birth(second)
   second.click("Draw the lot")
   for stage in Stage.all { pick(second, options.title(stage.fallback)) }
   second.click("Next generation")
@@ -78,7 +77,7 @@ test "a held draft shows no changes until another is ticked, and a reload forget
   expect tab.is_disabled("Hold to compare")
   tick(tab, laws_of_birth[2..])
   held = fortunes(tab)
-  tick(tab, ["Hold to compare"])
+  press(tab, "Hold to compare")
   expect changes(tab).is_empty() and fortunes(tab) == held and tab.is_focused("Hold to compare")
 
   tick(tab, ["Weakest First"])
@@ -121,7 +120,7 @@ test "the last generation's laws are held, and are forecast for the new children
 test "a new hold takes the place of the old at once, even before its forecast has come" {
   tab = resume(copy whole_game()[..7])
   tick(tab, ["Weakest First"])
-  for press in ["Paid Places", "Hold to compare", "Weakest First"] { tab.click(press) }
+  for label in ["Paid Places", "Hold to compare", "Weakest First"] { tab.click(label) }
   expect tab.texts(css(".held")) == ["Against Bloodlines, Old Hearths and Paid Places."]
   expect changes(tab).is_empty()
   wait(1s)
@@ -137,7 +136,8 @@ test "a new generation or a new city forgets the press, even if another tab begi
   for elsewhere in [next_generation, new_city] {
     tab = resume([])
     tick(tab, laws_of_lot)
-    tick(tab, ["Hold to compare", "Paid Places"])
+    tab.click("Hold to compare")
+    tick(tab, ["Paid Places"])
     expect changes(tab).size == 32
     tab.store(:unsent, "turtle", json.encode(elsewhere))
     wait(1s)

@@ -1,6 +1,6 @@
 import test_tabs { BrowserTab, css, open_blank_tab, role, wait }
 
-import ../playing { are_about, face, is_in_sight, laws_of_birth, laws_of_lot, resume, tick }
+import ../playing { are_about, face, is_in_sight, laws_of_birth, laws_of_lot, resume, tap, tick }
 
 with test_tabs
 
@@ -91,11 +91,7 @@ test "a finger can tick the laws and pick a face" {
   tab.set_frame_rate(4)
   tab.resize(320, 640)
   tab.visit("/")
-  for law in laws_of_birth {
-    tab.tap(law)
-    wait(1s)
-  }
-
+  tap(tab, laws_of_birth)
   tab.tap(css(".faces li:first-child button"))
   expect tab.has_text(css("dialog h2"), "Highwater") and figures(tab).size == 4
   wait(1s)

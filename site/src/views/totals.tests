@@ -2,8 +2,8 @@ import json
 import test_tabs { BrowserTab, css, wait }
 
 import ../playing {
-  are_about, face, is_in_sight, laws_of_birth, laws_of_lot, pick, record_of, resume, tick,
-  vesnas_life, whole_game,
+  Way, are_about, face, is_in_sight, laws_of_birth, laws_of_lot, pick, press, record_of, resume,
+  tick, vesnas_life, whole_game,
 }
 import ../rules/game { Record }
 import ../rules/laws { Law }
@@ -80,17 +80,17 @@ test "looking, holding and picking change nothing, and the forecast stands besid
   tab = resume([])
   tick(tab, laws_of_lot)
   saved = tab.stored(:unsent, "turtle")
-  tick(tab, ["Hold to compare"])
+  press(tab, "Hold to compare")
   for name in ["Vesna Winkle", "Pia Highwater"] {
-    tick(tab, [face(name)])
-    tick(tab, ["Close"])
+    press(tab, face(name))
+    press(tab, "Close")
   }
 
   expect tab.stored(:unsent, "turtle") == saved
   tick(tab, ["Guild Fees", "Stilt Levy"])
   tick(tab, laws_of_birth)
   forecast = totals(tab)
-  tick(tab, ["Seal the laws"])
+  press(tab, "Seal the laws")
   expect json.decode<Record>(tab.stored(:unsent, "turtle") else "") == record_of([:seal(by_birth)])
 
   // The lot falls on Vesna.
@@ -176,16 +176,10 @@ test "one press in the totals' bar brings the forecast into view, even below the
     tick(tab, laws_of_birth[2..])
 
     heading = css("h3", text: "The forecast")
-    for way in 0..3 {
+    for way in Way.all {
       tab.scroll_by(css("html"), 0.0, -9999.0)
       expect tab.bounding_box(heading).y > F64(height)
-      match way {
-        0 => tab.click(jump)
-        1 => tab.tap(jump)
-        else => tab.press_in(jump, "enter")
-      }
-
-      wait(1s)
+      press(tab, jump, way: way)
       warning = if is_full { some(tab.bounding_box(css(".unsaved"))) } else { none }
       top = warning.map(box => box.y + box.height) else 0.0
       expect top <= tab.bounding_box(heading).y < top + 60.0 and tab.is_focused(heading)
@@ -204,7 +198,9 @@ test "the way to the forecast makes the bar no taller, and keeps clear of the to
     tab.bounding_box(css(".actions")).height
   })
 
-  tick(tab, laws_of_birth + ["Hold to compare", "Weakest First"])
+  tick(tab, laws_of_birth)
+  tab.click("Hold to compare")
+  tick(tab, ["Weakest First"])
   for at, (width, height) in sizes {
     tab.resize(width, height)
     expect tab.bounding_box(css(".actions")).height == heights[at]

@@ -1,7 +1,8 @@
 import test_tabs { BrowserTab, TabStorageArea, css, open_blank_tab, wait }
 
 import ../playing {
-  heading, is_in_sight, laws_of_birth, resume, tap, tick, ticked, vesnas_life, whole_game,
+  heading, is_in_sight, laws_of_birth, option, press, resume, tap, tick, ticked, vesnas_life,
+  whole_game,
 }
 import ../rules/game { Move }
 import ../rules/samples { by_birth, by_lot, by_wealth }
@@ -18,14 +19,8 @@ fn real_totals(tab: BrowserTab) -> List<Text> { tab.texts(css(".others .figures 
 
 fn offers_undo(tab: BrowserTab) -> Bool { tab.is_visible("Undo") }
 
-// Each press comes a second after the last, so that none is taken for half of a double press.
-fn press(tab: BrowserTab, target: Str) {
-  tab.click(target)
-  wait(1s)
-}
-
 fn choose(tab: BrowserTab, titles: [Str]) {
-  for title in titles { press(tab, css(".offer strong", text: title)) }
+  for title in titles { press(tab, option(title)) }
 }
 
 test "undoing a seal leaves its laws ticked, to be sealed again or changed" {
@@ -41,7 +36,8 @@ test "undoing a seal leaves its laws ticked, to be sealed again or changed" {
     wait(1s)
   }
 
-  tick(tab, ["Weakest First", "Seal the laws"])
+  tab.click("Weakest First")
+  press(tab, "Seal the laws")
   expect tab.texts(css(".charter strong")) == ["Bloodlines.", "Old Hearths.", "Weakest First."]
 }
 
@@ -215,15 +211,14 @@ test "on a small phone, Undo is in sight after every slip, and a finger can pres
   later = on_small_phone(nils_is_drawn)
   for title in ["Become a tide-reader", "Live on the Crown", "Voyage to the horizon"] {
     asked = question(later)
-    option = css(".offer strong", text: title)
-    tap(later, [option])
+    tap(later, [option(title)])
     expect is_in_sight(later, "Undo", 640)
     tap(later, ["Undo"])
     expect question(later) == asked
-    tap(later, [option])
+    tap(later, [option(title)])
   }
 
-  tap(later, [css(".offer strong", text: "Stay at home"), "Next generation"])
+  tap(later, [option("Stay at home"), "Next generation"])
   expect is_in_sight(later, "Undo", 640)
   tap(later, ["Common Purse", "Undo"])
   expect heading(later) == "Nils Nacre lived"
