@@ -19,6 +19,19 @@ HEADING = "document.querySelector('h2')?.textContent ?? ''"
 STORY = pathlib.Path(__file__).parent.parent / "site/src/rules/stories/first.txt"
 RECORDED = json.loads(STORY.read_text().split("\n\n")[0])
 
+# All of its moves lead to the book.
+BOOK = len(RECORDED["moves"])
+
+# A generation's screens in order. Each is one move on from the last.
+SCREENS = [
+    "ballot", "sealed", "first choice", "second choice", "third choice", "last choice", "reckoning",
+]
+
+
+def moves_to(screen, generation=1):
+    """Returns how many of the recorded moves lead to this screen."""
+    return (generation - 1) * len(SCREENS) + SCREENS.index(screen)
+
 
 class Browser:
     """It's driven over Chromium's debugging pipe, in the tab that `session` names."""

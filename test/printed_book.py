@@ -9,7 +9,7 @@ import sys
 import zlib
 
 sys.dont_write_bytecode = True
-from chromium import RECORDED, check_in_two_fonts
+from chromium import BOOK, check_in_two_fonts, moves_to
 
 # In inches, upright and sideways.
 PAPERS = [(8.27, 11.69), (8.5, 11), (11.69, 8.27), (11, 8.5)]
@@ -58,11 +58,11 @@ def faults_in(browser):
         browser.resize(*window)
 
         # The screens with a chart and a forecast can be printed too.
-        for made in [6, 7]:
+        for made in [moves_to("reckoning"), moves_to("ballot", generation=2)]:
             open_screen(browser, made)
             yield from stretched(print_pages(browser, PAPERS[0]))
 
-        open_screen(browser, len(RECORDED["moves"]))
+        open_screen(browser, BOOK)
         for paper in PAPERS:
             pages = print_pages(browser, paper)
             yield from stretched(pages)

@@ -6,9 +6,9 @@ A page test can't change the font, and its window doesn't grow to fit the page a
 import sys
 
 sys.dont_write_bytecode = True
-from chromium import RECORDED, check_in_two_fonts
+from chromium import BOOK, check_in_two_fonts, moves_to
 
-# The ticket's two phones, and then the narrowest screen for each wider layout.
+# Two common phones, and then the narrowest screen for each wider layout.
 SIZES = [(320, 640), (390, 664), (481, 800), (576, 320), (833, 400)]
 
 # Says what's wrong on a screen of this size. Each animation is tried at several points.
@@ -30,7 +30,7 @@ FAULTS = """((width, height) => {
   return [...faults].join(", and ");
 })"""
 
-# Each of these is pressed in turn, wherever a screen has it, to bring up more to measure.
+# Each of these is pressed in turn, on any screen below that has it, to bring up more to measure.
 EXTRAS = [
     ".ballot:nth-of-type(1) label:nth-of-type(2) input",
     ".ballot:nth-of-type(2) label:nth-of-type(3) input",
@@ -40,6 +40,7 @@ EXTRAS = [
     "dialog footer button",
     ".stage button",
 ]
+WITH_EXTRAS = [moves_to("ballot"), moves_to("reckoning"), moves_to("ballot", generation=3), BOOK]
 
 
 def set_motion(browser, is_on):
@@ -59,18 +60,21 @@ def faults_on_screen(browser, name):
 
 
 def faults_in_game(browser):
-    for made in range(len(RECORDED["moves"]) + 1):
+    for made in range(BOOK + 1):
         heading = browser.resume(made)
         yield from faults_on_screen(browser, heading)
-        if made in [0, 6, 14, 35]:
+        if made in WITH_EXTRAS:
             for extra in EXTRAS:
                 if browser.run(f"!!document.querySelector({extra!r})"):
                     browser.click(extra)
                     browser.wait_for(heading, "!document.querySelector('[aria-busy=true]')")
                     yield from faults_on_screen(browser, f"{heading}, after {extra}")
 
-    for made, button, name in [(1, ".primary", "The draw"), (5, ".offer", "The dive")]:
-        browser.resume(made)
+    for screen, button, name in [
+        ("sealed", ".primary", "The draw"),
+        ("last choice", ".offer", "The dive"),
+    ]:
+        browser.resume(moves_to(screen))
         browser.click(f"main {button}")
         yield from faults_on_screen(browser, name)
 

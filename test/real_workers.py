@@ -29,7 +29,7 @@ TICK = """(async laws => {
   return JSON.stringify([performance.now() - start, totals().map(Number)]);
 })"""
 
-# The ticket's drafts and totals. The last ticks come too fast for the forecasts between them.
+# Three drafts and their totals. The last ticks come too fast for the forecasts between them.
 CASES = [
     (["Guilds Only"], [15.0, 4.4, 5.0]),
     (["Weakest First"], [15.4, 8.2, 2.0]),

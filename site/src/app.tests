@@ -1,7 +1,7 @@
 import json
 import test_tabs { css, open_tab, wait }
 
-import ./playing { record_of, resume, whole_game }
+import ./playing { ScreenName, moves_to, record_of, resume, whole_game }
 
 test "the page opens on the turtle at night" with test_tabs {
   tab = open_tab("/")
@@ -60,9 +60,11 @@ test "the guide opens and closes without losing a half-made draft" with test_tab
 
 test "every screen fits a phone" with test_tabs {
   set_time_limit(120s)
-  moves = whole_game()
-  for made in [0, 1, 2, 6, moves.size] {
-    tab = resume(copy moves[..made])
+  for moves in [
+    moves_to(:ballot), moves_to(:sealed), moves_to(:first_choice), moves_to(:reckoning),
+    whole_game(),
+  ] {
+    tab = resume(moves)
     tab.resize(360, 740)
     expect not tab.overflows_horizontally(css("html"))
     tab.close()
@@ -71,7 +73,7 @@ test "every screen fits a phone" with test_tabs {
 
 test "starting over from a later ballot puts the keyboard on the new city's heading"
     with test_tabs {
-  tab = resume(copy whole_game()[..7])
+  tab = resume(moves_to(:ballot, generation: 2))
   tab.press_in("Start over", "enter")
   tab.press_in("Forget them", "enter")
   wait(1s)
@@ -80,12 +82,11 @@ test "starting over from a later ballot puts the keyboard on the new city's head
 
 test "each screen starts afresh when another generation takes its place" with test_tabs {
   set_time_limit(120s)
-  moves = whole_game()
-  for made in [0, 1, 2, 6] {
-    tab = resume(copy moves[..made])
-    if made == 6 { tab.click("Best on average") }
+  for screen in [ScreenName.ballot, :sealed, :first_choice, :reckoning] {
+    tab = resume(moves_to(screen))
+    if screen == :reckoning { tab.click("Best on average") }
     tab.focus("How it works")
-    tab.store(:unsent, "turtle", json.encode(record_of(copy moves[..made + 7])))
+    tab.store(:unsent, "turtle", json.encode(record_of(moves_to(screen, generation: 2))))
     wait(1s)
     expect tab.is_focused(css("h2"))
 

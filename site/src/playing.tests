@@ -139,7 +139,7 @@ pub fn face(name: Str, part: Str = "") -> Text { css(".faces [aria-label^='{name
 pub const laws_of_birth: List<Text> = ["Bloodlines", "Old Hearths", "Guilds Only"]
 pub const laws_of_lot = ["Common Purse", "Rooms by Lot", "Places by Lot"]
 
-// Whether these figures are each within a margin of the ticket's.
+// Whether these figures are each within a margin of those that are wanted.
 pub fn are_about(shown: [Text], wanted: [F64], margin: F64 = 0.5) -> Bool {
   numbers = shown.filter_map(text => text.replace("−", "-").replace("%", "").to_float())
   numbers.size == wanted.size
@@ -148,8 +148,28 @@ pub fn are_about(shown: [Text], wanted: [F64], margin: F64 = 0.5) -> Bool {
       .all(gap => gap <= margin)
 }
 
+// It ends at the book, and its first life is Vesna's under the laws of birth.
 pub fn whole_game() -> List<Move> {
   led_by_instinct([(by_birth, 20), (by_lot, 0), (by_wealth, 23), (by_lot, 9), (by_birth, 4)])
+}
+
+// A generation's screens in order. Each is one move on from the last.
+pub type ScreenName =
+  | ballot
+  | sealed
+  | first_choice
+  | second_choice
+  | third_choice
+  | last_choice
+  | reckoning
+
+// The moves of a game as far as this screen. Generations count from 1, as they do on the page.
+pub fn moves_to(
+  screen: ScreenName,
+  generation: Int = 1,
+  game: [Move] = whole_game(),
+) -> List<Move> {
+  copy game[..(generation - 1) * ScreenName.all.size + Int(screen)]
 }
 
 // These lives in turn, each led as its own instinct would lead it.
@@ -158,7 +178,7 @@ pub fn led_by_instinct(lives: [(Laws, Int)]) -> List<Move> {
   for (laws, you) in lives {
     var move = Move.seal(laws)
     loop {
-      expect game.play(move)
+      if not game.play(move) { panic("instinct makes only moves that are open") }
       moves.push(move)
       move = match game.phase {
         :sealed(_) => :draw(you)

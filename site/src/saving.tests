@@ -3,7 +3,7 @@ import json
 import test_tabs { BrowserTab, css, open_blank_tab, wait }
 
 import ./playing {
-  heading, open_another_tab, pick, record_of, resume, seal_laws_of_birth, warns, whole_game,
+  heading, moves_to, open_another_tab, pick, record_of, resume, seal_laws_of_birth, warns,
 }
 import ./rules/choices { Stage }
 import ./rules/samples { by_birth, by_lot }
@@ -34,8 +34,8 @@ test "a lot that can't be saved isn't shown, so a reload can't draw a second one
   expect heading(tab) == you
 }
 
-test "nor is it shown if the save is from before the laws were sealed" {
-  tab = resume(copy whole_game()[..6])
+test "a lot that can't be saved isn't shown, even if the save is from before the seal" {
+  tab = resume(moves_to(:reckoning))
   tab.set_storage_full(true)
   for button in ["Next generation", "Seal the laws", "Draw the lot"] {
     wait(1s)
@@ -179,7 +179,7 @@ test "starting over in a tab that has fallen behind leaves another tab's city al
 }
 
 test "an undo that can't be saved gives the warning, and is saved with the next move" {
-  tab = resume(copy whole_game()[..5])
+  tab = resume(moves_to(:last_choice))
   tab.set_storage_full(true)
   tab.click("Undo")
   expect warns(tab) and tab.is_visible("Choice 3 of 4")

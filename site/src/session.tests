@@ -2,7 +2,8 @@ import json
 import test_tabs { BrowserTab, css, open_tab, wait }
 
 import ./playing {
-  heading, open_another_tab, pick, record_of, resume, seal_laws_of_birth, seed, whole_game,
+  ScreenName, heading, moves_to, open_another_tab, pick, record_of, resume, seal_laws_of_birth,
+  seed, whole_game,
 }
 import ./rules/births
 import ./rules/choices { Stage }
@@ -156,7 +157,7 @@ test "a yes to forgetting one city doesn't forget the next, which another tab ha
 test "laws that were picked for one generation aren't sealed for the next" {
   tab = resume([])
   for law in ["Guild Fees", "Open Market", "Paid Places"] { tab.click(law) }
-  save_unheard(tab, record_of(copy whole_game()[..7]))
+  save_unheard(tab, record_of(moves_to(:ballot, generation: 2)))
   tab.click("Seal the laws")
   expect tab.texts(css("h2")) == ["Amend the laws"]
 }
@@ -172,13 +173,16 @@ fn saved_in(tab: BrowserTab) -> Record? {
 
 test "on every screen, a press changes only the game that was shown" {
   set_time_limit(180s)
-  moves = whole_game()
-  for made in 1..=7 {
+  for screen in ScreenName.all {
+    // The first ballot has no laws to seal until they're ticked.
+    generation = if screen == :ballot { 2 } else { 1 }
+    seen = moves_to(screen, generation: generation)
+
     // Each of these is at the same step of a life, so it would accept the move.
-    next_generation = record_of(copy moves[..made + 7])
-    other_city = record_of(copy moves[..made], city: seed + 1)
+    next_generation = record_of(moves_to(screen, generation: generation + 1))
+    other_city = record_of(seen, city: seed + 1)
     for elsewhere in [next_generation, other_city] {
-      tab = resume(copy moves[..made])
+      tab = resume(seen)
       save_unheard(tab, elsewhere)
       tab.click(css(".actions .primary, .offers li:first-child .offer"))
       expect saved_in(tab) == elsewhere
@@ -187,9 +191,9 @@ test "on every screen, a press changes only the game that was shown" {
   }
 }
 
-test "nor does a tick land on a ballot that wasn't shown" {
+test "a tick never lands on a ballot that wasn't shown" {
   tab = resume([])
-  ahead = record_of(copy whole_game()[..7])
+  ahead = record_of(moves_to(:ballot, generation: 2))
   save_unheard(tab, ahead)
   tab.click("Guild Fees")
   expect saved_in(tab) == ahead and tab.is_checked("Bloodlines")
@@ -197,10 +201,15 @@ test "nor does a tick land on a ballot that wasn't shown" {
 
 test "on every screen, a yes forgets the city that was asked about, and no other" {
   set_time_limit(180s)
-  moves = whole_game()
-  for made in [1, 2, 6, 7, moves.size] {
+  for seen in [
+    moves_to(:sealed),
+    moves_to(:first_choice),
+    moves_to(:reckoning),
+    moves_to(:ballot, generation: 2),
+    whole_game(),
+  ] {
     for (city, title) in [(seed, "Write the laws"), (seed + 1, "The laws are sealed")] {
-      tab = resume(copy moves[..made])
+      tab = resume(seen)
       tab.click("Start over")
       elsewhere = record_of([:seal(by_lot)], city: city)
       save_unheard(tab, elsewhere)
@@ -212,14 +221,18 @@ test "on every screen, a yes forgets the city that was asked about, and no other
   }
 }
 
-test "nor does Undo take back a move that wasn't shown, least of all a draw or a dive" {
+test "Undo never takes back a move that wasn't shown, least of all a draw or a dive" {
   set_time_limit(180s)
-  moves = whole_game()
-  for made in [1, 3, 5, 7] {
-    ahead = record_of(copy moves[..made + 1])
-    other_city = record_of(copy moves[..made], city: seed + 1)
+  for seen in [
+    moves_to(:sealed),
+    moves_to(:second_choice),
+    moves_to(:last_choice),
+    moves_to(:ballot, generation: 2),
+  ] {
+    ahead = record_of(copy whole_game()[..seen.size + 1])
+    other_city = record_of(seen, city: seed + 1)
     for elsewhere in [ahead, other_city] {
-      tab = resume(copy moves[..made])
+      tab = resume(seen)
       save_unheard(tab, elsewhere)
       tab.click("Undo")
       expect saved_in(tab) == elsewhere
@@ -242,11 +255,11 @@ test "while the lot is falling here, a choice that another tab has made can't be
 }
 
 test "two tabs take turns to undo, and each shows what the other has done" {
-  tabs = [resume(copy whole_game()[..5]), open_tab("/")]
+  tabs = [resume(moves_to(:last_choice)), open_tab("/")]
   tabs[1].set_frame_rate(2)
-  for press in 0..3 {
-    tabs[press % 2].click("Undo")
+  for turn in 0..3 {
+    tabs[turn % 2].click("Undo")
     wait(1s)
-    expect tabs.all(tab => tab.is_visible("Choice {3 - press} of 4"))
+    expect tabs.all(tab => tab.is_visible("Choice {3 - turn} of 4"))
   }
 }

@@ -3,8 +3,7 @@ import json
 import test_tabs { BrowserTab, css, wait }
 
 import ./playing {
-  is_in_sight, laws_of_birth, option, record_of, resume_on_phone, tap, vesnas_life, warns,
-  whole_game,
+  is_in_sight, laws_of_birth, moves_to, option, record_of, resume_on_phone, tap, vesnas_life, warns,
 }
 import ./rules/samples { by_birth }
 
@@ -35,7 +34,7 @@ test "on a short screen, the warning covers neither Undo nor the question" {
   (width, height) = each((375, 553), (640, 320))
   tab = resume_on_phone([], width, height)
   tab.store(:unsent, "turtle", none)
-  tab.store(:local, "turtle", json.encode(record_of(copy vesnas_life(by_birth)[..2])))
+  tab.store(:local, "turtle", json.encode(record_of(moves_to(:first_choice))))
   tab.reload()
   tab.set_storage_full(true)
   for title in ["Become a barnacle scraper", "Live on the Rim", "Keep an open table"] {
@@ -62,7 +61,7 @@ test "whatever a move or an undo brings is in sight, on any short screen, warnin
   set_time_limit(6m)
   (width, height) = screens[each(0..screens.size)]
   is_full = each(false, true)
-  tab = resume_on_phone(copy whole_game()[..27], width, height)
+  tab = resume_on_phone(moves_to(:reckoning, generation: 4), width, height)
   tab.set_storage_full(is_full)
   for at, button in ["Next generation", "Undo", "Next generation", "Seal the laws", "Undo"] {
     scroll_and_tap(tab, button, from_foot: at < 2)

@@ -7,7 +7,7 @@ import ./samples { by_birth, by_lot, by_wealth }
 const pia = 0
 const vesna = 20
 
-// Watches each turn of each rehearsal, and counts what the ticket's words describe.
+// Watches each turn of each rehearsal, and counts each figure in the plainest way.
 fn plain_forecast(laws: Laws, era: Era, born: Cohort) -> Forecast {
   var lives = List<Outcome>(), worst_off_fortune = 0
   var openings = List.filled(24, contested.map(choice => Opening { choice }))

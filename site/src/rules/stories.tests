@@ -106,7 +106,7 @@ fn numbered_save(number: Int) -> Text {
 }
 
 // This finds a change that's too rare to show in two games.
-test "so do games that seal every set of laws in every era" {
+test "games that seal every set of laws in every era tell the stories that they always told" {
   set_time_limit(120s)
   lives = List.filled_by(640, numbered_save).flat_map(save => story_of(save))
   expect lives.size == 640 * 120

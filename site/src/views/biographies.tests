@@ -47,7 +47,7 @@ test "after a dive, each face opens at its name and portrait, and closing leaves
   }
 }
 
-test "so does a face from each life in the book" {
+test "in the book, a face from each life opens at its start, and closing leaves you at the face" {
   set_time_limit(4m)
   (width, height) = phones[each(0..phones.size)]
   tab = resume_on_phone(whole_game(), width, height)

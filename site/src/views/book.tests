@@ -1,7 +1,7 @@
 import json
 import test_tabs { BrowserTab, css, wait }
 
-import ../playing { resume, whole_game }
+import ../playing { moves_to, resume, whole_game }
 import ../rules/game { Move, Record }
 import ../rules/stories { told_games }
 
@@ -117,10 +117,8 @@ test "at any width, each of the 120 fortunes stays on its portrait" {
 fn recorded_game() -> List<Move> { json.decode<Record>(told_games()[0].save).moves }
 
 test "the book's average of 15.95 is shown as 15.9" {
-  moves = recorded_game()
-  fifth_seal = moves.find_last_where(move => move is :seal(_)) else panic("laws were sealed")
   tab = resume(
-    moves[..fifth_seal + 1] + [
+    moves_to(:sealed, generation: 5, game: recorded_game()) + [
       Move.draw(6),
       :choose(:trade(:diver)),
       :choose(:home(:rim)),

@@ -3,8 +3,8 @@ import random
 import test_tabs { BrowserTab, css, wait }
 
 import ../playing {
-  are_about, face, laws_of_birth, laws_of_lot, open_another_tab, pick, press, record_of, resume,
-  seal_laws_of_birth, seed, tick, ticked, whole_game,
+  are_about, face, laws_of_birth, laws_of_lot, moves_to, open_another_tab, pick, press, record_of,
+  resume, seal_laws_of_birth, seed, tick, ticked,
 }
 import ../rules/choices { Stage }
 import ../words/options
@@ -12,7 +12,7 @@ import ../words/options
 with test_tabs
 
 test "an amendment is still ticked after a reload" {
-  tab = resume(copy whole_game()[..7])
+  tab = resume(moves_to(:ballot, generation: 2))
   tab.click("Weakest First")
   tab.reload()
   expect ticked(tab) == ["Bloodlines", "Old Hearths", "Weakest First"]
@@ -100,7 +100,7 @@ test "a held draft shows no changes until another is ticked, and a reload forget
 }
 
 test "the last generation's laws are held, and are forecast for the new children" {
-  tab = resume(copy whole_game()[..7])
+  tab = resume(moves_to(:ballot, generation: 2))
   wait(1s)
   held = fortunes(tab)
   expect changes(tab).is_empty()
@@ -118,7 +118,7 @@ test "the last generation's laws are held, and are forecast for the new children
 }
 
 test "a new hold takes the place of the old at once, even before its forecast has come" {
-  tab = resume(copy whole_game()[..7])
+  tab = resume(moves_to(:ballot, generation: 2))
   tick(tab, ["Weakest First"])
   for label in ["Paid Places", "Hold to compare", "Weakest First"] { tab.click(label) }
   expect tab.texts(css(".held")) == ["Against Bloodlines, Old Hearths and Paid Places."]
@@ -131,7 +131,7 @@ test "a new hold takes the place of the old at once, even before its forecast ha
 }
 
 test "a new generation or a new city forgets the press, even if another tab begins it" {
-  next_generation = record_of(copy whole_game()[..7])
+  next_generation = record_of(moves_to(:ballot, generation: 2))
   new_city = record_of([], city: seed + 1, amendments: [:bloodlines, :hearths, :guilds])
   for elsewhere in [next_generation, new_city] {
     tab = resume([])

@@ -1,6 +1,8 @@
 import test_tabs { BrowserTab, css, open_blank_tab, role, wait }
 
-import ../playing { are_about, face, is_in_sight, laws_of_birth, laws_of_lot, resume, tap, tick }
+import ../playing {
+  are_about, face, is_in_sight, laws_of_birth, laws_of_lot, moves_to, resume, tap, tick,
+}
 
 with test_tabs
 
@@ -101,7 +103,7 @@ test "a finger can tick the laws and pick a face" {
 
 test "at any width, no figure covers a face or is cut off, and nothing scrolls sideways" {
   set_time_limit(120s)
-  tab = resume(copy playing.whole_game()[..7])
+  tab = resume(moves_to(:ballot, generation: 2))
   tick(tab, laws_of_lot)
   for width in [320, 390, 481, 833, 1280] {
     tab.resize(width, 640)

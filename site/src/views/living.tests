@@ -1,6 +1,6 @@
 import test_tabs { css }
 
-import ../playing { led_by_instinct, pick, resume, vesnas_life }
+import ../playing { ScreenName, led_by_instinct, moves_to, pick, resume }
 import ../rules/samples { by_birth, by_lot, by_wealth }
 
 with test_tabs
@@ -82,7 +82,7 @@ test "whoever builds a boat still has their last choice to make" {
 const warning = "Whoever goes under drowns, unless a rescuer pulls them out."
 
 test "the last choice gives the odds of going under, and says what comes of that" {
-  tab = resume(copy vesnas_life(by_birth)[..5])
+  tab = resume(moves_to(:last_choice))
   expect tab.texts(css(".effects")) == ["5 in 6 chance of going under"]
   expect tab.is_visible(warning)
 }
@@ -94,11 +94,12 @@ test "a screen warns of drowning exactly when an open option has a risk" {
   // Between them they're frail and sound, on streets that flood and streets that don't.
   for you in 0..24 {
     moves = led_by_instinct([(by_lot, you)])
-    for made in (if you == vesna { 2 } else { 5 })..=5 {
-      tab = resume(copy moves[..made])
+    for screen in [ScreenName.first_choice, :second_choice, :third_choice, :last_choice] {
+      if you != vesna and screen != :last_choice { continue }
+      tab = resume(moves_to(screen, game: moves))
       has_risk = tab.texts(css(".offer:enabled")).any(option => option.contains(" in 6 chance"))
       expect tab.is_visible(warning) == has_risk
-      if made == 5 { warned_at_last.add(has_risk) }
+      if screen == :last_choice { warned_at_last.add(has_risk) }
       tab.close()
     }
   }

@@ -3,7 +3,7 @@ import test_tabs { BrowserTab, TestColor, css, wait }
 import ../paint/brush { Point }
 import ../paint/labels
 import ../paint/layout { shell_middle, shell_reach, street_y }
-import ../playing { pick, record_of, resume, tick, vesnas_life, whole_game }
+import ../playing { ScreenName, moves_to, pick, record_of, resume, tick }
 import ../rules/city { Street }
 import ../rules/game { Move, Record }
 import ../rules/laws { Law }
@@ -85,7 +85,12 @@ test "a tapped cradle keeps its caption once the finger is out of the way" {
 }
 
 // The cradles, a life at its last choice, the sea after the dive, and the heirs' cradles.
-const screens = [0, 5, 6, 7]
+const screens = [
+  moves_to(:ballot),
+  moves_to(:last_choice),
+  moves_to(:reckoning),
+  moves_to(:ballot, generation: 2),
+]
 
 // Where each person stands after these moves, by their caption.
 fn people_after(moves: List<Move>) -> Map<Text, Point> {
@@ -102,10 +107,9 @@ fn people_after(moves: List<Move>) -> Map<Text, Point> {
 
 test "on every screen, the arrow keys caption all 24 people, and stop at the ends" {
   set_time_limit(180s)
-  for made in screens {
-    moves = whole_game()[..made]
-    tab = resume(copy moves)
-    var unread = people_after(copy moves), caption = ""
+  for moves in screens {
+    tab = resume(moves)
+    var unread = people_after(moves), caption = ""
     tab.press_in("How it works", "shift+tab")
     tab.press("left")
     for _ in 0..24 {
@@ -121,10 +125,9 @@ test "on every screen, the arrow keys caption all 24 people, and stop at the end
 
 test "on every screen, the mouse and a tap caption people from the top of the shell to the foot" {
   set_time_limit(180s)
-  for made in screens {
-    moves = whole_game()[..made]
-    tab = resume(copy moves)
-    places = people_after(copy moves).values()
+  for moves in screens {
+    tab = resume(moves)
+    places = people_after(moves).values()
     for who in [0, 8, 15, 23] {
       place = places[who]
       at = on_canvas(tab, place.x, place.y - 20.0)
@@ -165,8 +168,8 @@ fn at_width(moves: [Move], width: Int) -> BrowserTab {
 
 test "Vesna's marker and the name of the Lanes stand apart" {
   set_time_limit(120s)
-  for (made, width) in [(3, 360), (5, 1280)] {
-    tab = at_width(vesnas_life(by_birth)[..made], width)
+  for (screen, width) in [(ScreenName.second_choice, 360), (:last_choice, 1280)] {
+    tab = at_width(moves_to(screen), width)
 
     // Both cross the row at 467 down.
     (name, marker) = (pixels_along(tab, 467.0, is_name_plate), pixels_along(tab, 467.0, is_gold))
@@ -191,10 +194,10 @@ test "on a small phone, no boat covers a street's name, before the dive or after
   set_time_limit(120s)
 
   // Just under the letters, a name's plate is as long as it was with nobody afloat.
-  plates = [1, 5, 6].map(made => {
-    tab = at_width(whole_game()[..made], 320)
+  plates = [ScreenName.sealed, :last_choice, :reckoning].map(screen => {
+    tab = at_width(moves_to(screen), 320)
     names = labels.lay_out(Frame(320.0, 262.0), :founding, none, (_, _) => 0.0).names
-    sunk = if made == 6 { 82.5 } else { 0.0 }
+    sunk = if screen == :reckoning { 82.5 } else { 0.0 }
     rows = names.map(name => name.at.y + sunk + 15.0)
     lengths = rows.map(y => longest_run(pixels_along(tab, y, is_name_plate)))
     tab.close()
@@ -234,8 +237,12 @@ test "a cradle's caption gives the newborn's pearls, and any weak lungs" {
 
 test "after the draw, a caption gives the person's trade, or says that they drowned" {
   set_time_limit(120s)
-  (made, about) = each((2, "no trade yet"), (3, "barnacle scraper"), (6, "drowned"))
-  expect captions(resume(copy vesnas_life(by_birth)[..made])).has("Vesna Winkle: {about}")
+  (screen, about) = each(
+    (ScreenName.first_choice, "no trade yet"),
+    (ScreenName.second_choice, "barnacle scraper"),
+    (ScreenName.reckoning, "drowned"),
+  )
+  expect captions(resume(moves_to(screen))).has("Vesna Winkle: {about}")
 }
 
 // The glow of a cradle may have made it paler.

@@ -2,8 +2,8 @@ import json
 import test_tabs { BrowserTab, css, wait }
 
 import ../playing {
-  Way, are_about, face, is_in_sight, laws_of_birth, laws_of_lot, pick, press, record_of, resume,
-  tick, vesnas_life, whole_game,
+  Way, are_about, face, is_in_sight, laws_of_birth, laws_of_lot, moves_to, pick, press, record_of,
+  resume, tick, vesnas_life, whole_game,
 }
 import ../rules/game { Record }
 import ../rules/laws { Law }
@@ -50,14 +50,14 @@ test "sealing doesn't wait for a forecast" {
 }
 
 test "a later generation opens with the old laws' forecast for the new children" {
-  tab = resume(copy whole_game()[..7])
+  tab = resume(moves_to(:ballot, generation: 2))
   wait(1s)
   expect are_about(totals(tab), [18.3, 11.5, 1.6])
 }
 
 test "on a small phone the totals stay in view, and clear of each law as it's ticked" {
   set_time_limit(120s)
-  tab = resume(copy whole_game()[..7])
+  tab = resume(moves_to(:ballot, generation: 2))
   tab.resize(320, 640)
   for law in Law.all {
     tab.press_in(law.title, "space")
@@ -94,7 +94,7 @@ test "looking, holding and picking change nothing, and the forecast stands besid
   expect json.decode<Record>(tab.stored(:unsent, "turtle") else "") == record_of([:seal(by_birth)])
 
   // The lot falls on Vesna.
-  tab.store(:unsent, "turtle", json.encode(record_of(copy vesnas_life(by_birth)[..2])))
+  tab.store(:unsent, "turtle", json.encode(record_of(moves_to(:first_choice))))
   for title in [
     "Become a barnacle scraper",
     "Live on the Rim",
@@ -112,31 +112,34 @@ test "looking, holding and picking change nothing, and the forecast stands besid
 
 test "a game that's already saved shows the forecast that each ballot would have" {
   set_time_limit(180s)
-  moves = whole_game()
-  expect moves[..6] == vesnas_life(by_birth)
+  expect moves_to(:reckoning) == vesnas_life(by_birth)
 
   var expected = List<List<Text>>()
-  for generation in 0..5 {
-    :seal(laws) = moves[7 * generation] else panic("each generation begins with its laws")
-    tab = resume(copy moves[..7 * generation])
+  for generation in 1..=5 {
+    [.., :seal(laws)] = moves_to(:sealed, generation: generation) else panic("laws were sealed")
+    tab = resume(moves_to(:ballot, generation: generation))
     tick(tab, [laws.work.title, laws.housing.title, laws.shell.title])
     forecast = totals(tab)
-    tab.store(:unsent, "turtle", json.encode(record_of(copy moves[..7 * generation + 6])))
+    tab.store(
+      :unsent,
+      "turtle",
+      json.encode(record_of(moves_to(:reckoning, generation: generation))),
+    )
     tab.reload()
     wait(1s)
     expected.push(side_by_side(tab, ".others"))
-    expect expected[generation][3..] == forecast
+    expect expected[generation - 1][3..] == forecast
     tab.close()
   }
 
   expect expected[0][..3] == real_totals and are_about(expected[0][3..], [15.0, 4.4, 5.0])
-  book = resume(moves)
+  book = resume(whole_game())
   wait(1s)
   expect List.filled_by(5, at => side_by_side(book, ".chapter:nth-of-type({at + 1})")) == expected
 }
 
 test "the arrow keys tick laws without taking them under the totals" {
-  tab = resume(copy whole_game()[..7])
+  tab = resume(moves_to(:ballot, generation: 2))
   tab.resize(320, 640)
   tab.focus("Bloodlines")
   for key in ["down", "down", "tab", "down", "down", "tab", "down", "down"] {

@@ -1,8 +1,8 @@
 import test_tabs { BrowserTab, TabStorageArea, css, open_blank_tab, wait }
 
 import ../playing {
-  heading, is_in_sight, laws_of_birth, option, press, resume, tap, tick, ticked, vesnas_life,
-  whole_game,
+  heading, is_in_sight, laws_of_birth, moves_to, option, press, resume, tap, tick, ticked,
+  vesnas_life, whole_game,
 }
 import ../rules/game { Move }
 import ../rules/samples { by_birth, by_lot, by_wealth }
@@ -226,9 +226,14 @@ test "on a small phone, Undo is in sight after every slip, and a finger can pres
 
 test "at any width, Undo covers no words, and nothing scrolls sideways" {
   set_time_limit(180s)
-  moves = whole_game()
-  for made in [1, 3, 5, 14, moves.size] {
-    tab = resume(copy moves[..made])
+  for moves in [
+    moves_to(:sealed),
+    moves_to(:second_choice),
+    moves_to(:last_choice),
+    moves_to(:ballot, generation: 3),
+    whole_game(),
+  ] {
+    tab = resume(moves)
     for width in [320, 390, 481, 833, 1280] {
       tab.resize(width, 640)
       button = tab.bounding_box("Undo")
@@ -243,15 +248,17 @@ test "at any width, Undo covers no words, and nothing scrolls sideways" {
 }
 
 test "quick presses each take back one move, and a key that's held down takes back one" {
-  moves = whole_game()
-  for (made, left) in [(5, "Choice 2 of 4"), (8, "Vesna Winkle drowned")] {
-    tab = resume(copy moves[..made])
+  for (moves, left) in [
+    (moves_to(:last_choice), "Choice 2 of 4"),
+    (moves_to(:sealed, generation: 2), "Vesna Winkle drowned"),
+  ] {
+    tab = resume(moves)
     tab.double_click("Undo")
     expect tab.is_visible(left)
     tab.close()
   }
 
-  held = resume(copy moves[..5])
+  held = resume(moves_to(:last_choice))
   held.focus("Undo")
   held.key_down("enter")
   for _ in 0..3 { held.key_repeat("enter") }
