@@ -1,6 +1,7 @@
 // The last screen: five biographies, each beside the people it might have been.
 import ../rules/life { Life }
 import ../rules/outcome { Outcome }
+import ../words/means { book_average }
 import ./biographies { Biography, Gallery, Legend }
 import ./parts { Figure, LawTags, start_reading }
 import ./register { Register }
@@ -18,8 +19,8 @@ pub view Book(lives: [Life]) {
       "sealed the same laws if the lot had fallen on any of the other faces?"
     </p>
     <dl class="figures">
-      <Figure label="your average fortune" value={average(@yours)}/>
-      <Figure label="everyone’s average" value={average(@everyone)}/>
+      <Figure label="your average fortune" value={book_average(fortunes(@yours))}/>
+      <Figure label="everyone’s average" value={book_average(fortunes(@everyone))}/>
       <Figure label="of your lives drowned" value="{drowned(@yours)} of {@yours.size}"/>
       <Figure label="of everyone drowned" value="{drowned(@everyone)} of {@everyone.size}"/>
     </dl>
@@ -52,8 +53,6 @@ view Chapter(life: Life) {
   </article>
 }
 
-fn average(all: [Outcome]) -> Text {
-  (F64(all.sum(ended => ended.fortune())) / F64(max(all.size, 1))).to_fixed(1)
-}
+fn fortunes(all: [Outcome]) -> List<Int> { all.map(ended => ended.fortune()) }
 
 fn drowned(all: [Outcome]) -> Int { all.count(ended => ended.fate == :drowned) }

@@ -1,4 +1,5 @@
 // The screen on which the laws are picked.
+import ../rehearsing { rehearsed }
 import ../rules/city { Era }
 import ../rules/forecast { Forecast }
 import ../rules/generation { Cohort }
@@ -9,7 +10,7 @@ import ../session
 import ../words/statutes
 import ./foresight { Foresight, JumpToForecast }
 import ./parts { Figure, Heading }
-import ./totals { Estimates, rehearsed }
+import ./totals { ForecastTotals }
 
 pub view Drafting(era: Era, newborns: Cohort, old_laws: Laws?) {
   live unsettled = Subject.all.filter(subject => session.drafted(subject) is none)
@@ -37,7 +38,7 @@ pub view Drafting(era: Era, newborns: Cohort, old_laws: Laws?) {
       if @draft is none {
         <p>"The forecast needs all three laws."</p>
       } else {
-        <Estimates forecast={@drafted.forecast} held={@baseline}/>
+        <ForecastTotals forecast={@drafted.forecast} held={@baseline}/>
       }
     </div>
     <Hold draft={@draft} held={edit @last_held}/>

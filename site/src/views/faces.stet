@@ -8,12 +8,12 @@ import ../rules/generation { Cohort }
 import ../rules/people { Citizen, Newborn }
 import ../rules/rehearsals { rehearsal_count }
 import ../words/biography
-import ../words/estimates { Mean, Odds }
+import ../words/estimates { Odds, pending }
+import ../words/means { Mean }
 import ../words/options
 import ../words/statutes { capitalized }
-import ./parts { Figure }
+import ./parts { Change, Figure }
 import ./portraits { Portrait }
-import ./totals { Change, pending }
 
 pub view Faces(newborns: Cohort, forecast: Forecast?, held: Forecast?) {
   var opened: Household? = none

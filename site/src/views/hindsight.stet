@@ -6,7 +6,8 @@ import ../paint/chart { Chart, paint_chart }
 import ../rules/life { Life }
 import ../rules/trials { Measure, Trial }
 import ../words/options { ordinal }
-import ./parts { LawTags, Totals }
+import ./parts { LawTags }
+import ./totals { RealTotals }
 
 pub view Hindsight(life: Life) {
   live all = trials.in_order(trials.all_trials(life), life.generation.laws)
@@ -92,7 +93,7 @@ view Comparison(trial: Trial, tied: [Trial], name: Str) {
         "{turn + 1} of {tied.size} sets of laws on this dot"
       }
     </p>
-    <Totals tally={trial.tally}/>
+    <RealTotals tally={trial.tally}/>
     <p>"Under these, {name} would have {ending}, with a fortune of {trial.your_fortune}."</p>
   </div>
 }

@@ -2,8 +2,8 @@
 import ../animation
 import ../rules/city { Era }
 import ../rules/laws { Laws, Subject }
-import ../rules/outcome { Tally }
 import ../sight
+import ../words/means { Mean }
 
 // A new screen starts with the focus on its heading.
 pub fn start_reading() {
@@ -28,10 +28,13 @@ pub view LawTags(laws: Laws) {
   </ul>
 }
 
-pub view Totals(tally: Tally) {
-  <dl class="figures">
-    <Figure label="average fortune" value={tally.average().to_fixed(1)}/>
-    <Figure label="for the worst-off quarter" value={tally.worst_off().to_fixed(1)}/>
-    <Figure label="drowned" value="{tally.drowned}"/>
-  </dl>
+// How far a forecast's mean is from that of the held draft. It shows nothing until both have come.
+pub view Change(mean: Mean?, held: Mean?, is_harm: Bool = false) {
+  (some(now), some(before)) = (mean, held) else return
+  gain = if is_harm { before.tenths - now.tenths } else { now.tenths - before.tenths }
+
+  " "
+  <small class="change" class.better={gain > 0} class.worse={gain < 0}>
+    {now.change_from(before)}
+  </small>
 }

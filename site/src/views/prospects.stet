@@ -6,8 +6,8 @@ import ../rules/city { Household, Street }
 import ../rules/forecast { Forecast }
 import ../rules/generation { Cohort }
 import ../rules/people { Newborn }
-import ../words/estimates { Odds }
-import ./totals { Change, pending }
+import ../words/estimates { Odds, pending }
+import ./parts { Change }
 
 pub data Birth { born: Text, members: List<Household> }
 pub Birth is fields.Fields

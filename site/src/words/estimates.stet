@@ -1,27 +1,9 @@
-// A forecast's figures as they're shown. They're rounded in whole numbers, so that a change is
-// exactly the difference between two of them.
-import ../rules/city { cohort_size }
-import ../rules/forecast { Endings, Forecast, Prospects }
-import ../rules/outcome { quarter }
-import ../rules/rehearsals { rehearsal_count }
+// A forecast's chances and fortunes, as they're shown.
+import ../rules/forecast { Endings, Prospects }
+import ./means { Mean }
 
-// A mean, to one decimal.
-pub data Mean { tenths: Int }
-
-// A half is rounded up.
-pub fn Mean.new(sum: Int, count: Int) -> Mean {
-  require sum >= 0 and count > 0
-  claim -count < 2 * (result.tenths * count - 10 * sum) <= count
-
-  Mean { tenths: (20 * sum + count) / (2 * count) }
-}
-
-pub fn Mean.text(self) -> Text { "{@tenths / 10}.{@tenths % 10}" }
-
-pub fn Mean.change_from(self, held: Mean) -> Text {
-  sign = if @tenths > held.tenths { "+" } else if @tenths < held.tenths { "−" } else { "" }
-  sign + Mean { tenths: (@tenths - held.tenths).abs() }.text()
-}
+// Stands in for a figure that's still being worked out, so that nothing moves when it comes.
+pub const pending = "…"
 
 fn percent(times: Int, tries: Int) -> Int {
   require 0 <= times <= tries and tries > 0
@@ -42,20 +24,6 @@ fn percent(times: Int, tries: Int) -> Int {
 }
 
 pub fn chance(times: Int, tries: Int) -> Text { "{percent(times, tries)}%" }
-
-pub table Total | label: Str {
-  average       | "average fortune"
-  worst_off     | "worst-off quarter"
-  drowned       | "drowned"
-}
-
-pub fn Total.mean(self, forecast: Forecast) -> Mean {
-  match self {
-    :average => Mean(forecast.tally.fortune, rehearsal_count * cohort_size)
-    :worst_off => Mean(forecast.tally.worst_off_fortune, rehearsal_count * quarter)
-    :drowned => Mean(forecast.tally.drowned, rehearsal_count)
-  }
-}
 
 pub fn fortune(prospects: Prospects) -> Mean { Mean(prospects.fortune, prospects.lives) }
 
