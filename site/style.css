@@ -30,7 +30,7 @@ body { background: var(--paper); color: var(--ink) }
   background: var(--paper);
 }
 
-.stage {
+.scene {
   position: sticky;
   top: var(--top);
   height: calc(100dvh - var(--top));
@@ -38,10 +38,10 @@ body { background: var(--paper); color: var(--ink) }
   color: var(--paper);
 }
 
-.stage > canvas { display: block; width: 100%; height: 100% }
-.stage > canvas:focus-visible { outline: 3px solid var(--gold); outline-offset: -3px }
+.scene > canvas { display: block; width: 100%; height: 100% }
+.scene > canvas:focus-visible { outline: 3px solid var(--gold); outline-offset: -3px }
 
-.stage > header {
+.scene > header {
   position: absolute;
   inset: 1rem 1.25rem auto 1.5rem;
   display: flex;
@@ -49,14 +49,14 @@ body { background: var(--paper); color: var(--ink) }
   align-items: center;
 }
 
-.stage h1 {
+.scene h1 {
   flex: 1;
   color: inherit;
   font-size: clamp(1.2rem, 2.4vw, 1.9rem);
   text-shadow: 0 1px 8px rgb(10 20 50 / 0.6);
 }
 
-.stage > header > button {
+.scene > header > button {
   flex: none;
   min-height: 2rem;
   padding: 0 0.75rem;
@@ -67,10 +67,10 @@ body { background: var(--paper); color: var(--ink) }
   font-size: 0.85rem;
 }
 
-.stage > header > button:hover { background: rgb(13 22 54 / 0.9) }
+.scene > header > button:hover { background: rgb(13 22 54 / 0.9) }
 
 main { display: flex; flex-direction: column; gap: 0.8rem; min-width: 0; padding: 1.4rem 1.75rem 0 }
-main :is(p, h2, h3, dl, ol, ul), .stage h1 { margin: 0 }
+main :is(p, h2, h3, dl, ol, ul), .scene h1 { margin: 0 }
 h2 { font-size: 1.9rem; line-height: 1.15 }
 h2:focus { outline: none }
 h3 { font-size: 1.15rem }
@@ -594,7 +594,7 @@ dialog .eyebrow + h2 { margin-top: 0.1rem }
 /* The book of five lives */
 
 .game.finished { grid-template-columns: minmax(0, 1fr) }
-.finished .stage { position: relative; top: 0; height: 19rem }
+.finished .scene { position: relative; top: 0; height: 19rem }
 .finished main { gap: 1.5rem; width: 100%; max-width: 74rem; margin-inline: auto }
 
 .finished .actions {
@@ -629,16 +629,16 @@ dialog .eyebrow + h2 { margin-top: 0.1rem }
   .game { grid-template: auto 1fr / minmax(0, 1fr) }
 
   /* She has to fit between the warning and the bar, for the draw to be watched. */
-  .stage, .finished .stage {
+  .scene, .finished .scene {
     position: relative;
     top: 0;
     height: min(82vw, 52dvh);
     min-height: min(15rem, 100dvh - var(--top) - 4.5rem);
   }
 
-  .stage > header { inset: 0.5rem 0.6rem auto 1rem }
-  .stage > header > button { padding: 0 0.55rem; font-size: 0.78rem }
-  .stage h1 { font-size: 1.1rem }
+  .scene > header { inset: 0.5rem 0.6rem auto 1rem }
+  .scene > header > button { padding: 0 0.55rem; font-size: 0.78rem }
+  .scene h1 { font-size: 1.1rem }
   main { padding: 1rem 1rem 0 }
   h2 { font-size: 1.6rem }
   .actions { margin-inline: -1rem; padding-inline: 1rem }
@@ -676,7 +676,7 @@ dialog .eyebrow + h2 { margin-top: 0.1rem }
 @media print {
   html:has(.unsaved) { --top: 0px }
   .game { display: block }
-  .stage button, .actions, .undo, .unsaved, .register:not([open]) { display: none }
+  .scene button, .actions, .undo, .unsaved, .register:not([open]) { display: none }
   main, .finished main { display: block; padding-inline: 0; font-size: 0.8rem }
   .chapter { margin-top: 1rem; padding: 0.8rem; column-gap: 1rem }
   .ledger dt { font-size-adjust: 0.46 }
@@ -686,9 +686,9 @@ dialog .eyebrow + h2 { margin-top: 0.1rem }
   canvas { object-fit: contain }
 
   /* A wide window's spare sea is cut off at the sides. */
-  .stage > canvas { width: auto; max-width: 100%; height: 19rem; object-fit: cover }
+  .scene > canvas { width: auto; max-width: 100%; height: 19rem; object-fit: cover }
 
-  .stage, .finished .stage {
+  .scene, .finished .scene {
     position: static;
     display: flex;
     flex-direction: column-reverse;
@@ -699,8 +699,8 @@ dialog .eyebrow + h2 { margin-top: 0.1rem }
     color: inherit;
   }
 
-  .stage > header { position: static }
-  .stage h1 { text-shadow: none }
+  .scene > header { position: static }
+  .scene h1 { text-shadow: none }
 
   /* Paper has no faces to pick, so each needs room for its whole name, and its fortune below. */
   .gallery { grid-template-columns: repeat(auto-fill, minmax(3.2rem, 1fr)) }

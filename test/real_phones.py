@@ -38,7 +38,7 @@ EXTRAS = [
     ".register summary",
     ".gallery button",
     "dialog footer button",
-    ".stage button",
+    ".scene button",
 ]
 WITH_EXTRAS = [moves_to("ballot"), moves_to("reckoning"), moves_to("ballot", generation=3), BOOK]
 

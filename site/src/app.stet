@@ -15,8 +15,8 @@ import ./views/drafting { Drafting }
 import ./views/guide { Guide }
 import ./views/living { Living }
 import ./views/reckoning { Diving, Reckoning }
+import ./views/scene_canvas { SceneCanvas }
 import ./views/sealed { Sealed }
-import ./views/stage { Stage }
 import ./views/start_over
 import ./views/undo { Undo }
 
@@ -70,15 +70,15 @@ claim never uses Storage.set except [
 // A game is thrown away only after the player has said yes.
 claim before session.start_over(_) { dialog.confirm returned true }
 
-live drafted = Subject.all.filter_map(subject => session.drafted(subject))
-live scene = staging.scene_for(session.game, session.shown, @drafted, animation.is_playing)
+live ticked = Subject.all.filter_map(subject => session.ticked_on(subject))
+live scene = staging.scene_for(session.game, session.shown, @ticked, animation.is_playing)
 
 view Page() {
   var is_guide_open = false
 
   <div class="game light" class.finished={session.shown is :finished}>
-    <div class="stage">
-      <Stage scene={@scene}/>
+    <div class="scene">
+      <SceneCanvas scene={@scene}/>
       <header>
         <h1>"Born on the Turtle"</h1>
         <button on.click={@is_guide_open = true}>"How it works"</button>

@@ -22,13 +22,17 @@ pub live shown: Phase = match @game.phase {
 pub live can_undo = @game.can_undo() and @shown == @game.phase
 
 // The old laws stand until they're amended.
-pub fn drafted(subject: Subject) -> Law? {
+pub fn ticked_on(subject: Subject) -> Law? {
   if save.record.amendments.first_where(law => law.subject == subject) is some(law) { return law }
   @game.past.last().map(life => life.generation.laws.on(subject))
 }
 
 pub fn draft() -> Laws? {
-  Laws { work: try drafted(:work), housing: try drafted(:housing), shell: try drafted(:shell) }
+  Laws {
+    work: try ticked_on(:work),
+    housing: try ticked_on(:housing),
+    shell: try ticked_on(:shell),
+  }
 }
 
 pub fn amend(law: Law) {

@@ -1,5 +1,5 @@
 // What the picture of the turtle shows at each point in a game.
-import ./paint/crowd { Figure, Spot }
+import ./paint/crowd { Person, Spot }
 import ./paint/scene { Scene }
 import ./paint/weather { Hour }
 import ./rules/choices { Stage }
@@ -13,10 +13,10 @@ import ./rules/people { Citizen, Newborn }
 import ./words/statutes { listed, pearls }
 
 // `is_animating` is true while the lot is falling, or the turtle is on her way down.
-pub fn scene_for(game: Game, phase: Phase, drafted: [Law], is_animating: Bool) -> Scene {
-  cradles = Scene { era: game.era, hour: :night, figures: game.newborns.map(in_cradle) }
+pub fn scene_for(game: Game, phase: Phase, ticked: [Law], is_animating: Bool) -> Scene {
+  cradles = Scene { era: game.era, hour: :night, people: game.newborns.map(in_cradle) }
   match phase {
-    :drafting => Scene { ..cradles, laws: copy drafted }
+    :drafting => Scene { ..cradles, laws: copy ticked }
     :sealed(laws) => Scene { ..cradles, laws: each_of(laws), is_drawing: is_animating }
     :living(life) => during(life, is_animating)
     :finished => Scene { era: game.era, hour: :dawn, shows_flood_line: false }
@@ -25,10 +25,10 @@ pub fn scene_for(game: Game, phase: Phase, drafted: [Law], is_animating: Bool) -
 
 fn each_of(laws: Laws) -> List<Law> { Subject.all.map(subject => laws.on(subject)) }
 
-fn in_cradle(birth: Newborn) -> Figure {
+fn in_cradle(birth: Newborn) -> Person {
   lungs = if birth.is_frail { ", weak lungs" } else { "" }
   caption = "{birth.name()}: {pearls(birth.inheritance)}{lungs}"
-  Figure { citizen: Citizen(birth), spot: :cradle(birth.street), caption }
+  Person { citizen: Citizen(birth), spot: :cradle(birth.street), caption }
 }
 
 fn during(life: Life, is_animating: Bool) -> Scene {
@@ -39,7 +39,7 @@ fn during(life: Life, is_animating: Bool) -> Scene {
     era: now.era,
     hour: if is_known { :dusk } else { hour_of(now.stage) },
     laws: each_of(now.laws),
-    figures: List.filled_by(
+    people: List.filled_by(
       fates.size,
       who => grown(now.citizens[who], if is_known { fates[who] } else { :lived }),
     ),
@@ -56,7 +56,7 @@ table hour_of(stage: Stage) -> Hour {
   :dive     => :storm
 }
 
-fn grown(citizen: Citizen, fate: Fate) -> Figure {
+fn grown(citizen: Citizen, fate: Fate) -> Person {
   spot: Spot = match (fate, citizen.plan) {
     (:drowned, _) => :lantern
     (_, some(:climb)) => :high_shell
@@ -65,7 +65,7 @@ fn grown(citizen: Citizen, fate: Fate) -> Figure {
   }
 
   about = if fate == :drowned { "drowned" } else { citizen.trade?.title else "no trade yet" }
-  Figure { citizen, spot, caption: "{citizen.birth.name()}: {about}" }
+  Person { citizen, spot, caption: "{citizen.birth.name()}: {about}" }
 }
 
 // The picture in words, for someone who can't see it.
@@ -82,11 +82,11 @@ pub fn describe(scene: Scene) -> Text {
   groups.push(group(scene, "drowned", spot => spot == :lantern))
   groups.retain(words => not words.is_empty())
   doing = if scene.has_dived { "diving" } else { "swimming" }
-  people = if groups.is_empty() { "" } else { ", with {listed(groups)}" }
-  "A city on a {doing} turtle{people}"
+  company = if groups.is_empty() { "" } else { ", with {listed(groups)}" }
+  "A city on a {doing} turtle{company}"
 }
 
 fn group(scene: Scene, place: Str, is_there: fn(Spot) -> Bool) -> Text {
-  count = scene.figures.count(figure => is_there(figure.spot))
+  count = scene.people.count(person => is_there(person.spot))
   if count == 0 { "" } else { "{count} {place}" }
 }

@@ -10,17 +10,17 @@ import ./portrait { coat_color, looks_of }
 // Someone who has drowned is a `lantern`, afloat among the boats.
 pub type Spot = cradle(Street) | street(Street) | high_shell | boat | lantern
 
-pub data Figure { citizen: Citizen, spot: Spot, caption: Text }
+pub data Person { citizen: Citizen, spot: Spot, caption: Text }
 
 pub fn Spot.is_afloat(self) -> Bool { self is :boat | :lantern }
 
 // Spreads people evenly along wherever they are. `waterline` is the sea's height on the shell.
-pub fn positions(figures: [Figure], waterline: F64) -> List<Point> {
+pub fn positions(people: [Person], waterline: F64) -> List<Point> {
   var found = List<Point>()
-  for who, figure in figures {
-    ahead = figures[..who].count(other => is_beside(other.spot, figure.spot))
-    company = figures.count(other => is_beside(other.spot, figure.spot))
-    found.push(position(figure.spot, (F64(ahead) + 0.5) / F64(company), waterline))
+  for who, person in people {
+    ahead = people[..who].count(other => is_beside(other.spot, person.spot))
+    company = people.count(other => is_beside(other.spot, person.spot))
+    found.push(position(person.spot, (F64(ahead) + 0.5) / F64(company), waterline))
   }
 
   found
@@ -42,12 +42,12 @@ fn position(spot: Spot, along: F64, waterline: F64) -> Point {
   }
 }
 
-// The figure's feet are at the origin.
-pub fn paint_figure(pen: Pen, figure: Figure) {
-  match figure.spot {
-    :cradle(_) => paint_cradle(pen, figure.citizen)
-    :street(_) | :high_shell => paint_person(pen, figure.citizen)
-    :boat => paint_boat(pen, figure.citizen)
+// The person's feet are at the origin.
+pub fn paint_person(pen: Pen, person: Person) {
+  match person.spot {
+    :cradle(_) => paint_cradle(pen, person.citizen)
+    :street(_) | :high_shell => paint_adult(pen, person.citizen)
+    :boat => paint_boat(pen, person.citizen)
     :lantern => paint_lantern(pen)
   }
 }
@@ -61,7 +61,7 @@ fn paint_cradle(pen: Pen, citizen: Citizen) {
   line(pen, "#6b4423", 2.5, "M-20 -16H20M-16 -4Q0 3 16 -4")
 }
 
-fn paint_person(pen: Pen, citizen: Citizen) {
+fn paint_adult(pen: Pen, citizen: Citizen) {
   looks = looks_of(citizen)
   coat = "M-9 -8L-7 -24Q0 -29 7 -24L9 -8Z"
   line(pen, ink, 3.5, "M-3.5 -1v-8M3.5 -1v-8")
@@ -81,7 +81,7 @@ fn paint_boat(pen: Pen, citizen: Citizen) {
     shape(pen, "#fbf3e2", "M15 -49Q33 -33 33 -14H15Z")
   }
 
-  paint_person(pen, citizen)
+  paint_adult(pen, citizen)
   shape(
     pen,
     if is_rescuer { "#d9432f" } else { "#8a5a30" },

@@ -46,7 +46,7 @@ pub fn lay_out(frame: Frame, era: Era, marker: Marker?, width_of: fn(Str, F64) -
     names.push(name)
   }
 
-  // The line is a little lower than the water will come, to clear the lowest dry street's name.
+  // The line is a little lower than `layout.high_water`, to clear the lowest dry street's name.
   flood_line = names[era.depth].bottom() + gap
 
   words = "the flood’s reach"

@@ -1,6 +1,6 @@
 import ../rules/city { cohort_size }
 import ../rules/people { Citizen, Newborn }
-import ./crowd { Figure, Spot }
+import ./crowd { Person, Spot }
 
 data Area { left: F64, right: F64, top: F64, bottom: F64 }
 
@@ -19,10 +19,10 @@ fn are_apart(one: Area, other: Area) -> Bool {
 
 // Everywhere that someone can stand there, in a crowd of any size.
 fn places_at(spot: Spot, waterline: F64) -> List<Point> {
-  figure = Figure { citizen: Citizen(Newborn {}), spot, caption: "" }
+  person = Person { citizen: Citizen(Newborn {}), spot, caption: "" }
   List
-    .filled_by(cohort_size, others => List.filled(others + 1, figure))
-    .flat_map(figures => crowd.positions(figures, waterline))
+    .filled_by(cohort_size, others => List.filled(others + 1, person))
+    .flat_map(people => crowd.positions(people, waterline))
 }
 
 // The canvas in windows from 320 px wide with a scroll bar, and a phone on its side, up.
@@ -69,7 +69,7 @@ test "wherever the marker rests, no words are covered, crossed or cut off" {
   set_time_limit(120s)
   spots = Street.all.map(street => Spot.street(street)) + [Spot.high_shell, Spot.boat]
   for era in Era.all {
-    for place in spots.flat_map(spot => places_at(spot, layout.flood_line(era))) {
+    for place in spots.flat_map(spot => places_at(spot, layout.high_water(era))) {
       for (across, down) in canvases {
         for letter_width in letter_widths {
           expect_clear_words(Frame(across, down), era, place, letter_width)

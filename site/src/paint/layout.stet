@@ -20,7 +20,7 @@ pub fn shell_reach(y: F64) -> F64 {
 }
 
 // The water stops just under the lowest street that stays dry.
-pub fn flood_line(era: Era) -> F64 { street_y(era.depth) + 22.0 }
+pub fn high_water(era: Era) -> F64 { street_y(era.depth) + 22.0 }
 
 // The part of the world that a canvas shows. It holds the whole turtle, with more sky or sea
 // wherever the canvas has room to spare.
@@ -41,5 +41,5 @@ pub fn Frame.point_at(self, x: F64, y: F64) -> Point {
 pub fn Frame.text_size(self) -> F64 { max(15.0, 9.5 / @scale) }
 
 test "the water covers the streets that the rules say it floods" (era: Era, street: Street) {
-  expect (street_y(street.level) > flood_line(era)) == era.floods(street)
+  expect (street_y(street.level) > high_water(era)) == era.floods(street)
 }

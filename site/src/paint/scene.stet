@@ -4,9 +4,9 @@ import browser
 import ../rules/city { Era, Household, Street }
 import ../rules/laws { Law }
 import ./brush { Pen, Point, glow, gold, ink, line, mix, paper, placed, plaque, rgb, shape }
-import ./crowd { Figure }
+import ./crowd { Person }
 import ./labels { Label, Labels, Marker }
-import ./layout { Frame, flood_line, sea_level }
+import ./layout { Frame, high_water, sea_level }
 import ./town
 import ./turtle
 import ./weather { Hour, Light }
@@ -15,7 +15,7 @@ pub data Scene {
   era: Era,
   hour: Hour,
   laws: List<Law> = [],
-  figures: List<Figure> = [],
+  people: List<Person> = [],
   you: Household? = none,
   is_drawing: Bool = false,
   has_dived: Bool = false,
@@ -23,24 +23,24 @@ pub data Scene {
 }
 
 // The picture as it stands on its way to a Scene. `depth` is how far up the shell the water is, and
-// `places` has where each figure is on the turtle.
+// `places` has where each person is on the turtle.
 pub data Picture { light: Light, depth: F64, places: List<Point>, time: F64 = 0.0 }
 
 // A point in the frame's units, or how far the arrow keys have gone along the reading order.
 pub type Attention = pointer(Point) | keys(turn: Int)
 
-// The figures from the top down. Those in one row already run from left to right.
+// The people from the top down. Those in one row already run from left to right.
 pub fn Scene.reading_order(self) -> List<Int> {
   places = Picture(self).places
   List.filled_by(places.size, who => who).sorted_by(who => places[who].y.to_int_clamped(0, 9999))
 }
 
 fn Scene.depth(self) -> F64 {
-  if @has_dived { sea_level - flood_line(@era) } else { 0.0 }
+  if @has_dived { sea_level - high_water(@era) } else { 0.0 }
 }
 
 pub fn Picture.new(scene: Scene) -> Picture {
-  places = crowd.positions(scene.figures, sea_level - scene.depth())
+  places = crowd.positions(scene.people, sea_level - scene.depth())
   Picture { light: Light(scene.hour), depth: scene.depth(), places }
 }
 
@@ -49,7 +49,7 @@ pub fn Picture.advance(edit self, scene: Scene, seconds: F64) {
   @light = @light.toward(Light(scene.hour), min(seconds * 2.0, 1.0))
   @depth = mix(@depth, scene.depth(), min(seconds * 1.1, 1.0))
 
-  var places = crowd.positions(scene.figures, sea_level - @depth)
+  var places = crowd.positions(scene.people, sea_level - @depth)
   for who, place in @places {
     if who < places.size {
       places[who] = place.toward(places[who], min(seconds * 3.5, 1.0))
@@ -74,7 +74,7 @@ pub fn paint_scene(pen: Pen, frame: Frame, scene: Scene, picture: Picture, atten
   placed(pen, 0.0, picture.sunk(), () => {
     turtle.paint_turtle(pen, time)
     town.paint_town(pen, scene.laws, light.dark, time)
-    paint_figures(pen, scene, picture, afloat: false)
+    paint_people(pen, scene, picture, afloat: false)
   })
 
   weather.paint_sea(pen, frame, light, surface, time)
@@ -82,30 +82,30 @@ pub fn paint_scene(pen: Pen, frame: Frame, scene: Scene, picture: Picture, atten
   placed(pen, 0.0, picture.sunk(), () => {
     lettering = lay_out(pen, frame, scene)
     if scene.shows_flood_line { paint_flood_line(pen, frame, lettering) }
-    paint_figures(pen, scene, picture, afloat: true)
-    if not scene.figures.is_empty() { paint_street_names(pen, lettering) }
+    paint_people(pen, scene, picture, afloat: true)
+    if not scene.people.is_empty() { paint_street_names(pen, lettering) }
     paint_marker(pen, frame, scene, picture)
     who = match attention {
-      some(:pointer(at)) => picture.figure_at(at)
+      some(:pointer(at)) => picture.person_at(at)
       some(:keys(turn)) => scene.reading_order().get(turn)
       none => none
     }
 
     if who is some(found) {
-      paint_caption(pen, frame, scene.figures[found].caption, picture.places[found])
+      paint_caption(pen, frame, scene.people[found].caption, picture.places[found])
     }
   })
 }
 
-fn paint_figures(pen: Pen, scene: Scene, picture: Picture, afloat: Bool) {
-  for who, figure in scene.figures {
-    if figure.spot.is_afloat() != afloat { continue }
+fn paint_people(pen: Pen, scene: Scene, picture: Picture, afloat: Bool) {
+  for who, person in scene.people {
+    if person.spot.is_afloat() != afloat { continue }
     place = picture.places[who]
     bob = if afloat { 3.0 * weather.wave(place.x, picture.time) } else { 0.0 }
     is_under = not afloat and place.y - 30.0 > sea_level - picture.depth
     placed(pen, place.x, place.y + bob, () => {
       if is_under { crowd.paint_air_pocket(pen) }
-      crowd.paint_figure(pen, figure)
+      crowd.paint_person(pen, person)
     })
   }
 }
@@ -122,7 +122,7 @@ fn paint_marker(pen: Pen, frame: Frame, scene: Scene, picture: Picture) {
   paint_label(pen, marker.label, gold, ink)
 }
 
-fn Picture.figure_at(self, pointer: Point) -> Int? {
+fn Picture.person_at(self, pointer: Point) -> Int? {
   feet = Point { x: pointer.x, y: pointer.y - @sunk() + 20.0 }
   place = try @places.min_by(place => place.distance_to(feet).to_int_clamped(0, 9999))
   if place.distance_to(feet) > 36.0 { none } else { @places.find(place) }

@@ -13,14 +13,14 @@ import ./parts { Figure, Heading }
 import ./totals { ForecastTotals }
 
 pub view Drafting(era: Era, newborns: Cohort, old_laws: Laws?) {
-  live unsettled = Subject.all.filter(subject => session.drafted(subject) is none)
+  live unsettled = Subject.all.filter(subject => session.ticked_on(subject) is none)
   live draft = session.draft()
-  live drafted = rehearsed(@draft.map(laws => Proposal(laws, era, newborns)))
+  live draft_rehearsal = rehearsed(@draft.map(laws => Proposal(laws, era, newborns)))
 
   var last_held: Laws? = none
   live held = @last_held else old_laws
-  live holding = rehearsed(@held.map(laws => Proposal(laws, era, newborns)))
-  live baseline: Forecast? = if @held == @draft { none } else { @holding.forecast }
+  live held_rehearsal = rehearsed(@held.map(laws => Proposal(laws, era, newborns)))
+  live baseline: Forecast? = if @held == @draft { none } else { @held_rehearsal.forecast }
 
   <Heading era={era} title={if era == :founding { "Write the laws" } else { "Amend the laws" }}/>
   if era == :founding {
@@ -38,7 +38,7 @@ pub view Drafting(era: Era, newborns: Cohort, old_laws: Laws?) {
       if @draft is none {
         <p>"The forecast needs all three laws."</p>
       } else {
-        <ForecastTotals forecast={@drafted.forecast} held={@baseline}/>
+        <ForecastTotals forecast={@draft_rehearsal.forecast} held={@baseline}/>
       }
     </div>
     <Hold draft={@draft} held={edit @last_held}/>
@@ -60,7 +60,7 @@ pub view Drafting(era: Era, newborns: Cohort, old_laws: Laws?) {
 
   // This is shown above the footer, but follows it so that Tab goes from the ballot to the seal.
   if @draft is not none {
-    <Foresight newborns={newborns} forecast={@drafted.forecast} held={@baseline}/>
+    <Foresight newborns={newborns} forecast={@draft_rehearsal.forecast} held={@baseline}/>
   }
 }
 
@@ -94,7 +94,7 @@ view Census(era: Era, newborns: [Newborn]) {
 }
 
 view Ballot(subject: Subject, era: Era) {
-  live picked = session.drafted(subject)
+  live picked = session.ticked_on(subject)
 
   <fieldset class="ballot">
     <legend><strong>{subject.title}</strong> " {subject.question}"</legend>

@@ -9,7 +9,7 @@ import ../rules/rehearsals { rehearsal_count }
 import ../words/estimates
 import ./biographies { Legend }
 import ./faces { Faces }
-import ./prospects { Births }
+import ./prospects { ProspectsTable }
 
 pub view Foresight(newborns: Cohort, forecast: Forecast?, held: Forecast?) {
   // Looking and picking can't touch the save or the draw, here or in any view below.
@@ -25,7 +25,7 @@ pub view Foresight(newborns: Cohort, forecast: Forecast?, held: Forecast?) {
     <h4>"Your chance of each fortune"</h4>
     <Spread forecast={forecast}/>
     <h4>"If you are born…"</h4>
-    <Births newborns={newborns} forecast={forecast} held={held}/>
+    <ProspectsTable newborns={newborns} forecast={forecast} held={held}/>
     <h4>"Each child’s average fortune"</h4>
     <p class="omen note">"Pick a face to see their chances, and what stands in their way."</p>
     <Faces newborns={newborns} forecast={forecast} held={held}/>

@@ -9,41 +9,42 @@ import ../rules/people { Newborn }
 import ../words/estimates { Odds, pending }
 import ./parts { Change }
 
-pub data Birth { born: Text, members: List<Household> }
-pub Birth is fields.Fields
+// Newborns who have something in common, and share a row.
+pub data Group { born: Text, members: List<Household> }
+pub Group is fields.Fields
 
 // From the Crown down, and then weak lungs.
-fn births_of(newborns: Cohort) -> List<Birth> {
+fn groups_of(newborns: Cohort) -> List<Group> {
   streets = Street.all.reversed().map(street => {
-    birth_of(street.title, newborns, child => child.street == street)
+    group_of(street.title, newborns, child => child.street == street)
   })
 
-  all = streets + [birth_of("weak lungs", newborns, child => child.is_frail)]
-  all.filter(birth => not birth.members.is_empty())
+  all = streets + [group_of("weak lungs", newborns, child => child.is_frail)]
+  all.filter(group => not group.members.is_empty())
 }
 
-fn birth_of(born: Str, newborns: Cohort, is_member: fn(Newborn) -> Bool) -> Birth {
+fn group_of(born: Str, newborns: Cohort, is_member: fn(Newborn) -> Bool) -> Group {
   var members = List<Household>()
   for who, child in newborns {
     if is_member(child) { members.push(who) }
   }
 
-  Birth { born, members }
+  Group { born, members }
 }
 
-pub view Births(newborns: Cohort, forecast: Forecast?, held: Forecast?) {
+pub view ProspectsTable(newborns: Cohort, forecast: Forecast?, held: Forecast?) {
   live columns = [
     data_table.column("born", "Born", sortable: false),
     figure_column("count", "How many"),
     figure_column("fortune", "Fortune"),
   ] + Odds.all.map(odds => figure_column(odds.name, odds.heading))
-  live table = data_table.table(births_of(newborns), birth => birth.born, @columns)
+  live table = data_table.table(groups_of(newborns), group => group.born, @columns)
 
   <data_table.Table table={@table} label="If you are born…" class="births" cards={false}>
-    view cell(birth, field) {
-      match (field, forecast?.among(birth.members)) {
-        ("born", _) => "{birth.born}"
-        ("count", _) => "{birth.members.size}"
+    view cell(group, field) {
+      match (field, forecast?.among(group.members)) {
+        ("born", _) => "{group.born}"
+        ("count", _) => "{group.members.size}"
         (_, none) => "{pending}"
         (_, some(prospects)) if Odds.from_name(field) is some(odds) => "{odds.chance(prospects)}"
         (_, some(prospects)) => {
@@ -51,7 +52,7 @@ pub view Births(newborns: Cohort, forecast: Forecast?, held: Forecast?) {
           <span>{fortune.text()}</span>
           <Change
             mean={fortune}
-            held={held.map(found => estimates.fortune(found.among(birth.members)))}
+            held={held.map(found => estimates.fortune(found.among(group.members)))}
           />
         }
       }

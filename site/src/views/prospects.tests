@@ -41,6 +41,6 @@ test "a street where nobody is born has no row" {
     birth.is_frail = who is 3 | 4
   })
 
-  expect births_of(born).map(birth => (birth.born, birth.members.size))
+  expect groups_of(born).map(group => (group.born, group.members.size))
     == [("the Terraces", 1), ("the Rim", 23), ("weak lungs", 2)]
 }

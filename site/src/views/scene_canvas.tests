@@ -99,7 +99,7 @@ fn people_after(moves: List<Move>) -> Map<Text, Point> {
   picture = Picture(scene)
   var found = Map<Text, Point>()
   for who, place in picture.places {
-    found[scene.figures[who].caption] = Point { ..place, y: place.y + picture.depth / 2.0 }
+    found[scene.people[who].caption] = Point { ..place, y: place.y + picture.depth / 2.0 }
   }
 
   found

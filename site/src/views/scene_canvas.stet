@@ -10,9 +10,9 @@ import ../staging
 // Everything that a still picture depends on.
 data Inputs { scene: Scene, frame: Frame, attention: Attention? }
 
-pub view Stage(scene: Scene) {
+pub view SceneCanvas(scene: Scene) {
   live shown = scene
-  live captions = scene.reading_order().map(who => scene.figures[who].caption)
+  live captions = scene.reading_order().map(who => scene.people[who].caption)
   live has_people = not @captions.is_empty()
   var attention: Attention? = none
   live turn = if @attention is some(:keys(reached)) { reached } else { 0 }
