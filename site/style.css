@@ -16,7 +16,12 @@
   --wax: #a5322a;
   --gold: #ffcf5c;
   --sea: #17656b;
+
+  /* A device's own serif may be a broad one. This shrinks it, for words with no room to spare. */
+  --tight-lettering: 0.46;
 }
+
+/* The page, and what every screen shares */
 
 /* The page is always on paper, since the picture has its own night and day. */
 body { background: var(--paper); color: var(--ink) }
@@ -78,22 +83,6 @@ hgroup { display: grid; gap: 0.1rem }
 .lead { font-size: 1.08rem; line-height: 1.4 }
 .omen { color: var(--faint-ink); font-style: italic; line-height: 1.35 }
 
-/* The warning is fixed above everything, which makes room for it. sight.stet measures it. */
-.unsaved {
-  position: fixed;
-  inset: 0 0 auto;
-  z-index: 2;
-  padding-block: 0.4rem;
-  border-bottom: 1px solid var(--rule);
-  border-radius: 0;
-  font-size: 0.9rem;
-  line-height: 1.3;
-}
-
-html { --top: 0px }
-html:has(.unsaved) { --top: var(--warning-height, 0px) }
-body::before { content: ""; display: block; height: var(--top) }
-
 .eyebrow {
   color: var(--wax);
   font-size: 0.75rem;
@@ -126,6 +115,42 @@ body::before { content: ""; display: block; height: var(--top) }
   line-height: 1.2;
 }
 
+.undo {
+  flex: none;
+  gap: 0.25rem;
+  width: 4.9rem;
+  height: 2.6rem;
+  padding: 0;
+  border: 1px solid var(--sea);
+  background: var(--paper-light);
+  font-size: 0.88rem;
+}
+
+/* A heading comes up beside Undo, and stays still when the draw takes Undo away. */
+main > .undo { align-self: flex-end }
+.undo + hgroup { margin-top: -3.4rem }
+.undo + hgroup, hgroup:has(+ .charter) { margin-right: 5.3rem }
+
+/* Keeping things in sight, between the warning above and the bar below */
+
+/* sight.stet measures the two heights, which depend on how the words wrap. */
+html { --top: 0px; --above-bar: calc(var(--bar-height, 0px) + 0.5rem) }
+html:has(.unsaved) { --top: var(--warning-height, 0px) }
+
+/* The warning is fixed above everything, which makes room for it. */
+.unsaved {
+  position: fixed;
+  inset: 0 0 auto;
+  z-index: 2;
+  padding-block: 0.4rem;
+  border-bottom: 1px solid var(--rule);
+  border-radius: 0;
+  font-size: 0.9rem;
+  line-height: 1.3;
+}
+
+body::before { content: ""; display: block; height: var(--top) }
+
 /* The button that moves the game on is always within reach. */
 .actions {
   position: sticky;
@@ -145,25 +170,22 @@ body::before { content: ""; display: block; height: var(--top) }
 .actions p { color: var(--faint-ink); font-size: 0.9rem; line-height: 1.25 }
 .actions button { flex: none; min-height: 2.7rem; padding-inline: 1.3rem; font-size: 1.05rem }
 .actions button.link { flex: initial; padding: 0; font-size: 0.95rem; white-space: normal }
-html { scroll-padding-block: var(--top) calc(var(--bar-height, 0px) + 0.5rem) }
+
+/* Whatever is scrolled to stops below the warning, and these stop a little lower. */
+html { scroll-padding-top: var(--top) }
 .turn > header { scroll-margin-top: 0.5rem }
-#hindsight { scroll-margin-top: 1rem }
+#hindsight, #forecast { scroll-margin-top: 1rem }
 
-.undo {
-  flex: none;
-  gap: 0.25rem;
-  width: 4.9rem;
-  height: 2.6rem;
-  padding: 0;
-  border: 1px solid var(--sea);
-  background: var(--paper-light);
-  font-size: 0.88rem;
-}
+/* It stops above the bar too, on every screen but the ballot. */
+html:not(:has(.outlook)) { scroll-padding-bottom: var(--above-bar) }
 
-/* A heading comes up beside Undo, and stays still when the draw takes Undo away. */
-main > .undo { align-self: flex-end }
-.undo + hgroup { margin-top: -3.4rem }
-.undo + hgroup, hgroup:has(+ .charter) { margin-right: 5.3rem }
+/*
+ * A browser scrolls when the focus goes into that padding, even to a button in the bar. On the
+ * ballot, Tab has to go from a law to the seal and scroll nothing. So that screen has no padding,
+ * and the things outside its bar keep their own distance.
+ */
+hgroup:has(~ .outlook) h2 { scroll-margin-bottom: var(--above-bar) }
+.ballot input, .births, .faces button { scroll-margin-bottom: min(14rem, 70dvh) }
 
 /* Writing the laws */
 
@@ -226,6 +248,8 @@ main > .undo { align-self: flex-end }
 /* Room is kept for the last law's fine print, or it would open underneath the button. */
 .ballot:last-of-type .fine-print { min-height: 4.1em }
 
+/* The forecast */
+
 /* The totals ride with the button. They keep their room, so a tick never makes them cover it. */
 .outlook {
   z-index: 1;
@@ -263,21 +287,15 @@ main > .undo { align-self: flex-end }
   height: 2.6rem;
   min-height: 0;
   font-size: 0.8rem;
-  font-size-adjust: 0.46;
+  font-size-adjust: var(--tight-lettering);
   line-height: 1.2;
 }
-
-#forecast { outline: none; scroll-margin-top: 1rem }
 
 .change { color: var(--faint-ink); font-size: 0.85rem; font-weight: 700 }
 .change.better { color: var(--sea) }
 .change.worse { color: var(--wax) }
 
-/* The keyboard's place stays clear of the totals, and going on to the seal scrolls nothing. */
-html:has(.outlook) { scroll-padding-bottom: 0 }
-hgroup:has(~ .outlook) h2 { scroll-margin-bottom: calc(var(--bar-height, 0px) + 0.5rem) }
-.ballot input, .births, .faces button { scroll-margin-bottom: min(14rem, 70dvh) }
-
+#forecast { outline: none }
 .foresight { grid-template-columns: minmax(0, 1fr); margin-bottom: 0.5rem }
 .foresight h4 { margin: 0.5rem 0 0; font-size: 1rem }
 
@@ -290,17 +308,8 @@ hgroup:has(~ .outlook) h2 { scroll-margin-bottom: calc(var(--bar-height, 0px) + 
 .births th { background: var(--paper-dark); color: var(--faint-ink); font-size: 0.82rem }
 .births .change { display: block; font-size: inherit }
 
-/* These fortunes go below the name, since on a small portrait they would hide a red scarf. */
-.gallery.faces button > b {
-  grid-area: auto;
-  place-self: center;
-  background: none;
-  color: var(--ink);
-  font-size: 0.88rem;
-  line-height: 1;
-}
-
 .gallery.faces button { grid-template-rows: auto auto auto 1rem }
+.gallery.faces b { color: var(--ink); font-size: 0.88rem; line-height: 1 }
 .faces .change { font-size: 0.78rem; line-height: 1.2 }
 .prospects > h2 ~ * { margin-top: 0.6rem; line-height: 1.3 }
 .prospects .figures { gap: 0.4rem }
@@ -316,6 +325,8 @@ hgroup:has(~ .outlook) h2 { scroll-margin-bottom: calc(var(--bar-height, 0px) + 
 }
 
 .openings small { grid-column: 1 / -1; color: var(--wax); font-size: 0.85rem }
+
+/* The sealed laws, and the draw */
 
 .charter {
   position: relative;
@@ -517,17 +528,22 @@ main > section { display: grid; gap: 0.45rem; margin-top: 0.3rem }
 .gallery .you span { color: var(--wax); font-weight: 700 }
 .gallery .drowned span::after { content: " †" }
 
-/* The fortune sits in the portrait's corner, however many lines the name takes. */
-.gallery button > :is(.portrait, b) { grid-area: 1 / 1 }
+/* A fortune goes below the face, where it hides nothing. */
+.gallery b { place-self: center; min-width: 1.3rem; font-size: 0.75rem; line-height: 1.35 }
 
-.gallery b {
-  place-self: end;
-  min-width: 1.3rem;
-  border-radius: 6px 0;
-  background: var(--ink);
-  color: var(--paper);
-  font-size: 0.75rem;
-  line-height: 1.35;
+/*
+ * On a screen it moves to the portrait's corner, however many lines the name takes. The forecast's
+ * portraits are too small for that, since it would hide a red scarf.
+ */
+@media screen {
+  .gallery:not(.faces) button > :is(.portrait, b) { grid-area: 1 / 1 }
+
+  .gallery:not(.faces) b {
+    place-self: end;
+    border-radius: 6px 0;
+    background: var(--ink);
+    color: var(--paper);
+  }
 }
 
 dialog { width: 36rem; background: var(--paper); color: var(--ink) }
@@ -624,6 +640,8 @@ dialog .eyebrow + h2 { margin-top: 0.1rem }
 .chapter h3 { margin-top: -0.5rem; font-size: 1.5rem }
 .register summary { font-size: 1.1rem; cursor: pointer }
 
+/* Small screens */
+
 /* On a narrow screen the turtle goes above the words. */
 @media screen and (max-width: 52rem) {
   .game { grid-template: auto 1fr / minmax(0, 1fr) }
@@ -658,9 +676,8 @@ dialog .eyebrow + h2 { margin-top: 0.1rem }
   .births :is(th, td) { padding-inline: 0.2rem }
   .births th { font-size: 0.7rem }
 
-  /* A device's own serif may be a broad one, and these have no room to spare. */
-  .births :is(th, td), .outlook :is(dt, dd, p, button) { font-size-adjust: 0.46 }
-  .ballot label strong, .ledger dt { font-size-adjust: 0.46 }
+  .births :is(th, td), .outlook :is(dt, dd, p, button) { font-size-adjust: var(--tight-lettering) }
+  .ballot label strong, .ledger dt { font-size-adjust: var(--tight-lettering) }
   .outlook .primary { padding-inline: 0.8rem }
   .outlook:has(.jump) .totals { margin-inline: -0.6rem 2.7rem }
   .outlook button.jump { margin-right: -0.7rem }
@@ -673,13 +690,15 @@ dialog .eyebrow + h2 { margin-top: 0.1rem }
   .outlook { grid-template: "totals totals seal" "hold held status" / auto 1fr 11rem }
 }
 
+/* Paper */
+
 @media print {
   html:has(.unsaved) { --top: 0px }
   .game { display: block }
   .scene button, .actions, .undo, .unsaved, .register:not([open]) { display: none }
   main, .finished main { display: block; padding-inline: 0; font-size: 0.8rem }
   .chapter { margin-top: 1rem; padding: 0.8rem; column-gap: 1rem }
-  .ledger dt { font-size-adjust: 0.46 }
+  .ledger dt { font-size-adjust: var(--tight-lettering) }
   .legend i { print-color-adjust: exact }
 
   /* Each picture is printed as it was painted for the window, so it has to keep that shape. */
@@ -702,13 +721,6 @@ dialog .eyebrow + h2 { margin-top: 0.1rem }
   .scene > header { position: static }
   .scene h1 { text-shadow: none }
 
-  /* Paper has no faces to pick, so each needs room for its whole name, and its fortune below. */
+  /* Paper has no faces to pick, so each needs room for its whole name. */
   .gallery { grid-template-columns: repeat(auto-fill, minmax(3.2rem, 1fr)) }
-
-  .game .gallery button > b {
-    grid-area: auto;
-    place-self: center;
-    background: none;
-    color: inherit;
-  }
 }

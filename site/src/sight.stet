@@ -1,21 +1,30 @@
-// Scrolls to what the player needs next, clear of the warning above and the bar below.
+// Scrolls to what the player needs next, clear of the warning above and the bar below. How much
+// room each scroll leaves is in style.css, under "Keeping things in sight".
 import browser
 
-// Goes to the top of the page. The turtle then scrolls off if there's no room for her, unless she's
-// what there is to watch.
+// Shows a new screen from the top. The turtle scrolls off if there's no room for both her and
+// what's needed, unless she's what there is to watch.
 pub action show_screen(is_watching: Bool) {
   restart if running
 
   await next_draw()
   measure_bars()
+
+  // The last screen may have been left anywhere.
   window.scroll_to(0, 0)
   if is_watching { return }
 
+  // This moves the page only if what's needed is out of sight, so it tells whether there's room.
   scroll_to_needed()
-  if window.scroll_y > 0.0 {
-    document.element("main").scroll_into_view(block: :start)
-    scroll_to_needed()
-  }
+  if window.scroll_y > 0.0 { leave_the_turtle() }
+}
+
+fn leave_the_turtle() {
+  // The words go to the top, so that what follows the heading can be read too.
+  document.element("main").scroll_into_view(block: :start)
+
+  // A life's question comes after who you are, so on a short screen it may be out of sight again.
+  scroll_to_needed()
 }
 
 pub action show_question() {
