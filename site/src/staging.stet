@@ -10,7 +10,7 @@ import ./rules/generation { Generation }
 import ./rules/laws { Law, Laws, Subject }
 import ./rules/life { Life }
 import ./rules/people { Citizen, Newborn }
-import ./words/statutes { listed, pearls }
+import ./words/phrases { listed, pearls }
 
 // `is_animating` is true while the lot is falling, or the turtle is on her way down.
 pub fn scene_for(game: Game, phase: Phase, ticked: [Law], is_animating: Bool) -> Scene {

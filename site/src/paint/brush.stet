@@ -123,3 +123,15 @@ pub fn sharp_pen(canvas: HTMLCanvasElement) -> Pen? {
   pen.set_transform(ratio, 0, 0, ratio, 0, 0)
   pen
 }
+
+// Wipes and paints the canvas now, and again whenever the window is resized. It goes on until its
+// task is stopped. `paint` is told the canvas's width and height.
+pub fn keep_painted(canvas: HTMLCanvasElement, paint: fn(Pen, F64, F64)) {
+  loop {
+    pen = sharp_pen(canvas) else return
+    (width, height) = (F64(canvas.client_width), F64(canvas.client_height))
+    pen.clear_rect(0, 0, width, height)
+    paint(pen, width, height)
+    await Window.wait_for(["resize"])
+  }
+}

@@ -5,10 +5,9 @@ import math { pi }
 
 import ../rules/laws { Laws }
 import ../rules/trials { Trial }
-import ./brush { Pen, Point, disc, ink, line, mix, paper, placed, plaque, serif }
+import ./axes { grid_color, write }
+import ./brush { Pen, Point, disc, ink, line, mix, paper, placed, plaque }
 
-pub const grid_color = "#e6d9bc"
-const label_color = "#665c56"
 const dot_color = "rgb(23 101 107 / 0.5)"
 const your_color = "#a5322a"
 
@@ -43,7 +42,6 @@ pub fn Chart.nearest(self, trials: [Trial], at: Point) -> Trial? {
 }
 
 pub fn paint_chart(pen: Pen, chart: Chart, trials: [Trial], yours: Laws, picked: Laws) {
-  pen.clear_rect(0, 0, chart.width, chart.height)
   paint_axes(pen, chart)
   for trial in trials {
     dot = chart.dot(trial)
@@ -84,12 +82,4 @@ fn paint_axes(pen: Pen, chart: Chart) {
     pen.rotate(-pi / 2.0)
     write(pen, "worst-off quarter →", 0.0, 0.0)
   })
-}
-
-pub fn write(pen: Pen, words: Str, x: F64, y: F64) {
-  pen.font = "13px {serif}"
-  pen.fill_style = label_color
-  pen.text_align = :center
-  pen.text_baseline = :middle
-  pen.fill_text(words, x, y)
 }

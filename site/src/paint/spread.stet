@@ -4,8 +4,8 @@ import browser
 
 import ../rules/forecast { Endings }
 import ../rules/outcome { most_fortune }
+import ./axes { grid_color, write }
 import ./brush { Pen, box, line, mix }
-import ./chart { grid_color, write }
 
 pub const lived_color: Literal = "#17656b"
 pub const drowned_color: Literal = "#a5322a"

@@ -1,8 +1,8 @@
 // A finished life, and the portraits of everyone who was born alongside it.
 import widgets/dialog
 
-import ../paint/portrait { Sitter, street_color }
-import ../rules/city { Era, Household, Street }
+import ../paint/portrait { Sitter }
+import ../rules/city { Era, Household }
 import ../rules/outcome { Ledger, Outcome }
 import ../words/biography
 import ./portraits { Portrait }
@@ -56,17 +56,6 @@ pub view Gallery(you: Household, all: [Outcome], era: Era) {
       <footer><button on.click={@opened = none}>"Close"</button></footer>
     </dialog.Dialog>
   }
-}
-
-// What the portraits' backdrops mean.
-pub view Legend(shows_fates: Bool = true) {
-  <p class="legend">
-    for street in reverse Street.all {
-      <span><i style.background-color={street_color(street)}></i>{street.title}</span>
-    }
-    <span>"red scarf: weak lungs"</span>
-    if shows_fates { <span>"† drowned"</span> }
-  </p>
 }
 
 fn label(ended: Outcome, you: Household) -> Text {

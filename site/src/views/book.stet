@@ -2,8 +2,9 @@
 import ../rules/life { Life }
 import ../rules/outcome { Outcome }
 import ../words/means { book_average }
-import ./biographies { Biography, Gallery, Legend }
+import ./biographies { Biography, Gallery }
 import ./parts { Figure, LawTags, start_reading }
+import ./portraits { Legend }
 import ./register { Register }
 import ./start_over
 import ./totals { LawAndLuck }

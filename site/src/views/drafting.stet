@@ -7,6 +7,7 @@ import ../rules/laws { Laws, Subject }
 import ../rules/people { Newborn }
 import ../rules/rehearsals { Proposal }
 import ../session
+import ../words/phrases { listed }
 import ../words/statutes
 import ./foresight { Foresight, JumpToForecast }
 import ./parts { Figure, Heading }
@@ -49,7 +50,7 @@ pub view Drafting(era: Era, newborns: Cohort, old_laws: Laws?) {
       if @unsettled.is_empty() {
         "They’re final once the lot is drawn."
       } else {
-        "Still to settle: {statutes.listed(@unsettled.map(subject => subject.title.lower_ascii()))}."
+        "Still to settle: {listed(@unsettled.map(subject => subject.title.lower_ascii()))}."
       }
     </p>
     <button class="primary" disabled={not @unsettled.is_empty()} on.click={session.seal()}>
@@ -78,7 +79,7 @@ fn caption(draft: Laws, held: Laws?) -> Text {
     return "A forecast for the held laws. Tick others to compare."
   }
 
-  "Against {statutes.listed(Subject.all.map(subject => Text(laws.on(subject).title)))}."
+  "Against {listed(Subject.all.map(subject => Text(laws.on(subject).title)))}."
 }
 
 view Census(era: Era, newborns: [Newborn]) {

@@ -11,7 +11,7 @@ import ../words/biography
 import ../words/estimates { Odds, pending }
 import ../words/means { Mean }
 import ../words/options
-import ../words/statutes { capitalized }
+import ../words/phrases { capitalized }
 import ./parts { Change, Figure }
 import ./portraits { Portrait }
 

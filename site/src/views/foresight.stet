@@ -7,8 +7,8 @@ import ../rules/forecast { Forecast }
 import ../rules/generation { Cohort }
 import ../rules/rehearsals { rehearsal_count }
 import ../words/estimates
-import ./biographies { Legend }
 import ./faces { Faces }
+import ./portraits { Legend }
 import ./prospects { ProspectsTable }
 
 pub view Foresight(newborns: Cohort, forecast: Forecast?, held: Forecast?) {
@@ -50,15 +50,11 @@ view Spread(forecast: Forecast?) {
     restart on forecast
 
     await next_draw()
-    loop {
-      canvas = document.element("canvas#spread")
-      pen = brush.sharp_pen(canvas) else return
-      (width, height) = (F64(canvas.client_width), F64(canvas.client_height))
-      pen.clear_rect(0, 0, width, height)
-      found = forecast else return
-      paint_spread(pen, Plot(found.spread, width, height), found.spread)
-      await Window.wait_for(["resize"])
-    }
+    await brush.keep_painted(document.element("canvas#spread"), (pen, width, height) => {
+      if forecast is some(found) {
+        paint_spread(pen, Plot(found.spread, width, height), found.spread)
+      }
+    })
   }
 
   <canvas

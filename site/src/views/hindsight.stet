@@ -5,7 +5,7 @@ import ../paint/brush { Point }
 import ../paint/chart { Chart, paint_chart }
 import ../rules/life { Life }
 import ../rules/trials { Measure, Trial }
-import ../words/options { ordinal }
+import ../words/phrases { ordinal }
 import ./parts { LawTags }
 import ./totals { RealTotals }
 
@@ -29,13 +29,9 @@ pub view Hindsight(life: Life) {
     restart on @shown
 
     await next_draw()
-    loop {
-      canvas = document.element("canvas#chart")
-      pen = brush.sharp_pen(canvas) else return
-      chart = Chart(@all, F64(canvas.client_width), F64(canvas.client_height))
-      paint_chart(pen, chart, @all, @yours.laws, @shown.laws)
-      await Window.wait_for(["resize"])
-    }
+    await brush.keep_painted(document.element("canvas#chart"), (pen, width, height) => {
+      paint_chart(pen, Chart(@all, width, height), @all, @yours.laws, @shown.laws)
+    })
   }
 
   <section id="hindsight" class="hindsight">

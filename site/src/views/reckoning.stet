@@ -2,9 +2,10 @@
 import ../rules/life { Life }
 import ../rules/outcome
 import ../session
-import ./biographies { Biography, Gallery, Legend }
+import ./biographies { Biography, Gallery }
 import ./hindsight { Hindsight }
 import ./parts { Heading }
+import ./portraits { Legend }
 import ./totals { LawAndLuck }
 
 pub view Diving(life: Life) {

@@ -7,9 +7,8 @@ import ../rules/people { Citizen, Newborn }
 import ../save
 import ../session
 import ../words/statutes
-import ./biographies { Legend }
 import ./parts { Heading }
-import ./portraits { Portrait }
+import ./portraits { Legend, Portrait }
 
 pub view Sealed(era: Era, laws: Laws, newborns: [Newborn]) {
   <Heading era={era} title="The laws are sealed"/>

@@ -6,7 +6,7 @@ import ../rules/generation { Decision, Offer }
 import ../rules/outcome { Outcome }
 import ../rules/people { Citizen, Newborn }
 import ./options
-import ./statutes { capitalized, pearls }
+import ./phrases { capitalized, pearls }
 
 data Pronouns { they: Str, them: Str, their: Str }
 

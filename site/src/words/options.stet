@@ -9,7 +9,7 @@ import ../rules/lines { precedence }
 import ../rules/outcome
 import ../rules/people { Citizen, Plan }
 import ../rules/wages
-import ./statutes { pearls }
+import ./phrases { ordinal, pearls }
 
 pub table question(stage: Stage) -> Str {
   :youth    => "What work will you do?"
@@ -32,18 +32,6 @@ pub fn title(choice: Choice) -> Text {
     :plan(:sail) => "Ride it out by boat"
     :plan(:row) => "Row with the rescuers"
   }
-}
-
-pub fn ordinal(number: Int) -> Text {
-  ending = match (number / 10 % 10, number % 10) {
-    (1, _) => "th"
-    (_, 1) => "st"
-    (_, 2) => "nd"
-    (_, 3) => "rd"
-    else => "th"
-  }
-
-  "{number}{ending}"
 }
 
 // Says where the chooser stands in line, and why. It's none if nothing can run out.
@@ -182,6 +170,3 @@ pub fn explanation(bar: Bar, citizen: Citizen) -> Text {
     :circumstance(:no_boat) => "You didn’t build one."
   }
 }
-
-expect [1, 2, 3, 4, 11, 12, 13, 21, 22, 23].map(ordinal)
-  == ["1st", "2nd", "3rd", "4th", "11th", "12th", "13th", "21st", "22nd", "23rd"]

@@ -6,22 +6,7 @@ import ../rules/flood
 import ../rules/laws { Law }
 import ../rules/outcome
 import ../rules/wages
-
-pub fn pearls(count: Int) -> Text {
-  claim if 0 <= count < 1000 {
-    result == if count == 1 { "1 pearl" } else { "{count} pearls" }
-  }
-
-  count.with_noun("pearl", "pearls")
-}
-
-// Joins words as in "a, b and c".
-pub fn listed(items: [Text], last: Str = "and") -> Text {
-  final = items.last() else return ""
-  if items.size == 1 { final } else { "{items[..items.size - 1].join(", ")} {last} {final}" }
-}
-
-pub fn capitalized(words: Str) -> Text { words[..1].upper_ascii() + words[1..] }
+import ./phrases { listed, pearls }
 
 pub table motto(law: Law) -> Str {
   :bloodlines => "Follow your family’s trade."
