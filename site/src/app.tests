@@ -1,7 +1,9 @@
 import json
 import test_tabs { css, open_tab, wait }
 
-import ./playing { ScreenName, moves_to, record_of, resume, whole_game }
+import ./playing {
+  ScreenName, heading, moves_to, option, press, record_of, resume, tick, whole_game,
+}
 
 test "the page opens on the turtle at night" with test_tabs {
   tab = open_tab("/")
@@ -96,4 +98,25 @@ test "each screen starts afresh when another generation takes its place" with te
     expect tab.texts(css("main")) == shown
     tab.close()
   }
+}
+
+test "the example in README.md runs as it's shown, in a new city" with test_tabs {
+  set_time_limit(120s)
+  tab = open_tab("/")
+  tab.set_frame_rate(2)
+  tick(tab, ["Bloodlines", "Old Hearths", "Guilds Only"])
+  expect tab.is_visible("The forecast")
+  for button in ["Seal the laws", "Draw the lot"] { press(tab, button) }
+  wait(2s)
+  expect heading(tab).starts_with("You are ")
+
+  for title in ["Become a barnacle scraper", "Live on the Rim", "Work double tides"] {
+    press(tab, option(title))
+  }
+
+  expect tab.texts(css(".bar b"))[0] == "Barred by the law of Guilds Only."
+  press(tab, option("Stay at home"))
+  wait(3s)
+  for button in ["Judge your laws ↓", "Next generation"] { press(tab, button) }
+  expect heading(tab) == "Amend the laws"
 }

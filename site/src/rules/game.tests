@@ -1,5 +1,6 @@
+import ./flood
 import ./instinct
-import ./samples { by_lot, by_wealth }
+import ./samples { by_birth, by_lot, by_wealth }
 
 fn live_by_instinct(edit game: Game) {
   while game.phase is :living(life) and instinct.preferred(life.generation) is some(choice) {
@@ -168,4 +169,21 @@ test "at each point of a saved game, undo goes back just as far as the last draw
     // A generation is a seal, a draw, four choices and going on. The first has none before it.
     expect presses == if made < 2 { made } else { [1, 2, 0, 1, 2, 3, 0][made % 7] }
   }
+}
+
+test "the example in README.md has the same options and odds, whoever the lot falls on" (
+  seed: Int,
+  you: Household,
+) {
+  var game = Game(seed)
+  expect game.play(:seal(by_birth)) and game.play(:draw(you))
+  for choice in [Choice.trade(:scraper), :home(:rim), :pursuit(:toil)] {
+    expect game.play(:choose(choice))
+  }
+
+  :living(life) = game.phase else panic("a life was drawn")
+  expect life.generation.bar(you, :plan(:climb)) == :law(:guilds, :no_guild)
+  expect flood.risk(by_birth, :founding, life.citizen(), :stay)
+    == if life.citizen().birth.is_frail { 5 } else { 3 }
+  expect game.play(:choose(:plan(:stay)))
 }
