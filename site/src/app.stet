@@ -70,8 +70,8 @@ claim never uses Storage.set except [
 // A game is thrown away only after the player has said yes.
 claim before session.start_over(_) { dialog.confirm returned true }
 
-live ticked = Subject.all.filter_map(subject => session.ticked_on(subject))
-live scene = staging.scene_for(session.game, session.shown, @ticked, animation.is_playing)
+live ticked_laws = Subject.all.filter_map(subject => session.ticked_on(subject))
+live scene = staging.scene_for(session.game, session.shown, @ticked_laws, animation.is_playing)
 
 view Page() {
   var is_guide_open = false

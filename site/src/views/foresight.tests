@@ -7,7 +7,7 @@ import ../rules/samples { by_birth }
 
 with test_tabs
 
-fn color_at(tab: BrowserTab, x: F64, y: F64) -> Text {
+fn spread_color(tab: BrowserTab, x: F64, y: F64) -> Text {
   color = tab.color_at(css("#spread"), x, y)
   if color.a == 0 { "none" } else { "#{color.r.hex(2)}{color.g.hex(2)}{color.b.hex(2)}" }
 }
@@ -26,10 +26,10 @@ test "each bar is as long as its chance, and the drowned hang below the water, a
     for fortune, endings in drawn {
       x = plot.x(F64(fortune))
       (top, foot) = (plot.y(F64(endings.lived) / 120.0), plot.y(F64(-endings.drowned) / 120.0))
-      expect color_at(tab, x, top - 2.0) != lived_color
-      expect color_at(tab, x, foot + 2.0) != drowned_color
-      if endings.lived >= 120 { expect color_at(tab, x, top + 2.0) == lived_color }
-      if endings.drowned >= 120 { expect color_at(tab, x, foot - 2.0) == drowned_color }
+      expect spread_color(tab, x, top - 2.0) != lived_color
+      expect spread_color(tab, x, foot + 2.0) != drowned_color
+      if endings.lived >= 120 { expect spread_color(tab, x, top + 2.0) == lived_color }
+      if endings.drowned >= 120 { expect spread_color(tab, x, foot - 2.0) == drowned_color }
     }
   }
 }
@@ -38,10 +38,10 @@ test "a tick wipes the last draft's drawing at once" {
   tab = resume([])
   tick(tab, laws_of_birth)
   waterline = tab.bounding_box(css("#spread")).height - 46.0
-  expect color_at(tab, 300.0, waterline) != "none"
+  expect spread_color(tab, 300.0, waterline) != "none"
   tab.click("Weakest First")
-  expect color_at(tab, 300.0, waterline) == "none"
+  expect spread_color(tab, 300.0, waterline) == "none"
   expect tab.attribute(css("#spread"), "aria-label") == "Rehearsing…"
   wait(1s)
-  expect color_at(tab, 300.0, waterline) != "none"
+  expect spread_color(tab, 300.0, waterline) != "none"
 }
