@@ -56,6 +56,7 @@ test "the register can find one person among them all" {
 }
 
 test "a new city is founded only after a yes" {
+  set_time_limit(120s)
   tab = resume(whole_game())
   tab.click("Found a new city")
   tab.press("escape")

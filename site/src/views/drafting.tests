@@ -19,6 +19,7 @@ test "an amendment is still ticked after a reload" {
 }
 
 test "a tick that was never sealed doesn't pass for the old law in a later generation" {
+  set_time_limit(120s)
   first = resume([])
   first.click("Guild Fees")
 

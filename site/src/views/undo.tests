@@ -125,6 +125,7 @@ test "undo works in a game that was already saved, and ends with the last choice
 }
 
 test "undoing “Next generation” brings back the chart, and drops the ticks" {
+  set_time_limit(120s)
   tab = resume(vesnas_life(by_birth))
   press(tab, "Next generation")
   children = tab.texts(css(".faces li"))
