@@ -1,4 +1,4 @@
-"""Opens the built site in a real Chromium, for the scripts beside this."""
+"""Opens the built site in a real Chromium, for the scripts beside this and in slow/."""
 import contextlib
 import functools
 import http.server

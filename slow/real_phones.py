@@ -2,10 +2,13 @@
 """Expects no screen to be wider than a phone, in the usual serif font or a broad one.
 
 A page test can't change the font, and its window doesn't grow to fit the page as a phone's does.
+This can take two minutes, so it's run by hand, as README.md shows.
 """
+import pathlib
 import sys
 
 sys.dont_write_bytecode = True
+sys.path.append(str(pathlib.Path(__file__).parent.parent / "test"))
 from chromium import BOOK, check_in_two_fonts, moves_to
 
 # Two common phones, and then the narrowest screen for each wider layout.
